@@ -1,0 +1,103 @@
+// Divides a number of bytes among competing demands.
+import ./sizes { ByteCount }
+
+pub data Demand { priority: Int, bytes: ByteCount }
+
+// Returns how much of `room` each demand gets. Higher priorities go first, and if a priority's
+// demands don't all fit, each of them gets the same fraction of what it asked for.
+pub fn by_priority(demands: [Demand], room: ByteCount) -> List<ByteCount> {
+  claim result.size == demands.size
+  claim every i in 0..demands.size { result[i] <= demands[i].bytes }
+  claim result.sum() <= room
+
+  // Room is left over only if every demand was met.
+  claim if result.sum() < room {
+    every i in 0..demands.size { result[i] == demands[i].bytes }
+  }
+
+  claim respects_priority(demands, result)
+
+  var granted = List<ByteCount>.filled(demands.size, 0), left = room
+  while left > 0 {
+    invariant granted.size == demands.size and granted.sum() + left == room
+    invariant every i in 0..demands.size { granted[i] <= demands[i].bytes }
+    invariant respects_priority(demands, granted)
+
+    priority = highest_unmet(demands, granted) else break
+    wants = List<ByteCount>.filled_by(demands.size, i => {
+      if demands[i].priority == priority { demands[i].bytes - granted[i] } else { 0 }
+    })
+
+    parts = in_proportion(wants, left)
+    granted = add_parts(granted, parts)
+    left -= parts.sum()
+  }
+
+  granted
+}
+
+// No demand gets anything while one of a higher priority goes short.
+pub spec fn respects_priority(demands: [Demand], granted: [ByteCount]) -> Bool {
+  every high in 0..demands.size {
+    every low in 0..demands.size {
+      if demands[high].priority > demands[low].priority and granted[low] > 0 {
+        granted[high] == demands[high].bytes
+      }
+    }
+  }
+}
+
+fn highest_unmet(demands: [Demand], granted: [ByteCount]) -> Int? {
+  require granted.size == demands.size
+  claim every i in 0..demands.size {
+    if granted[i] < demands[i].bytes { result is some(top) and demands[i].priority <= top }
+  }
+
+  var highest: Int? = none
+  for i, demand in demands {
+    invariant every j in 0..i {
+      if granted[j] < demands[j].bytes { highest is some(top) and demands[j].priority <= top }
+    }
+
+    if granted[i] < demand.bytes { highest = max(highest else demand.priority, demand.priority) }
+  }
+
+  highest
+}
+
+// Meets every want if there's room, and otherwise divides all of `room` in proportion to them.
+fn in_proportion(wants: [ByteCount], room: ByteCount) -> List<ByteCount> {
+  claim result.size == wants.size and result.sum() == min(room, wants.sum())
+  claim every i in 0..wants.size { result[i] <= wants[i] }
+  claim if wants.sum() <= room { result == wants }
+
+  var total: i128 = 0
+  for i, want in wants {
+    invariant total == wants[..i].sum()
+
+    total += want
+  }
+
+  if total <= room { return copy wants }
+
+  // Each part's fraction of a byte is passed on to the next, so that rounding loses nothing.
+  var parts = List<ByteCount>(), remainder: i128 = 0
+  for i, want in wants {
+    invariant 0 <= remainder < total and parts.sum() * total + remainder == room * wants[..i].sum()
+    invariant parts.size == i and every j in 0..i { parts[j] <= wants[j] }
+
+    scaled = i128(room) * want + remainder
+    parts.push(Int(scaled / total))
+    remainder = scaled % total
+  }
+
+  parts
+}
+
+pub fn add_parts(first: [ByteCount], second: [ByteCount]) -> List<ByteCount> {
+  require first.size == second.size
+  claim result.size == first.size and result.sum() == first.sum() + second.sum()
+  claim every i in 0..first.size { result[i] == first[i] + second[i] }
+
+  List<ByteCount>.filled_by(first.size, i => first[i] + second[i])
+}
