@@ -1,0 +1,165 @@
+// All the queues and passes. It uses no ports, so the time is passed in.
+import ./allocation { Guarantee }
+import ./passes { Pass, Report }
+import ./queues { Queue }
+import ./sizes { Amount, ByteCount }
+
+const default_guarantee = 4
+
+pub type Station {
+  pub readonly guarantee: Guarantee = default_guarantee,
+  pub readonly queues: List<Queue> = [],
+  pub readonly current: Pass? = none,
+  // The passes that haven't begun, earliest first.
+  pub readonly upcoming: List<Pass> = [],
+  pub readonly reports: Map<Text, Report> = Map(),
+}
+  // No pass is overcommitted, and nothing is sent between passes.
+  claim @queues.sum(queue => queue.sent_this_pass()) <= (@current?.capacity else 0)
+
+  // However many queues are about to starve, a pass has a byte for each.
+  claim every pass in @upcoming { @queues.size <= pass.capacity }
+
+  claim every method {
+    (old @queues).size <= @queues.size
+      and every i in 0..(old @queues).size { follows((old @queues)[i], @queues[i]) }
+  }
+
+// What no change may do to a queue: drop or resize a product, go back over bytes that were sent,
+// or forget the passes that it has missed without giving it any bytes.
+spec fn follows(before: Queue, after: Queue) -> Bool {
+  after.name == before.name
+    and before.ends.keys().is_prefix_of(after.ends.keys())
+    and before.ends.values().is_prefix_of(after.ends.values())
+    and before.sent <= after.sent
+    and before.reported_products <= after.reported_products
+    and (before.sent < after.sent or before.passes_missed <= after.passes_missed)
+}
+
+pub type Refusal =
+  | unknown_queue
+  | duplicate_pass
+  | overlaps(pass: Text)
+  | too_small(minimum: Int)
+  | too_many_queues(pass: Text)
+
+pub fn Station.new() -> Station { Station {} }
+
+pub fn Station.set_guarantee(edit self, guarantee: Guarantee) { @guarantee = guarantee }
+
+// Adds a queue, or changes the one of that name.
+pub fn Station.set_queue(edit self, name: Str, priority: Int, share: Amount) {
+  if @queues.find_where(queue => queue.name == name) is some(at) {
+    @queues[at].configure(priority, share)
+    return
+  }
+
+  if @upcoming.first_where(pass => pass.capacity <= @queues.size) is some(tiny) {
+    fail Refusal.too_many_queues(tiny.name)
+  }
+
+  @queues.push(Queue.new(name, priority, share))
+}
+
+pub fn Station.add_product(edit self, queue: Str, product: Str, size: Amount) {
+  claim if succeeds {
+    any each in @queues { each.name == queue and each.ends.has(product) }
+  }
+
+  @queues[@find_queue(queue)].add(product, size)
+}
+
+pub fn Station.find_queue(self, name: Str) -> Int {
+  @queues.find_where(queue => queue.name == name) else fail Refusal.unknown_queue
+}
+
+pub fn Station.add_pass(edit self, pass: Pass) {
+  if @reports.has(pass.name) or @find_unfinished(other => other.name == pass.name) is not none {
+    fail Refusal.duplicate_pass
+  }
+
+  if @find_unfinished(other => other.overlaps(pass)) is some(clash) {
+    fail Refusal.overlaps(clash.name)
+  }
+
+  if pass.capacity < @queues.size { fail Refusal.too_small(@queues.size) }
+  at = @upcoming.partition_point(other => (other.start, other.end) <= (pass.start, pass.end))
+  @upcoming.insert(at, pass)
+}
+
+fn Station.find_unfinished(self, matches: fn(Pass) -> Bool) -> Pass? {
+  if @current is some(pass) and matches(pass) { return pass }
+  copy @upcoming.first_where(matches)
+}
+
+// Begins the next pass. The queues that would starve are served at once, so that neither a later
+// product nor a cut in the capacity can take their bytes away.
+fn Station.begin_pass(edit self) {
+  require @current is none and not @upcoming.is_empty()
+  claim @current == old @upcoming[0] and @queues.size == old @queues.size
+
+  // The pass serves a queue that holds data, or else is counted, and the count stays in bounds.
+  claim every i in 0..@queues.size {
+    if old @queues[i].held() > 0 and @queues[i].sent == old @queues[i].sent {
+      @queues[i].passes_missed == old @queues[i].passes_missed + 1
+        and @queues[i].passes_missed < @guarantee
+    }
+  }
+
+  pass = @upcoming.remove(0)
+  grants = allocation.rescue(@queues, pass.capacity, @guarantee)
+  count_pass(edit @queues)
+  send_all(edit @queues, grants)
+  @current = pass
+}
+
+fn count_pass(edit all: [Queue]) {
+  claim all.sum(queue => queue.sent_this_pass()) == (old all).sum(queue => queue.sent_this_pass())
+  claim every i in 0..all.size {
+    follows(old all[i], all[i])
+      and all[i].sent == old all[i].sent
+      and all[i].added == old all[i].added
+      and all[i].passes_missed == old (all[i].passes_missed + min(all[i].held(), 1))
+  }
+
+  for edit queue in all { queue.begin_pass() }
+}
+
+// How many more bytes the current pass can carry.
+pub fn Station.room(self) -> ByteCount {
+  (@current?.capacity else 0) - @queues.sum(queue => queue.sent_this_pass())
+}
+
+// Sends up to `bytes` of the current pass, taking them from the queues and from the pass together.
+fn Station.transmit(edit self, bytes: ByteCount) {
+  require bytes <= @room()
+
+  grants = allocation.allocate(@queues, bytes)
+  send_all(edit @queues, grants)
+}
+
+fn send_all(edit all: [Queue], grants: [ByteCount]) {
+  require grants.size == all.size
+  claim all.sum(queue => queue.sent_this_pass())
+    == (old all).sum(queue => queue.sent_this_pass()) + grants.sum()
+  claim every i in 0..all.size {
+    follows(old all[i], all[i])
+      and all[i].sent == old all[i].sent + grants[i]
+      and all[i].passes_missed == if grants[i] > 0 { 0 } else { old all[i].passes_missed }
+  }
+
+  for i, grant in grants { all[i].send(grant) }
+}
+
+fn Station.end_pass(edit self) -> Report {
+  require @current is not none
+  claim result.pass == old @current and @current is none
+  claim result.queues.sum(summary => summary.sent) <= result.pass.capacity
+
+  pass = @current.take() else panic("a pass is under way")
+  var summaries = List<queues.Summary>()
+  for edit queue in @queues { summaries.push(queue.end_pass()) }
+  report = Report { pass, queues: summaries }
+  @reports[pass.name] = report
+  report
+}

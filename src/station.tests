@@ -1,0 +1,80 @@
+fn at(seconds: Int) -> Moment { Moment.epoch() + 1s * seconds }
+
+fn pass(name: Str, capacity: Amount, start: Int = 0, end: Int = 0) -> Pass {
+  Pass { name, capacity, start: at(start), end: at(end) }
+}
+
+// Runs a whole pass, and returns what each queue sent.
+fn Station.run_pass(edit self, capacity: Amount) -> List<Int> {
+  @add_pass(pass("p{@reports.size}", capacity))
+  @begin_pass()
+  @transmit(@room())
+  @end_pass().queues.map(summary => Int(summary.sent))
+}
+
+// The high priority could fill every pass by its share alone.
+fn crowded() -> Station {
+  var station = Station.new()
+  station.set_queue("high", 2, 100)
+  station.set_queue("low", 1, 50)
+  for queue in ["high", "low"] { station.add_product(queue, "large", 10_000) }
+  station
+}
+
+test "a low priority is served once in every configured number of passes" {
+  var station = crowded()
+  guarantee = each(1, 2, 5)
+  station.set_guarantee(guarantee)
+
+  // With a guarantee of 1, both queues are due in every pass, so they split the tenth.
+  slice = if guarantee == 1 { 5 } else { 10 }
+  for number in 1..=10 {
+    low = if number % guarantee == 0 { slice } else { 0 }
+    expect station.run_pass(100) == [100 - low, low]
+  }
+}
+
+test "a queue that has waited longer than a new guarantee is served by the next pass" {
+  var station = crowded()
+  for _ in 0..3 { expect station.run_pass(100) == [100, 0] }
+  station.set_guarantee(2)
+  expect station.run_pass(100) == [90, 10]
+}
+
+test "a product that arrives during a pass competes for the rest of it" {
+  var station = crowded()
+  station.add_pass(pass("p", 100))
+  station.begin_pass()
+  station.transmit(40)
+  station.set_queue("urgent", 9, 50)
+  station.add_product("urgent", "flare", 45)
+  station.transmit(station.room())
+  expect station.end_pass().queues.map(summary => Int(summary.sent)) == [55, 0, 45]
+}
+
+test "passes are kept in order of time, and can't overlap or share a name" {
+  var station = Station.new()
+  _ = station.run_pass(10)
+  for each_pass in [pass("c", 10, 20, 30), pass("a", 10, 10, 20), pass("b", 10, 20, 20)] {
+    station.add_pass(each_pass)
+  }
+
+  expect station.upcoming.map(upcoming => copy upcoming.name) == ["a", "b", "c"]
+  station.begin_pass()
+  expect station.add_pass(pass(each("p0", "a", "c"), 10, 40, 50)) fails :duplicate_pass
+  expect station.add_pass(pass("d", 10, 5, 11)) fails :overlaps("a")
+  expect station.add_pass(pass("d", 10, 25, 25)) fails :overlaps("c")
+}
+
+test "every upcoming pass has a byte for each queue" {
+  var station = crowded()
+  expect station.add_pass(pass("tiny", 1)) fails :too_small(2)
+  station.add_pass(pass("tiny", 2))
+  expect station.set_queue("third", 1, 1) fails :too_many_queues("tiny")
+  station.set_queue("low", 3, 1)
+}
+
+test "a product needs a queue" {
+  var station = Station.new()
+  expect station.add_product("camera", "a", 1) fails :unknown_queue
+}
