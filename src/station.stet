@@ -1,6 +1,6 @@
 // All the queues and passes. It uses no ports, so the time is passed in.
 import ./allocation { Guarantee }
-import ./passes { Pass, Report }
+import ./passes { Outcome, Pass, Report }
 import ./queues { Queue }
 import ./sizes { Amount, ByteCount }
 
@@ -10,6 +10,8 @@ pub type Station {
   pub readonly guarantee: Guarantee = default_guarantee,
   pub readonly queues: List<Queue> = [],
   pub readonly current: Pass? = none,
+  // When the current pass began, or last sent a part.
+  last_step: Moment = Moment.epoch(),
   // The passes that haven't begun, earliest first.
   pub readonly upcoming: List<Pass> = [],
   pub readonly reports: Map<Text, Report> = Map(),
@@ -42,6 +44,8 @@ pub type Refusal =
   | overlaps(pass: Text)
   | too_small(minimum: Int)
   | too_many_queues(pass: Text)
+
+pub type Event = began(Pass) | sent(ByteCount) | ended(Report)
 
 pub fn Station.new() -> Station { Station {} }
 
@@ -92,9 +96,37 @@ fn Station.find_unfinished(self, matches: fn(Pass) -> Bool) -> Pass? {
   copy @upcoming.first_where(matches)
 }
 
+// When `advance` next has something to do.
+pub fn Station.next_step(self) -> Moment? {
+  if @current is some(pass) { pass.step_after(@last_step) } else { @upcoming.first()?.start }
+}
+
+// Takes the next step of the passes, if it's due. Call it until it returns none.
+pub fn Station.advance(edit self, now: Moment) -> Event? {
+  if now < (try @next_step()) { return none }
+  pass = copy @current else return :began(@begin_pass())
+  before = @room()
+  @transmit(pass.allowance(before, min(@last_step, now), now))
+  @last_step = now
+  if now >= pass.end { :ended(@end_pass(:complete)) } else { :sent(before - @room()) }
+}
+
+// Gives up on the earliest pass if it ended before `time`, since nothing sent now would reach the
+// ground. One that never began doesn't count as a pass, so it earns no carryover.
+pub fn Station.abandon_ended(edit self, time: Moment) -> Report? {
+  if @current is some(pass) {
+    return if pass.end < time { @end_pass(:cut_short) } else { none }
+  }
+
+  if (try @upcoming.first()).end >= time { return none }
+  report = Report { pass: @upcoming.remove(0), outcome: :missed, queues: [] }
+  @reports[report.pass.name] = report
+  report
+}
+
 // Begins the next pass. The queues that would starve are served at once, so that neither a later
 // product nor a cut in the capacity can take their bytes away.
-fn Station.begin_pass(edit self) {
+fn Station.begin_pass(edit self) -> ignorable Pass {
   require @current is none and not @upcoming.is_empty()
   claim @current == old @upcoming[0] and @queues.size == old @queues.size
 
@@ -111,6 +143,8 @@ fn Station.begin_pass(edit self) {
   count_pass(edit @queues)
   send_all(edit @queues, grants)
   @current = pass
+  @last_step = pass.start
+  pass
 }
 
 fn count_pass(edit all: [Queue]) {
@@ -151,7 +185,7 @@ fn send_all(edit all: [Queue], grants: [ByteCount]) {
   for i, grant in grants { all[i].send(grant) }
 }
 
-fn Station.end_pass(edit self) -> Report {
+fn Station.end_pass(edit self, outcome: Outcome) -> Report {
   require @current is not none
   claim result.pass == old @current and @current is none
   claim result.queues.sum(summary => summary.sent) <= result.pass.capacity
@@ -159,7 +193,7 @@ fn Station.end_pass(edit self) -> Report {
   pass = @current.take() else panic("a pass is under way")
   var summaries = List<queues.Summary>()
   for edit queue in @queues { summaries.push(queue.end_pass()) }
-  report = Report { pass, queues: summaries }
+  report = Report { pass, outcome, queues: summaries }
   @reports[pass.name] = report
   report
 }

@@ -7,9 +7,20 @@ fn pass(name: Str, capacity: Amount, start: Int = 0, end: Int = 0) -> Pass {
 // Runs a whole pass, and returns what each queue sent.
 fn Station.run_pass(edit self, capacity: Amount) -> List<Int> {
   @add_pass(pass("p{@reports.size}", capacity))
-  @begin_pass()
-  @transmit(@room())
-  @end_pass().queues.map(summary => Int(summary.sent))
+  @finish_by(0)
+}
+
+// Runs a pass to its end, and returns what each queue sent.
+fn Station.finish_by(edit self, seconds: Int) -> List<Int> {
+  while @advance(at(seconds)) is some(event) {
+    if event is :ended(report) { return report.queues.map(summary => Int(summary.sent)) }
+  }
+
+  panic("no pass ended")
+}
+
+fn Station.run_until(edit self, seconds: Int) {
+  while @advance(at(seconds)) is not none {}
 }
 
 // The high priority could fill every pass by its share alone.
@@ -43,13 +54,11 @@ test "a queue that has waited longer than a new guarantee is served by the next 
 
 test "a product that arrives during a pass competes for the rest of it" {
   var station = crowded()
-  station.add_pass(pass("p", 100))
-  station.begin_pass()
-  station.transmit(40)
+  station.add_pass(pass("p", 100, 0, 10))
+  station.run_until(4)
   station.set_queue("urgent", 9, 50)
   station.add_product("urgent", "flare", 45)
-  station.transmit(station.room())
-  expect station.end_pass().queues.map(summary => Int(summary.sent)) == [55, 0, 45]
+  expect station.finish_by(10) == [55, 0, 45]
 }
 
 test "passes are kept in order of time, and can't overlap or share a name" {
@@ -60,7 +69,7 @@ test "passes are kept in order of time, and can't overlap or share a name" {
   }
 
   expect station.upcoming.map(upcoming => copy upcoming.name) == ["a", "b", "c"]
-  station.begin_pass()
+  station.run_until(10)
   expect station.add_pass(pass(each("p0", "a", "c"), 10, 40, 50)) fails :duplicate_pass
   expect station.add_pass(pass("d", 10, 5, 11)) fails :overlaps("a")
   expect station.add_pass(pass("d", 10, 25, 25)) fails :overlaps("c")
@@ -77,4 +86,41 @@ test "every upcoming pass has a byte for each queue" {
 test "a product needs a queue" {
   var station = Station.new()
   expect station.add_product("camera", "a", 1) fails :unknown_queue
+}
+
+test "a pass waits for its start, and then sends a part each second" {
+  var station = crowded()
+  station.add_pass(pass("p", 100, 10, 14))
+  expect station.advance(at(9)) is none and station.next_step() == at(10)
+  expect station.advance(at(10)) is some(:began(_))
+  expect station.advance(at(10) + 999ms) is none
+  expect station.advance(at(11)) == :sent(25)
+  expect station.advance(at(13)) == :sent(50)
+
+  // The clock is set back.
+  expect station.advance(at(5)) is none
+  expect station.finish_by(14) == [100, 0] and station.next_step() is none
+}
+
+test "room that went unused early in a pass is still there later" {
+  var station = Station.new()
+  station.set_queue("camera", 1, 10)
+  station.add_pass(pass("p", 100, 0, 10))
+  station.run_until(8)
+  station.add_product("camera", "late", 500)
+  expect station.advance(at(9)) == :sent(50)
+}
+
+test "passes that ended while nothing was running send no more" {
+  var station = crowded()
+  for number in 0..3 {
+    station.add_pass(pass("p{number}", 100, number * 10, number * 10 + 10))
+  }
+
+  station.run_until(3)
+  expect station.abandon_ended(at(25))?.outcome == :cut_short
+  expect station.abandon_ended(at(25))?.outcome == :missed
+  expect station.abandon_ended(at(25)) is none
+  expect station.queues.map(queue => (Int(queue.sent), queue.carryover)) == [(30, 70), (0, 50)]
+  expect station.queues[1].passes_missed == 1
 }
