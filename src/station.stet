@@ -40,12 +40,20 @@ spec fn follows(before: Queue, after: Queue) -> Bool {
 
 pub type Refusal =
   | unknown_queue
+  | unknown_pass
   | duplicate_pass
+  | pass_has_begun
+  | pass_has_ended
+  | already_sent(bytes: Int)
   | overlaps(pass: Text)
   | too_small(minimum: Int)
   | too_many_queues(pass: Text)
 
 pub type Event = began(Pass) | sent(ByteCount) | ended(Report)
+
+// How much of a pass each queue will have had by its end, if nothing else changes.
+pub data Plan { pass: Pass, allocations: List<Allocation> }
+pub data Allocation { queue: Text, bytes: Int, already_sent: ByteCount }
 
 pub fn Station.new() -> Station { Station {} }
 
@@ -91,9 +99,57 @@ pub fn Station.add_pass(edit self, pass: Pass) {
   @upcoming.insert(at, pass)
 }
 
+pub fn Station.set_capacity(edit self, name: Str, capacity: Amount) {
+  if @current is some(pass) and pass.name == name {
+    sent = pass.capacity - @room()
+    if capacity < sent { fail Refusal.already_sent(sent) }
+    @current = Pass { ..pass, capacity }
+    return
+  }
+
+  at = @find_upcoming(name)
+  if capacity < @queues.size { fail Refusal.too_small(@queues.size) }
+  @upcoming[at].capacity = capacity
+}
+
+pub fn Station.cancel_pass(edit self, name: Str) { _ = @upcoming.remove(@find_upcoming(name)) }
+
+fn Station.find_upcoming(self, name: Str) -> Int {
+  if @reports.has(name) { fail Refusal.pass_has_ended }
+  if @current is some(pass) and pass.name == name { fail Refusal.pass_has_begun }
+  @upcoming.find_where(other => other.name == name) else fail Refusal.unknown_pass
+}
+
 fn Station.find_unfinished(self, matches: fn(Pass) -> Bool) -> Pass? {
   if @current is some(pass) and matches(pass) { return pass }
   copy @upcoming.first_where(matches)
+}
+
+// The plan for the current pass, or else for the next.
+pub fn Station.plan(self) -> Plan? {
+  if @current is some(pass) { return @plan_rest_of(pass) }
+  if @upcoming.is_empty() { return none }
+
+  var trial = Station { guarantee: @guarantee, queues: @queues, upcoming: [@upcoming[0]] }
+  next = trial.begin_pass()
+  var planned = trial.plan_rest_of(next)
+  for edit each in planned.allocations { each.already_sent = 0 }
+  planned
+}
+
+fn Station.plan_rest_of(self, pass: Pass) -> Plan {
+  grants = allocation.allocate(@queues, @room())
+  var allocations = List<Allocation>()
+  for i, queue in @queues {
+    already_sent = queue.sent_this_pass()
+    allocations.push(Allocation {
+      queue: queue.name,
+      bytes: already_sent + grants[i],
+      already_sent,
+    })
+  }
+
+  Plan { pass, allocations }
 }
 
 // When `advance` next has something to do.
@@ -167,6 +223,9 @@ pub fn Station.room(self) -> ByteCount {
 // Sends up to `bytes` of the current pass, taking them from the queues and from the pass together.
 fn Station.transmit(edit self, bytes: ByteCount) {
   require bytes <= @room()
+  claim every i in 0..@queues.size {
+    @queues[i].sent == old (@queues[i].sent + allocation.allocate(@queues, bytes)[i])
+  }
 
   grants = allocation.allocate(@queues, bytes)
   send_all(edit @queues, grants)

@@ -124,3 +124,52 @@ test "passes that ended while nothing was running send no more" {
   expect station.queues.map(queue => (Int(queue.sent), queue.carryover)) == [(30, 70), (0, 50)]
   expect station.queues[1].passes_missed == 1
 }
+
+test "a pass's capacity can change before it and during it, down to what it has sent" {
+  var station = crowded()
+  station.add_pass(pass("p", 10, 0, 10))
+  expect station.set_capacity("p", 1) fails :too_small(2)
+  station.set_capacity("p", 100)
+  station.run_until(4)
+  expect station.set_capacity("p", 39) fails :already_sent(40)
+  capacity = each(40, 130)
+  station.set_capacity("p", capacity)
+  expect station.finish_by(10) == if capacity == 40 { [40, 0] } else { [100, 30] }
+  expect station.set_capacity("p", 500) fails :pass_has_ended
+  expect station.set_capacity("q", 500) fails :unknown_pass
+}
+
+test "cutting a pass as it begins doesn't starve a queue" {
+  var station = crowded()
+  for _ in 0..3 { _ = station.run_pass(100) }
+  station.add_pass(pass("p", 100, 0, 10))
+  station.run_until(0)
+  expect station.set_capacity("p", 9) fails :already_sent(10)
+  station.set_capacity("p", 10)
+  expect station.finish_by(10) == [0, 10]
+}
+
+test "a pass can be canceled until it begins" {
+  var station = crowded()
+  station.add_pass(pass("p", 100, 0, 10))
+  station.cancel_pass("p")
+  expect station.next_step() is none
+  station.add_pass(pass("p", 100, 0, 10))
+  station.run_until(0)
+  expect station.cancel_pass("p") fails :pass_has_begun
+}
+
+fn Station.planned(self) -> List<(Int, Int)>? {
+  (try @plan()).allocations.map(planned => (planned.bytes, Int(planned.already_sent)))
+}
+
+test "the plan, before a pass and during it, is what the pass goes on to send" {
+  var station = crowded()
+  for _ in 0..3 { _ = station.run_pass(100) }
+  expect station.planned() is none
+  station.add_pass(pass("p", 100, 0, 10))
+  expect station.planned() == [(90, 0), (10, 0)]
+  station.run_until(5)
+  expect station.planned() == [(90, 45), (10, 10)]
+  expect station.finish_by(10) == [90, 10]
+}
