@@ -1,3 +1,5 @@
+import ./model { Model }
+
 fn at(seconds: Int) -> Moment { Moment.epoch() + 1s * seconds }
 
 fn pass(name: Str, capacity: Amount, start: Int = 0, end: Int = 0) -> Pass {
@@ -172,4 +174,105 @@ test "the plan, before a pass and during it, is what the pass goes on to send" {
   station.run_until(5)
   expect station.planned() == [(90, 45), (10, 10)]
   expect station.finish_by(10) == [90, 10]
+}
+
+type Team = camera | radar | sounder
+type Small = Int where 1 <= it <= 60
+type Few = Int where 1 <= it <= 4
+
+type Step =
+  | queue(Team, priority: Few, share: Small)
+  | add(Team, product: Few, size: Small)
+  | guarantee(Few)
+  | capacity(Small)
+  | wait(seconds: Few)
+
+// Each pass takes 4 seconds, and the next is added as the one before it ends.
+test "a station agrees with a model that works a byte at a time" (steps: List<Step>) {
+  var station = Station.new(), plain = Model {}, now = 0, capacity = 30
+  for team in [Team.camera, Team.radar] {
+    station.set_queue(team.name, Int(team), 20)
+    plain.set_queue(team.name, Int(team), 20)
+  }
+
+  // Going over the steps again makes for long runs, in which queues starve and shares build up.
+  for round in 0..3 {
+    for step in steps {
+      match step {
+        :queue(team, priority, share) => {
+          station.set_queue(team.name, priority * 3 + Int(team), share)
+          plain.set_queue(team.name, priority * 3 + Int(team), share)
+        }
+        :add(team, product, size) => {
+          var is_added = true
+          station.add_product(team.name, "{round}-{product}", size) catch _ { is_added = false }
+          expect is_added == plain.add(team.name, "{round}-{product}", size)
+        }
+        :guarantee(count) => {
+          station.set_guarantee(count)
+          plain.guarantee = count
+        }
+        :capacity(bytes) => {
+          capacity = max(max(bytes, plain.sent()), Team.all.size)
+          if now % 4 != 0 { station.set_capacity("p{now / 4}", capacity) }
+        }
+        :wait(seconds) => for _ in 0..seconds {
+          compare_one_second(edit station, edit plain, now, capacity)
+          now += 1
+        }
+      }
+    }
+  }
+}
+
+fn compare_one_second(edit station: Station, edit plain: Model, now: Int, capacity: Int) {
+  if now % 4 == 0 {
+    station.add_pass(pass("p{now / 4}", capacity, now, now + 4))
+    plain.begin_pass(capacity)
+  }
+
+  station.run_until(now + 1)
+  plain.send((capacity - plain.sent()) / (4 - now % 4))
+  if now % 4 == 3 {
+    expect plain.end_pass() == station.reports["p{now / 4}"].queues.map(row => {
+      (copy row.queue, Int(row.sent), copy row.downlinked, Int(row.held), row.carryover)
+    })
+  }
+}
+
+// This judges only by the reports and the list of what's waiting, and its priorities often tie.
+test "the reports never show a broken promise" (
+  teams: List<(Few, Small)>,
+  rounds: List<(List<(u8, Small)>, Few)>,
+  guarantee: Few,
+) {
+  if teams.is_empty() { return }
+  var station = Station.new()
+  station.set_guarantee(guarantee)
+  for i, (priority, share) in teams { station.set_queue("{i}", priority, share) }
+
+  var added = List.filled(teams.size, List<Text>())
+  var downlinked = List.filled(teams.size, List<Text>())
+  var held = List.filled(teams.size, 0), passes_missed = List.filled(teams.size, 0)
+  for number, (products, bytes_each) in rounds {
+    for (team, size) in products {
+      i = Int(team) % teams.size
+      name = "{added[i].size}"
+      station.add_product("{i}", name, size)
+      added[i].push(name)
+      held[i] += size
+    }
+
+    capacity = teams.size * bytes_each * bytes_each
+    expect station.run_pass(capacity).sum() == min(capacity, held.sum())
+    for i, row in station.reports["p{number}"].queues {
+      passes_missed[i] = if held[i] > 0 and row.sent == 0 { passes_missed[i] + 1 } else { 0 }
+      held[i] -= row.sent
+      downlinked[i].extend(row.downlinked)
+      expect passes_missed[i] < guarantee and row.carryover <= 2 * teams[i].1
+      waiting = station.queues[i].waiting()
+      expect downlinked[i] + waiting.map(product => copy product.name) == added[i]
+      expect row.held == held[i] and waiting.sum(product => product.size - product.sent) == held[i]
+    }
+  }
 }
