@@ -1,0 +1,108 @@
+// The lines that teams and operators send.
+import time
+import ./allocation { Guarantee }
+import ./passes { Pass }
+import ./sizes { Amount }
+
+pub type Command = change(Change) | ask(Question)
+
+pub type Change =
+  | queue(name: Text, priority: Int, share: Amount)
+  | add(queue: Text, product: Text, size: Amount)
+  | pass(Pass)
+  | capacity(pass: Text, Amount)
+  | cancel(pass: Text)
+  | guarantee(Guarantee)
+
+pub type Question = plan | status | list(queue: Text) | report(pass: Text)
+
+table Verb  | operands: Str {
+  queue     | " NAME PRIORITY SHARE"
+  add       | " QUEUE PRODUCT SIZE"
+  pass      | " NAME CAPACITY START DURATION"
+  capacity  | " PASS CAPACITY"
+  cancel    | " PASS"
+  guarantee | " PASSES"
+  plan      | ""
+  status    | ""
+  list      | " QUEUE"
+  report    | " PASS"
+}
+
+pub data Invalid { message: Text }
+
+// Times are printed as RFC 3339, which ends with the year 9999.
+const latest_time = Moment.from_seconds(253_402_300_799)
+
+// Returns none for a line that's blank, or only a comment.
+pub fn parse(line: [u8], now: Moment) -> Command? {
+  text = line.utf8() else fail Invalid { message: "the line isn't UTF-8" }
+  var words = text.words().list()
+  if words.find_where(word => word.starts_with("#")) is some(comment) { words.truncate(comment) }
+  if words.is_empty() { return none }
+  if words.any(word => word.char_list().any(char => char.is_unsafe_to_print())) {
+    fail Invalid { message: "the line has a control character" }
+  }
+
+  verb = Verb.from_name(words[0])
+    else fail expected("one of {Verb.all.map(each => each.name).join(", ")}", words[0])
+  parse_operands(verb, words[1..], now)
+}
+
+fn parse_operands(verb: Verb, operands: [Str], now: Moment) -> Command {
+  match (verb, operands) {
+    (:queue, [name, priority, share]) =>
+      :change(:queue(name, parse_priority(priority), parse_size(share)))
+    (:add, [queue, product, size]) => :change(:add(queue, product, parse_size(size)))
+    (:pass, [name, capacity, start, duration]) =>
+      :change(:pass(parse_pass(name, capacity, start, duration, now)))
+    (:capacity, [pass, capacity]) => :change(:capacity(pass, parse_size(capacity)))
+    (:cancel, [pass]) => :change(:cancel(pass))
+    (:guarantee, [count]) => :change(:guarantee(parse_guarantee(count)))
+    (:plan, []) => :ask(:plan)
+    (:status, []) => :ask(:status)
+    (:list, [queue]) => :ask(:list(queue))
+    (:report, [pass]) => :ask(:report(pass))
+    else => fail Invalid { message: "usage: {verb.name}{verb.operands}" }
+  }
+}
+
+fn parse_pass(name: Str, capacity: Str, start_text: Str, duration: Str, now: Moment) -> Pass {
+  start = parse_start(start_text, now)
+    else fail expected("a start such as now, +10m or 2027-01-07T12:00:00Z", start_text)
+  end = start + (parse_duration(duration) else fail expected("a duration such as 10m", duration))
+  if end < now { fail Invalid { message: "that pass is already over" } }
+  if end > latest_time {
+    fail Invalid { message: "that pass ends after the year 9999" }
+  }
+
+  Pass { name, capacity: parse_size(capacity), start, end }
+}
+
+fn parse_start(word: Str, now: Moment) -> Moment? {
+  if word == "now" { return now }
+  if word.strip_prefix("+") is some(delay) { return now + try parse_duration(delay) }
+  time.parse(word)
+}
+
+fn parse_duration(word: Str) -> Duration? {
+  duration = try time.parse_duration(word)
+  if duration >= 0s { duration } else { none }
+}
+
+fn parse_size(word: Str) -> Amount {
+  sizes.parse(word) else fail expected("a size from 1B to 1000000TB, such as 1.5MB", word)
+}
+
+fn parse_priority(word: Str) -> Int {
+  word.to_int() else fail expected("a whole number for the priority", word)
+}
+
+fn parse_guarantee(word: Str) -> Guarantee {
+  if word.to_int() is some(count) and count >= 1 { return count }
+  fail expected("a number of passes, 1 or more", word)
+}
+
+fn expected(what: Str, found: Str) -> Invalid {
+  Invalid { message: "expected {what}, but got \"{found}\"" }
+}
