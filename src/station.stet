@@ -44,6 +44,7 @@ pub type Refusal =
   | duplicate_pass
   | pass_has_begun
   | pass_has_ended
+  | pass_has_not_ended
   | already_sent(bytes: Int)
   | overlaps(pass: Text)
   | too_small(minimum: Int)
@@ -113,6 +114,11 @@ pub fn Station.set_capacity(edit self, name: Str, capacity: Amount) {
 }
 
 pub fn Station.cancel_pass(edit self, name: Str) { _ = @upcoming.remove(@find_upcoming(name)) }
+
+pub fn Station.report(self, name: Str) -> read Report {
+  if @find_unfinished(pass => pass.name == name) is not none { fail Refusal.pass_has_not_ended }
+  @reports.get(name) else fail Refusal.unknown_pass
+}
 
 fn Station.find_upcoming(self, name: Str) -> Int {
   if @reports.has(name) { fail Refusal.pass_has_ended }

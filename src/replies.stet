@@ -1,0 +1,144 @@
+// Carries out commands, and words their replies and each pass's report.
+import time
+import ./commands { Change, Command, Invalid, Question }
+import ./passes { Pass, Report }
+import ./queues { Queue }
+import ./sizes { format }
+import ./station { Plan, Station }
+
+// Returns the reply, as whole lines.
+pub fn carry_out(edit state: Station, command: Command) -> Text fails Invalid {
+  {
+    match command {
+      :change(change) => apply(edit state, change)
+      :ask(question) => answer(state, question)
+    }
+  } catch refusal {
+    fail match refusal {
+      station.Refusal(reason) => Invalid { message: explain(reason) }
+      queues.Refusal(:duplicate_product) => Invalid { message: "that product was added before" }
+      queues.Refusal(:too_much_data) => Invalid {
+        message: "a queue can only ever take {format(sizes.max_bytes)}",
+      }
+    }
+  }
+}
+
+fn explain(refusal: station.Refusal) -> Text {
+  match refusal {
+    :unknown_queue => "there's no such queue"
+    :unknown_pass => "there's no such pass"
+    :duplicate_pass => "there's already a pass of that name"
+    :pass_has_begun => "that pass has begun"
+    :pass_has_ended => "that pass has ended"
+    :pass_has_not_ended => "that pass hasn't ended"
+    :already_sent(bytes) => "that pass has already sent {format(bytes)}"
+    :overlaps(pass) => "that would overlap pass {pass}"
+    :too_small(minimum) => "a pass needs a byte for each queue, so at least {format(minimum)}"
+    :too_many_queues(pass) => "pass {pass} is too small to have a byte for another queue"
+  }
+}
+
+fn apply(edit state: Station, change: Change) -> Text {
+  match change {
+    :queue(name, priority, share) => {
+      state.set_queue(name, priority, share)
+      "ok queue {name}: priority {priority}, share {format(share)}\n"
+    }
+    :add(queue, product, size) => {
+      state.add_product(queue, product, size)
+      "ok add {queue} {product}: {format(size)}\n"
+    }
+    :pass(pass) => {
+      state.add_pass(pass)
+      "ok pass {describe_pass(pass)}\n"
+    }
+    :capacity(pass, capacity) => {
+      state.set_capacity(pass, capacity)
+      "ok capacity {pass}: {format(capacity)}\n"
+    }
+    :cancel(pass) => {
+      state.cancel_pass(pass)
+      "ok cancel {pass}\n"
+    }
+    :guarantee(count) => {
+      state.set_guarantee(count)
+      "ok guarantee {count}\n"
+    }
+  }
+}
+
+fn answer(state: Station, question: Question) -> Text {
+  match question {
+    :plan => if state.plan() is some(plan) { describe_plan(plan) } else { "plan: no passes\n" }
+    :status => describe_status(state)
+    :list(name) => describe_products(state.queues[state.find_queue(name)])
+    :report(pass) => describe_report(state.report(pass))
+  }
+}
+
+fn describe_pass(pass: Pass) -> Text {
+  duration = time.format_duration(pass.end - pass.start)
+  "{pass.name}: {format(pass.capacity)} at {pass.start} for {duration}"
+}
+
+fn describe_holding(bytes: Int, products: Int) -> Text {
+  if products == 0 { return "holds nothing" }
+  "holds {format(bytes)} in {products.with_noun("product", "products")}"
+}
+
+fn describe_plan(plan: Plan) -> Text {
+  total = plan.allocations.sum(each => each.bytes)
+  var text = "plan {plan.pass.name}: {format(total)} of {format(plan.pass.capacity)}\n"
+  for each in plan.allocations {
+    progress = if each.already_sent > 0 { " ({format(each.already_sent)} sent)" } else { "" }
+    text.add("  {each.queue}: {format(each.bytes)}{progress}\n")
+  }
+
+  text
+}
+
+fn describe_status(state: Station) -> Text {
+  var text = "status: guarantee {state.guarantee}\n"
+  for queue in state.queues {
+    text.add("  queue {queue.name}: priority {queue.priority}, share {format(queue.share)}, ")
+    text.add("{describe_holding(queue.held(), queue.count_waiting())}, ")
+    text.add("carryover {format(queue.carryover)}\n")
+  }
+
+  if state.current is some(pass) {
+    text.add("  pass {describe_pass(pass)}, under way with {format(state.room())} left\n")
+  }
+
+  for pass in state.upcoming { text.add("  pass {describe_pass(pass)}\n") }
+  text
+}
+
+fn describe_products(queue: Queue) -> Text {
+  var text = "list {queue.name}: {describe_holding(queue.held(), queue.count_waiting())}\n"
+  for product in queue.waiting() {
+    progress = if product.sent > 0 { " ({format(product.sent)} sent)" } else { "" }
+    text.add("  {product.name}: {format(product.size)}{progress}\n")
+  }
+
+  text
+}
+
+pub fn describe_report(report: Report) -> Text {
+  total = report.queues.sum(summary => summary.sent)
+  usage = "sent {format(total)} of {format(report.pass.capacity)}"
+  var text = match report.outcome {
+    :complete => "report {report.pass.name}: {usage}\n"
+    :cut_short => "report {report.pass.name}: cut short, {usage}\n"
+    :missed => "report {report.pass.name}: missed, {usage}\n"
+  }
+
+  for summary in report.queues {
+    text.add("  {summary.queue}: sent {format(summary.sent)}, ")
+    text.add("{describe_holding(summary.held, summary.products_held)}, ")
+    text.add("carryover {format(summary.carryover)}\n")
+    for product in summary.downlinked { text.add("    downlinked {product}\n") }
+  }
+
+  text
+}

@@ -1,0 +1,79 @@
+fn Station.send(edit self, line: Str) -> Text {
+  command = commands.parse(line, Moment.epoch()) else panic("it's a command")
+  carry_out(edit self, command) catch e { "refused: {e.message}" }
+}
+
+fn Station.run_for(edit self, elapsed: Duration) {
+  while @advance(Moment.epoch() + elapsed) is not none {}
+}
+
+fn prepared() -> Station {
+  var state = Station.new()
+  expect state.send("queue camera 2 40MB") == "ok queue camera: priority 2, share 40MB\n"
+  expect state.send("queue radar 1 30MB") == "ok queue radar: priority 1, share 30MB\n"
+  expect state.send("add camera a 60MB") == "ok add camera a: 60MB\n"
+  expect state.send("add camera b 50MB") == "ok add camera b: 50MB\n"
+  expect state.send("add radar c 1.5MB") == "ok add radar c: 1.5MB\n"
+  expect state.send("pass p 100MB now 10s")
+    == "ok pass p: 100MB at 1970-01-01T00:00:00.000Z for 10s\n"
+  state
+}
+
+test "the report says what each queue sent and what it still holds" {
+  var state = prepared()
+  state.run_for(10s)
+  expect state.send("report p") == """
+    report p: sent 100MB of 100MB
+      camera: sent 98.5MB, holds 11.5MB in 1 product, carryover 0B
+        downlinked a
+      radar: sent 1.5MB, holds nothing, carryover 28.5MB
+        downlinked c
+
+    """
+}
+
+test "the plan, the status and a queue's list show a pass's progress" {
+  var state = prepared()
+  expect state.send("plan") == "plan p: 100MB of 100MB\n  camera: 98.5MB\n  radar: 1.5MB\n"
+  state.run_for(1s)
+  expect state.send("plan")
+    == "plan p: 100MB of 100MB\n  camera: 98.5MB (10MB sent)\n  radar: 1.5MB\n"
+  expect state.send("list camera")
+    == "list camera: holds 100MB in 2 products\n  a: 60MB (10MB sent)\n  b: 50MB\n"
+  _ = state.send("pass q 1GB +1h 8m")
+  expect state.send("status") == """
+    status: guarantee 4
+      queue camera: priority 2, share 40MB, holds 100MB in 2 products, carryover 0B
+      queue radar: priority 1, share 30MB, holds 1.5MB in 1 product, carryover 0B
+      pass p: 100MB at 1970-01-01T00:00:00.000Z for 10s, under way with 90MB left
+      pass q: 1GB at 1970-01-01T01:00:00.000Z for 8m0s
+
+    """
+}
+
+test "operators' changes are confirmed" {
+  var state = prepared()
+  expect state.send("guarantee 2") == "ok guarantee 2\n" and state.guarantee == 2
+  expect state.send("capacity p 1GB") == "ok capacity p: 1GB\n"
+  expect state.send("cancel p") == "ok cancel p\n" and state.send("plan") == "plan: no passes\n"
+}
+
+test "a refusal says why, and changes nothing" {
+  var state = prepared()
+  state.run_for(1s)
+  before = copy state
+  (line, reason) = each(
+    ("add sonar a 1B", "there's no such queue"),
+    ("list sonar", "there's no such queue"),
+    ("add camera a 1B", "that product was added before"),
+    ("add camera z 1000000TB", "a queue can only ever take 1000000TB"),
+    ("pass p 1MB +1h 1m", "there's already a pass of that name"),
+    ("pass q 1MB +9s 1m", "that would overlap pass p"),
+    ("pass q 1B +1h 1m", "a pass needs a byte for each queue, so at least 2B"),
+    ("capacity p 9MB", "that pass has already sent 10MB"),
+    ("cancel p", "that pass has begun"),
+    ("report p", "that pass hasn't ended"),
+    ("report q", "there's no such pass"),
+  )
+  expect state.send(line) == "refused: {reason}" and state == before
+}
