@@ -1,5 +1,6 @@
 // A slow, plain allocator that works a byte at a time, for tests to compare with. It shares no code
 // with the real one. It doesn't split ties, so its queues need different priorities.
+import ./passes { Report }
 
 pub data Queue {
   name: Text,
@@ -19,6 +20,13 @@ pub data Model { guarantee: Int = 4, queues: List<Queue> = [] }
 
 // A queue's name, bytes sent, products downlinked, bytes held and carryover.
 pub type Row = (Text, Int, List<Text>, Int, Int)
+
+// Puts a real report in the model's terms.
+pub fn rows_of(report: Report) -> List<Row> {
+  report.queues.map(row => {
+    (copy row.queue, Int(row.sent), copy row.downlinked, Int(row.held), row.carryover)
+  })
+}
 
 pub fn Model.set_queue(edit self, name: Str, priority: Int, share: Int) {
   edit queue = @queues.first_where(each => each.name == name) else {

@@ -234,9 +234,7 @@ fn compare_one_second(edit station: Station, edit plain: Model, now: Int, capaci
   station.run_until(now + 1)
   plain.send((capacity - plain.sent()) / (4 - now % 4))
   if now % 4 == 3 {
-    expect plain.end_pass() == station.reports["p{now / 4}"].queues.map(row => {
-      (copy row.queue, Int(row.sent), copy row.downlinked, Int(row.held), row.carryover)
-    })
+    expect plain.end_pass() == model.rows_of(station.reports["p{now / 4}"])
   }
 }
 

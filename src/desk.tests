@@ -1,0 +1,130 @@
+import concurrency_check { Call, Timing }
+import sim
+import ./model { Model }
+
+type Team = camera | radar | sounder
+type Small = Int where 1 <= it <= 40
+type Few = Int where 1 <= it <= 3
+
+fn two_queues() -> State {
+  var start = Station.new()
+  start.set_guarantee(2)
+  for team in [Team.camera, Team.radar] {
+    start.set_queue(team.name, Int(team), 10) catch _ { panic("there are no passes yet") }
+  }
+
+  State.new(start)
+}
+
+with Desk = two_queues()
+
+// Returns whether the command was accepted.
+fn send(line: Str) -> Bool {
+  now = Clock.now()
+  submit(commands.parse(line, now) else panic("it's a command"), now) catch _ { return false }
+  true
+}
+
+test "a command finds the passes as they should be by its time" {
+  expect send("add camera early 5B") and send("pass p 100B now 2s")
+  _ = tasks.sleep(3s)
+  expect send("add camera late 5B")
+  expect Desk.station_copy().reports["p"].queues[0].downlinked == ["early"]
+  expect Desk.take_notices() is [:reply(_), :reply(_), :began(_), :ended(_), :reply(_)]
+}
+
+test "a pass that the machine slept through is missed" {
+  expect send("add camera a 5B") and send("pass p 100B +1m 5m")
+  catch_up(Clock.now() + 1h)
+  expect Desk.station_copy().reports["p"].outcome == :missed
+}
+
+type Request = add(Team, product: Few, size: Small) | share(Team, Small) | whole_pass(Small)
+type Answer = accepted(Bool) | report(List<model.Row>)
+
+fn perform(request: Request, id: Str) -> Answer {
+  match request {
+    :add(team, product, size) => :accepted(send("add {team.name} {product} {size}B"))
+    :share(team, share) => :accepted(send("queue {team.name} {Int(team)} {share}B"))
+    :whole_pass(bytes) => {
+      expect send("pass {id} {bytes + 2}B now 0s")
+      :report(model.rows_of(Desk.station_copy().reports[id]))
+    }
+  }
+}
+
+fn fits(edit plain: Model, call: Call<Request, Answer>) -> Bool {
+  match call.request {
+    :add(team, product, size) => call.result == :accepted(plain.add(team.name, "{product}", size))
+    :share(team, share) => {
+      plain.set_queue(team.name, Int(team), share)
+      call.result == :accepted(true)
+    }
+    :whole_pass(bytes) => {
+      plain.begin_pass(bytes + 2)
+      plain.send(bytes + 2 - plain.sent())
+      call.result == :report(plain.end_pass())
+    }
+  }
+}
+
+type Requests = List<Request> where it.size <= 8
+
+test "concurrent products and passes match some sequential order" (callers: [Requests; 3]) {
+  pace = Timing { gaps: [0s, 1ms, 5ms] }
+  calls = concurrency_check.merge(tasks.map_index(callers.size, caller => {
+    List.filled_by(callers[caller].size, i => {
+      concurrency_check.call(callers[caller][i], pace, request => perform(request, "{caller}-{i}"))
+    })
+  }))
+
+  var plain = Model { guarantee: 2 }
+  for team in [Team.camera, Team.radar] { plain.set_queue(team.name, Int(team), 10) }
+  expect calls.all(call => call.result is not none)
+  expect concurrency_check.find_violation(plain, calls, fits) is none
+}
+
+fn keeps_its_limits() -> Bool {
+  state = Desk.station_copy()
+  sent = state.queues.sum(queue => Int(queue.sent))
+  reported = state.reports.values().sum(report => report.queues.sum(row => Int(row.sent)))
+  sent - reported <= (state.current?.capacity else 0)
+    and state.reports.all(
+      (_, report) => report.queues.sum(row => Int(row.sent)) <= report.pass.capacity
+    )
+    and state.queues.all(queue => queue.carryover <= 2 * queue.share and queue.passes_missed < 2)
+}
+
+// Calls `act` a few times, over about as long as the passes take.
+fn now_and_then(act: fn(Int)) {
+  for number in 0..10 {
+    _ = tasks.sleep(1ms * Sim.below(2500))
+    act(number)
+  }
+}
+
+test "no pass is overcommitted and no carryover overflows, while everyone acts at once" {
+  for number in 0..4 { expect send("pass p{number} 30B +{3 * number}s 3s") }
+  always(keeps_its_limits, () => simulate(only: [], () => {
+    _ = tasks.all(
+      () => tasks.each_index(2, team => now_and_then(number => {
+        expect send("add {Team.all[team].name} {number} {1 + Sim.below(20)}B")
+      })),
+      () => now_and_then(_ => { _ = send("capacity p{Sim.below(4)} {1 + Sim.below(50)}B") }),
+      () => now_and_then(_ => {
+        expect send("queue {Team.all[Sim.below(2)].name} {Sim.below(2)} {1 + Sim.below(30)}B")
+      }),
+      () => now_and_then(_ => catch_up(Clock.now())),
+    )
+  }))
+
+  _ = tasks.sleep(12s)
+  catch_up(Clock.now())
+  state = Desk.station_copy()
+  expect state.reports.size == 4
+  for i, queue in state.queues {
+    downlinked = state.reports.values().flat_map(report => copy report.queues[i].downlinked)
+    expect downlinked + queue.waiting().map(product => copy product.name)
+      == List.filled_by(10, number => "{number}")
+  }
+}
