@@ -13,7 +13,9 @@ pub const changed = tasks.Notify.new()
 
 pub type Notice = reply(Text) | problem(Text) | began(Plan) | ended(Report)
 
-pub type State { station: Station, notices: List<Notice> = [] }
+pub type Stage = reading | feeds_ended | finished
+
+pub type State { station: Station, notices: List<Notice> = [], stage: Stage = :reading }
 
 pub shared port Desk = State {
   carry_out,
@@ -25,6 +27,8 @@ pub shared port Desk = State {
   count_notices,
   take_notices,
   station_copy,
+  stage,
+  enter,
 }
 
 pub fn State.new(take station: Station) -> State { State { station } }
@@ -49,6 +53,13 @@ fn State.count_notices(self) -> Size { @notices.size }
 fn State.take_notices(edit self) -> List<Notice> {
   changed.wake_all()
   replace(edit @notices, [])
+}
+
+fn State.stage(self) -> Stage { @stage }
+
+fn State.enter(edit self, stage: Stage) {
+  @stage = stage
+  changed.wake_all()
 }
 
 // Carries out a command as of `now`. The passes are brought up to that time first, so the result
