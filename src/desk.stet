@@ -1,5 +1,6 @@
 // The state that the tasks share: the station, and the notices about it that are yet to be shown.
 // A change and its notice go in together, so the notices tell of the changes in their true order.
+import bytes
 import tasks
 import ./commands { Command, Invalid }
 import ./passes { Report }
@@ -15,7 +16,15 @@ pub type Notice = reply(Text) | problem(Text) | began(Plan) | ended(Report)
 
 pub type Stage = reading | feeds_ended | finished
 
-pub type State { station: Station, notices: List<Notice> = [], stage: Stage = :reading }
+pub type State {
+  station: Station,
+  is_saved: Bool = true,
+  notices: List<Notice> = [],
+  stage: Stage = :reading,
+}
+
+// Notices, and the encoded station that has to be saved before they're shown, if it has changed.
+pub data Batch { to_save: List<u8>?, notices: List<Notice> }
 
 pub shared port Desk = State {
   carry_out,
@@ -25,7 +34,8 @@ pub shared port Desk = State {
   next_step,
   post,
   count_notices,
-  take_notices,
+  has_batch,
+  take_batch,
   station_copy,
   stage,
   enter,
@@ -34,11 +44,28 @@ pub shared port Desk = State {
 pub fn State.new(take station: Station) -> State { State { station } }
 
 fn State.carry_out(edit self, command: Command) -> Text fails Invalid {
-  replies.carry_out(edit @station, command)
+  reply = replies.carry_out(edit @station, command)
+  if command is :change(_) { @mark_unsaved() }
+  reply
 }
 
-fn State.advance(edit self, now: Moment) -> Event? { @station.advance(now) }
-fn State.abandon_ended(edit self, time: Moment) -> Report? { @station.abandon_ended(time) }
+fn State.advance(edit self, now: Moment) -> Event? {
+  event = try @station.advance(now)
+  if event != :sent(0) { @mark_unsaved() }
+  event
+}
+
+fn State.abandon_ended(edit self, time: Moment) -> Report? {
+  report = try @station.abandon_ended(time)
+  @mark_unsaved()
+  report
+}
+
+fn State.mark_unsaved(edit self) {
+  @is_saved = false
+  changed.wake_all()
+}
+
 fn State.plan(self) -> Plan? { @station.plan() }
 fn State.next_step(self) -> Moment? { @station.next_step() }
 fn State.station_copy(self) -> Station { @station }
@@ -50,9 +77,13 @@ fn State.post(edit self, take notice: Notice) {
 
 fn State.count_notices(self) -> Size { @notices.size }
 
-fn State.take_notices(edit self) -> List<Notice> {
+fn State.has_batch(self) -> Bool { not @is_saved or not @notices.is_empty() }
+
+fn State.take_batch(edit self) -> Batch {
+  to_save: List<u8>? = if @is_saved { none } else { bytes.encode(@station) }
+  @is_saved = true
   changed.wake_all()
-  replace(edit @notices, [])
+  Batch { to_save, notices: replace(edit @notices, []) }
 }
 
 fn State.stage(self) -> Stage { @stage }

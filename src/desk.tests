@@ -30,7 +30,7 @@ test "a command finds the passes as they should be by its time" {
   _ = tasks.sleep(3s)
   expect send("add camera late 5B")
   expect Desk.station_copy().reports["p"].queues[0].downlinked == ["early"]
-  expect Desk.take_notices() is [:reply(_), :reply(_), :began(_), :ended(_), :reply(_)]
+  expect Desk.take_batch().notices is [:reply(_), :reply(_), :began(_), :ended(_), :reply(_)]
 }
 
 test "a pass that the machine slept through is missed" {

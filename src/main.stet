@@ -1,11 +1,11 @@
-// downlink [FEED...]
+// downlink FOLDER [FEED...]
 //
 // Reads commands from all the feeds at once, and runs each pass when its time comes.
 import cli
 import io
 import ./desk { Desk }
 import ./running
-import ./station { Station }
+import ./storage { Storage }
 
 // Shares each ground-station pass among instrument queues. Each FEED has a command on each line:
 //   queue NAME PRIORITY SHARE          add or change a queue. Larger priorities go first
@@ -16,10 +16,11 @@ import ./station { Station }
 //   guarantee PASSES                   serve every waiting queue at least this often
 //   plan, status, list QUEUE, report PASS
 data Options {
+  folder: cli.File,             // where the queues and passes are kept between runs
   feeds: List<cli.FileOrDash>,  // files or pipes, read at once. Standard input by default, or for -
 } where feeds.count(feed => feed.path() is none) <= 1, "standard input can only be read once"
 
-Options is cli.Cli { feeds as "FEED" }
+Options is cli.Cli { folder as "FOLDER", feeds as "FEED" }
 
 fn open_feeds(named: [cli.FileOrDash]) -> List<io.Reader> {
   if named.is_empty() { return [io.stdin()] }
@@ -29,8 +30,10 @@ fn open_feeds(named: [cli.FileOrDash]) -> List<io.Reader> {
 fn main() -> u8 {
   options = cli.read<Options>("downlink") catch e { return cli.report(e) }
   var feeds = open_feeds(options.feeds) catch e { return io.report(2, "downlink: {e}") }
-  with Desk = desk.State.new(Station.new()) {
-    problems = running.run(edit feeds) catch e { return io.report(3, "downlink: {e}") }
+  store = Storage.open(options.folder.path()) catch e { return io.report(2, "downlink: {e}") }
+  station = store.load() catch e { return io.report(2, "downlink: {e}") }
+  with Desk = desk.State.new(station) {
+    problems = running.run(edit feeds, store) catch e { return io.report(3, "downlink: {e}") }
     if problems == 0 { 0 } else { 1 }
   }
 }

@@ -1,6 +1,9 @@
 // These tests run the real main on a simulated machine.
 import tasks
-import server/scenarios { CommandResult, becomes_true, run_command, start_command, write_file }
+import server/scenarios {
+  CommandResult, becomes_true, check_all_or_nothing, read_file, run_command, start_command,
+  write_file,
+}
 
 const setup = "queue camera 2 40MB\nqueue radar 1 30MB\nadd camera a 60MB\nadd radar b 50MB\n"
 
@@ -15,7 +18,7 @@ fn answers(output: Str) -> Text {
 
 test "it runs until the last pass has ended, and reports each one" with scenarios {
   with_tool(() => {
-    result = run_command("", input: "{setup}pass two 20MB +20s 5s\npass one 100MB +2s 8s\n")
+    result = run_command("state", input: "{setup}pass two 20MB +20s 5s\npass one 100MB +2s 8s\n")
     expect result.exit_code == 0
     expect answers(result.stdout) == """
       report one: sent 100MB of 100MB
@@ -34,7 +37,7 @@ test "it runs until the last pass has ended, and reports each one" with scenario
 test "a feed that stays open can add to a pass that's under way, and change it" with scenarios {
   with_tool(() => {
     write_file("operators", "{setup}pass one 100MB now 10s\n")
-    process = start_command("- operators")
+    process = start_command("state - operators")
     _ = tasks.sleep(5s)
     process.type_text("queue flare 9 50MB\nadd flare c 15MB\ncapacity one 85MB\n")
     expect becomes_true(10s, () => process.stdout().contains("report one"))
@@ -56,7 +59,7 @@ test "of several feeds that add the same products at once, one succeeds with eac
   with_tool(() => {
     adds = List.filled_by(20, number => "add camera {number} 1MB\n").join("")
     for name in ["x", "y", "z"] { write_file(name, "queue camera 1 1MB\n{adds}") }
-    result = run_command("x y z")
+    result = run_command("state x y z")
     expect result.exit_code == 1 and result.stderr.count("that product was added before") == 40
     for number in 0..20 { expect result.stdout.count("ok add camera {number}:") == 1 }
   })
@@ -65,7 +68,7 @@ test "of several feeds that add the same products at once, one succeeds with eac
 test "a bad line is reported, and the rest still run" with scenarios {
   with_tool(() => {
     write_file("feed", "# Radar\nadd radar a 1MB\n\nqueue radar 1 5\nguarantee 2")
-    expect run_command("feed") == CommandResult {
+    expect run_command("state feed") == CommandResult {
       exit_code: 1,
       stdout: "ok guarantee 2\n",
       stderr: """
@@ -79,17 +82,103 @@ test "a bad line is reported, and the rest still run" with scenarios {
 
 test "nothing runs if a feed can't be opened" with scenarios {
   with_tool(() => {
-    expect run_command("setup x")
+    expect run_command("state setup x")
       == CommandResult { exit_code: 2, stderr: "downlink: \"x\": no such file or folder\n" }
-    expect run_command("- -").exit_code == 2
+    expect run_command("state - -").exit_code == 2
   })
 }
 
 test "it stops if its output is lost" with scenarios {
   with_tool(() => {
-    process = start_command("")
+    process = start_command("state")
     process.close_output()
     process.type_text("pass one 1MB +1h 1m\n")
     expect process.wait_for_exit(1m) == 3
+  })
+}
+
+test "the next run has the same queues, products, carryovers and reports" with scenarios {
+  with_tool(() => {
+    questions = "status\nlist camera\nreport one\n"
+    first = run_command("state", input: "{setup}guarantee 2\npass one 50MB now 0s\n{questions}")
+    second = run_command("state", input: questions)
+    expect second.stdout.contains("guarantee 2") and first.stdout.ends_with(second.stdout)
+    expect run_command("state setup").stderr.count("that product was added before") == 2
+  })
+}
+
+test "after a kill, a pass carries on if there's time, or else is cut short" with scenarios {
+  with_tool(() => {
+    passes = "pass one 100MB now 10s\npass two 100MB +20s 5s\n"
+    process = start_command("state")
+    process.type_text("{setup}{passes}")
+    _ = tasks.sleep(5500ms)
+    process.signal(:kill)
+    pause = each(1s, 30s)
+    _ = tasks.sleep(pause)
+    reports =
+      run_command("state").stdout.lines().filter(line => line.starts_with("report")).join("\n")
+    if pause == 1s {
+      expect reports == "report one: sent 100MB of 100MB\nreport two: sent 10MB of 100MB"
+    } else {
+      expect reports
+        == "report one: cut short, sent 50MB of 100MB\nreport two: missed, sent 0B of 100MB"
+    }
+  })
+}
+
+test "whatever fails during a save, the state is the old one or the new one" with scenarios {
+  with_tool(() => {
+    expect run_command("state setup").exit_code == 0
+    write_file("change", "pass one 70MB now 0s\n")
+    write_file("ask", "list camera\nlist radar\n")
+    check_all_or_nothing("state change", reads: ["state ask"])
+  })
+}
+
+test "what was confirmed or reported outlasts a power cut" (milliseconds: u8) with scenarios {
+  with_tool(() => {
+    process = start_command("state")
+    process.type_text("queue camera 1 1MB\n")
+    for number in 0..=Int(milliseconds) / 8 {
+      process.type_text("add camera {number} 3MB\npass {number} 2MB now 0s\n")
+      _ = tasks.sleep(7ms)
+    }
+
+    scenarios.power_loss()
+    before = process.stdout()
+    after = run_command("state", input: "pass last 1GB now 0s\n").stdout
+    reprinted = run_command("state", input: List.filled_by(32, n => "report {n}\n").join("")).stdout
+    for number in 0..32 {
+      line = "downlinked {number}\n"
+      expect before.count(line) <= reprinted.count(line)
+      times = reprinted.count(line) + after.count(line)
+      expect if before.contains("ok add camera {number}:") { times == 1 } else { times <= 1 }
+    }
+  })
+}
+
+test "nothing is confirmed if it can't be saved" with scenarios {
+  with_tool(() => {
+    expect run_command("state setup").exit_code == 0
+    scenarios.set_disk_fault(:full)
+    result = run_command("state", input: "add camera c 1MB\n")
+    expect result.exit_code == 3 and result.stdout == ""
+  })
+}
+
+test "a second run can't use the same folder" with scenarios {
+  with_tool(() => {
+    _ = start_command("state")
+    _ = tasks.sleep(1s)
+    expect run_command("state setup")
+      == CommandResult { exit_code: 2, stderr: "downlink: another downlink is using state\n" }
+  })
+}
+
+test "a damaged state is left as it is" with scenarios {
+  with_tool(() => {
+    write_file("state/station", "nonsense")
+    expect run_command("state setup").exit_code == 2 and read_file("state/station") == "nonsense"
   })
 }

@@ -1,6 +1,7 @@
 // One instrument's queue. Its products lie end to end in one stream of bytes, and all that's kept
 // of their sending is a position in that stream, which only moves forward. So no byte can be
 // skipped or sent twice.
+import bytes { Bytes }
 import ./sizes { Amount, ByteCount }
 
 pub type Queue {
@@ -25,6 +26,8 @@ pub type Queue {
   claim every i in 0..@ends.size {
     (i < @reported_products) == (@ends.value_at(i) <= @reported_bytes)
   }
+
+pub Queue is Bytes
 
 // What a queue sent in one pass, and how it stood afterward.
 pub data Summary {

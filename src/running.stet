@@ -4,6 +4,7 @@ import tasks
 import ./commands
 import ./desk { Desk, Notice }
 import ./replies
+import ./storage { Storage }
 
 // The transmitter looks at the clock this often, in case it has been set.
 const clock_check = 10s
@@ -11,8 +12,13 @@ const clock_check = 10s
 // The feeds wait while this many notices are unpublished, so that a slow reader can't fill memory.
 const max_notices = 100_000
 
+// After a save, the publisher rests for as long as that took, and at least this long, so that many
+// changes share the next one.
+const min_rest = 10ms
+
 // Runs until the feeds have ended and no pass is left. Returns the number of problems with feeds.
-pub fn run(edit feeds: [io.Reader]) -> Int {
+pub fn run(edit feeds: [io.Reader], storage: Storage) -> Int {
+  desk.abandon_passes_before(Clock.now())
   (_, _, problems) = tasks.all(
     () => {
       tasks.each(edit feeds, (_, feed) => read_feed(edit feed))
@@ -22,7 +28,7 @@ pub fn run(edit feeds: [io.Reader]) -> Int {
       transmit()
       Desk.enter(:finished)
     },
-    publish,
+    () => publish(storage),
   )
   problems
 }
@@ -63,16 +69,18 @@ fn transmit() {
   }
 }
 
-fn publish() -> Int {
+// Saves the changes, and only then shows their notices, so that a crash can't undo what was shown.
+fn publish(storage: Storage) -> Int {
   var problems = 0
-  while desk.changed.wait_until(
-    forever,
-    () => Desk.count_notices() > 0 or Desk.stage() == :finished,
-  ) {
-    notices = Desk.take_notices()
-    if notices.is_empty() { break }
-    problems += notices.count(notice => notice is :problem(_))
-    show(notices)
+  while desk.changed.wait_until(forever, () => Desk.has_batch() or Desk.stage() == :finished) {
+    if not Desk.has_batch() { break }
+    began = Clock.monotonic()
+    batch = Desk.take_batch()
+    if batch.to_save is some(encoded) { storage.save(encoded) }
+    rest = max(Clock.monotonic() - began, min_rest)
+    problems += batch.notices.count(notice => notice is :problem(_))
+    show(batch.notices)
+    _ = desk.changed.wait_until(rest, () => Desk.stage() == :finished)
   }
 
   problems

@@ -1,4 +1,5 @@
 // All the queues and passes. It uses no ports, so the time is passed in.
+import bytes { Bytes }
 import ./allocation { Guarantee }
 import ./passes { Outcome, Pass, Report }
 import ./queues { Queue }
@@ -26,6 +27,8 @@ pub type Station {
     (old @queues).size <= @queues.size
       and every i in 0..(old @queues).size { follows((old @queues)[i], @queues[i]) }
   }
+
+pub Station is Bytes { is_saved = true }
 
 // What no change may do to a queue: drop or resize a product, go back over bytes that were sent,
 // or forget the passes that it has missed without giving it any bytes.

@@ -18,7 +18,7 @@ expect_text() {
   grep -qF -- "$2" "$1" || { echo "expected '$2' in $1, but got: $(cat "$1")"; exit 1; }
 }
 
-expect_exit 2 "$PROGRAM" missing
+expect_exit 2 "$PROGRAM" state missing
 expect_text err 'no such file or folder'
 
 expect_exit 0 "$PROGRAM" --help
@@ -33,7 +33,7 @@ printf 'queue camera 1 1MB\nadd camera a 1MB\npass one 5MB now 1s\n' > operators
   until grep -q 'report one' out || [ $((tries += 1)) -gt 300 ]; do sleep 0.1; done
   printf 'add camera b 2MB\npass two 5MB now 0s\n' > team
 } &
-expect_exit 0 "$PROGRAM" team operators
+expect_exit 0 "$PROGRAM" state team operators
 wait
 grep -v '^ok' out > reports
 diff - reports <<'END'
