@@ -10,7 +10,7 @@ pub type Guarantee = Int where 1 <= it
 const rescue_divisor = 10
 
 // Whether the next pass to begin has to give this queue some bytes.
-pub fn is_near_starvation(queue: Queue, guarantee: Guarantee) -> Bool {
+pub fn would_starve(queue: Queue, guarantee: Guarantee) -> Bool {
   queue.held() > 0 and queue.passes_missed >= guarantee - 1
 }
 
@@ -20,17 +20,17 @@ pub fn rescue(queues: [Queue], capacity: Amount, guarantee: Guarantee) -> List<B
   claim result.size == queues.size and result.sum() <= capacity
   claim every i in 0..queues.size {
     result[i] <= min(queues[i].held(), queues[i].share)
-      and (result[i] > 0) == is_near_starvation(queues[i], guarantee)
+      and (result[i] > 0) == would_starve(queues[i], guarantee)
   }
 
-  starving = queues.count(queue => is_near_starvation(queue, guarantee))
+  starving = queues.count(queue => would_starve(queue, guarantee))
   slice = max(capacity / rescue_divisor / max(starving, 1), 1)
   prove slice * starving <= capacity
   var grants = List<ByteCount>()
   for i, queue in queues {
-    invariant grants.sum() <= slice * queues[..i].count(each => is_near_starvation(each, guarantee))
+    invariant grants.sum() <= slice * queues[..i].count(each => would_starve(each, guarantee))
 
-    is_due = is_near_starvation(queue, guarantee)
+    is_due = would_starve(queue, guarantee)
     grants.push(if is_due { min(slice, min(queue.held(), queue.share)) } else { 0 })
   }
 

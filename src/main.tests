@@ -182,3 +182,26 @@ test "a damaged state is left as it is" with scenarios {
     expect run_command("state setup").exit_code == 2 and read_file("state/station") == "nonsense"
   })
 }
+
+test "the log has each pass's allocations and carryovers, and warns of starvation" with scenarios {
+  with_tool(() => {
+    queues = "guarantee 2\nqueue high 2 100B\nqueue low 1 50B\nadd high a 1kB\nadd low b 1kB\n"
+    result = run_command("state", input: "{queues}pass one 100B now 0s\npass two 100B now 0s\n")
+    expect result.stderr == """
+      info: pass began pass="one" capacity=100
+      info: planned pass="one" queue="high" bytes=100
+      info: planned pass="one" queue="low" bytes=0
+      info: pass ended pass="one" outcome="complete" capacity=100 sent=100
+      info: allocated pass="one" queue="high" bytes=100 carryover=0 held=900
+      info: allocated pass="one" queue="low" bytes=0 carryover=50 held=1000
+      warn: near starvation pass="one" queue="low" passes_missed=1
+      info: pass began pass="two" capacity=100
+      info: planned pass="two" queue="high" bytes=90
+      info: planned pass="two" queue="low" bytes=10
+      info: pass ended pass="two" outcome="complete" capacity=100 sent=100
+      info: allocated pass="two" queue="high" bytes=90 carryover=10 held=810
+      info: allocated pass="two" queue="low" bytes=10 carryover=90 held=990
+
+      """
+  })
+}

@@ -1,4 +1,5 @@
 // A contact with a ground station, and the pace at which its capacity is used.
+import ./allocation { Guarantee }
 import ./queues { Summary }
 import ./sizes { Amount, ByteCount }
 
@@ -24,4 +25,11 @@ pub fn Pass.allowance(self, room: ByteCount, last_step: Moment, now: Moment) -> 
 // A pass is cut short or missed if the program wasn't running at its end, or at all.
 pub type Outcome = complete | cut_short | missed
 
-pub data Report { pass: Pass, outcome: Outcome, queues: List<Summary> }
+pub data Report { pass: Pass, outcome: Outcome, guarantee: Guarantee, queues: List<Summary> }
+
+pub fn Report.sent(self) -> Int { @queues.sum(summary => summary.sent) }
+
+// Whether that queue was passed over, and has now gone without for as long as it may.
+pub fn Report.is_near_starvation(self, summary: Summary) -> Bool {
+  summary.passes_missed >= max(@guarantee - 1, 1)
+}

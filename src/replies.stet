@@ -125,8 +125,7 @@ fn describe_products(queue: Queue) -> Text {
 }
 
 pub fn describe_report(report: Report) -> Text {
-  total = report.queues.sum(summary => summary.sent)
-  usage = "sent {format(total)} of {format(report.pass.capacity)}"
+  usage = "sent {format(report.sent())} of {format(report.pass.capacity)}"
   var text = match report.outcome {
     :complete => "report {report.pass.name}: {usage}\n"
     :cut_short => "report {report.pass.name}: cut short, {usage}\n"

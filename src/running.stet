@@ -3,6 +3,7 @@ import io
 import tasks
 import ./commands
 import ./desk { Desk, Notice }
+import ./pass_log
 import ./replies
 import ./storage { Storage }
 
@@ -92,8 +93,11 @@ fn show(notices: [Notice]) {
     match notice {
       :reply(text) => output.add(text)
       :problem(message) => io.print_error("downlink: {message}")
-      :began(_) => {}
-      :ended(report) => output.add(replies.describe_report(report))
+      :began(plan) => pass_log.began(plan)
+      :ended(report) => {
+        pass_log.ended(report)
+        output.add(replies.describe_report(report))
+      }
     }
   }
 

@@ -184,7 +184,7 @@ pub fn Station.abandon_ended(edit self, time: Moment) -> Report? {
   }
 
   if (try @upcoming.first()).end >= time { return none }
-  report = Report { pass: @upcoming.remove(0), outcome: :missed, queues: [] }
+  report = Report { pass: @upcoming.remove(0), outcome: :missed, guarantee: @guarantee, queues: [] }
   @reports[report.pass.name] = report
   report
 }
@@ -261,7 +261,7 @@ fn Station.end_pass(edit self, outcome: Outcome) -> Report {
   pass = @current.take() else panic("a pass is under way")
   var summaries = List<queues.Summary>()
   for edit queue in @queues { summaries.push(queue.end_pass()) }
-  report = Report { pass, outcome, queues: summaries }
+  report = Report { pass, outcome, guarantee: @guarantee, queues: summaries }
   @reports[pass.name] = report
   report
 }
