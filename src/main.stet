@@ -3,9 +3,13 @@
 // Reads commands from all the feeds at once, and runs each pass when its time comes.
 import cli
 import io
+import sockets
 import ./desk { Desk }
 import ./running
 import ./storage { Storage }
+
+// How long the last save and the last output may take, after a signal.
+const grace = 10s
 
 // Shares each ground-station pass among instrument queues. Each FEED has a command on each line:
 //   queue NAME PRIORITY SHARE          add or change a queue. Larger priorities go first
@@ -27,8 +31,7 @@ fn open_feeds(named: [cli.FileOrDash]) -> List<io.Reader> {
   named.map(feed => io.reader_or_stdin(feed.path()))
 }
 
-fn main() -> u8 {
-  options = cli.read<Options>("downlink") catch e { return cli.report(e) }
+fn run(options: Options) -> u8 {
   var feeds = open_feeds(options.feeds) catch e { return io.report(2, "downlink: {e}") }
   store = Storage.open(options.folder.path()) catch e { return io.report(2, "downlink: {e}") }
   station = store.load() catch e { return io.report(2, "downlink: {e}") }
@@ -36,4 +39,11 @@ fn main() -> u8 {
     problems = running.run(edit feeds, store) catch e { return io.report(3, "downlink: {e}") }
     if problems == 0 { 0 } else { 1 }
   }
+}
+
+fn main() -> u8 {
+  options = cli.read<Options>("downlink") catch e { return cli.report(e) }
+  (exit_code, received) = sockets.until_signal([:int, :term, :hup], grace, () => run(options))
+  if received is some(signal) { Signals.exit_with_signal(signal) }
+  exit_code
 }

@@ -205,3 +205,17 @@ test "the log has each pass's allocations and carryovers, and warns of starvatio
       """
   })
 }
+
+test "a signal stops it once all that it has read is saved and confirmed" with scenarios {
+  with_tool(() => {
+    process = start_command("state")
+    process.type_text("{setup}pass one 100MB +1h 1m\n")
+    expect becomes_true(1s, () => process.stdout().contains("ok pass one"))
+    process.type_text("add camera c 1MB\n")
+    _ = tasks.sleep(5ms)
+    process.signal(:term)
+    expect process.wait_for_exit(1s) == 143 and process.stdout().ends_with("ok add camera c: 1MB\n")
+    expect answers(run_command("state", input: "cancel one\nlist camera\n").stdout)
+      == "list camera: holds 61MB in 2 products\n  a: 60MB\n  c: 1MB\n"
+  })
+}

@@ -17,21 +17,23 @@ const max_notices = 100_000
 // changes share the next one.
 const min_rest = 10ms
 
-// Runs until the feeds have ended and no pass is left. Returns the number of problems with feeds.
+// Runs until the feeds have ended and no pass is left, or until it's canceled. Either way, all that
+// was done is then saved and shown. Returns the number of problems with feeds.
 pub fn run(edit feeds: [io.Reader], storage: Storage) -> Int {
   desk.abandon_passes_before(Clock.now())
-  (_, _, problems) = tasks.all(
+  (_, problems) = tasks.all(
     () => {
-      tasks.each(edit feeds, (_, feed) => read_feed(edit feed))
-      Desk.enter(:feeds_ended)
-    },
-    () => {
-      transmit()
+      _ = tasks.all(() => read_feeds(edit feeds), transmit)
       Desk.enter(:finished)
     },
-    () => publish(storage),
+    () => tasks.uncanceled(forever, () => publish(storage)),
   )
   problems
+}
+
+fn read_feeds(edit feeds: [io.Reader]) {
+  tasks.each(edit feeds, (_, feed) => read_feed(edit feed))
+  Desk.enter(:feeds_ended)
 }
 
 fn read_feed(edit feed: io.Reader) {
