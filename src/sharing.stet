@@ -80,15 +80,32 @@ fn in_proportion(wants: [ByteCount], room: ByteCount) -> List<ByteCount> {
 
   if total <= room { return copy wants }
 
-  // Each part's fraction of a byte is passed on to the next, so that rounding loses nothing.
-  var parts = List<ByteCount>(), remainder: i128 = 0
+  var parts = List<ByteCount>(), fractions = List<i128>()
   for i, want in wants {
-    invariant 0 <= remainder < total and parts.sum() * total + remainder == room * wants[..i].sum()
-    invariant parts.size == i and every j in 0..i { parts[j] <= wants[j] }
+    invariant parts.size == i and fractions.size == i
+    invariant parts.sum() * total + fractions.sum() == room * wants[..i].sum()
+    invariant every j in 0..i {
+      0 <= fractions[j] < total and parts[j] + min(fractions[j], 1) <= wants[j]
+    }
 
-    scaled = i128(room) * want + remainder
-    parts.push(Int(scaled / total))
-    remainder = scaled % total
+    parts.push(Int(i128(room) * want / total))
+    fractions.push(i128(room) * want % total)
+  }
+
+  // The bytes that rounding left over go to the largest fractions. A pass is divided a part at a
+  // time, and this keeps equal queues from drifting apart.
+  var left = room - parts.sum()
+  while left > 0 {
+    invariant parts.size == wants.size and fractions.size == wants.size
+    invariant left >= 0 and parts.sum() + left == room and fractions.sum() >= left * total
+    invariant every j in 0..wants.size {
+      0 <= fractions[j] < total and parts[j] + min(fractions[j], 1) <= wants[j]
+    }
+
+    largest = fractions.find_max_by(fraction => fraction) else panic("there are wants")
+    parts[largest] += 1
+    fractions[largest] = 0
+    left -= 1
   }
 
   parts

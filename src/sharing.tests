@@ -15,7 +15,7 @@ test "equal priorities get the same fraction of their demands" {
   expect divide(70, [(1, 100), (2, 10), (1, 200)]) == [20, 10, 40]
 }
 
-test "rounding loses no byte" { expect divide(10, [(1, 7), (1, 7), (1, 7)]) == [3, 3, 4] }
+test "rounding loses no byte" { expect divide(10, [(1, 7), (1, 7), (1, 7)]) == [4, 3, 3] }
 
 test "the largest demands don't overflow" {
   demands = List<(Int, ByteCount)>.filled(100, (0, sizes.max_bytes))

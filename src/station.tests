@@ -274,3 +274,16 @@ test "the reports never show a broken promise" (
     }
   }
 }
+
+test "equal queues end a long pass equal, so that neither has a product a byte short" {
+  var station = Station.new()
+  count = each(2, 3, 7)
+  for i in 0..count {
+    station.set_queue("{i}", 1, 1_000_000)
+    station.add_product("{i}", "large", 900_000_000)
+  }
+
+  station.add_pass(pass("p", count * 50_000_000, 0, 487))
+  for second in 0..487 { station.run_until(second) }
+  expect station.finish_by(487) == List.filled(count, 50_000_000)
+}
