@@ -68,6 +68,8 @@ fn State.mark_unsaved(edit self) {
 
 fn State.plan(self) -> Plan? { @station.plan() }
 fn State.next_step(self) -> Moment? { @station.next_step() }
+
+// For tests, which look at the whole station.
 fn State.station_copy(self) -> Station { @station }
 
 fn State.post(edit self, take notice: Notice) {

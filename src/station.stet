@@ -171,7 +171,7 @@ pub fn Station.advance(edit self, now: Moment) -> Event? {
   if now < (try @next_step()) { return none }
   pass = copy @current else return :began(@begin_pass())
   before = @room()
-  @transmit(pass.allowance(before, min(@last_step, now), now))
+  @transmit(pass.allowance(before, @last_step, now))
   @last_step = now
   if now >= pass.end { :ended(@end_pass(:complete)) } else { :sent(before - @room()) }
 }
@@ -258,10 +258,23 @@ fn Station.end_pass(edit self, outcome: Outcome) -> Report {
   claim result.pass == old @current and @current is none
   claim result.queues.sum(summary => summary.sent) <= result.pass.capacity
 
+  // The report lists just the products that this pass finished, and counts all that are left.
+  claim result.queues.size == @queues.size
+  claim every i in 0..@queues.size { is_summary_of(result.queues[i], old @queues[i], @queues[i]) }
+
   pass = @current.take() else panic("a pass is under way")
   var summaries = List<queues.Summary>()
   for edit queue in @queues { summaries.push(queue.end_pass()) }
   report = Report { pass, outcome, guarantee: @guarantee, queues: summaries }
   @reports[pass.name] = report
   report
+}
+
+spec fn is_summary_of(summary: queues.Summary, before: Queue, after: Queue) -> Bool {
+  summary.sent == before.sent - before.reported_bytes
+    and after.reported_bytes == after.sent
+    and summary.held == after.added - after.sent
+    and before.reported_products <= after.reported_products
+    and summary.downlinked == after.ends.keys()[before.reported_products..after.reported_products]
+    and summary.products_held == after.ends.size - after.reported_products
 }
