@@ -97,13 +97,11 @@ fn State.enter(edit self, stage: Stage) {
 
 // Carries out a command as of `now`. The passes are brought up to that time first, so the result
 // doesn't depend on whether the transmitter's task has had its turn yet.
-pub fn submit(command: Command, now: Moment) -> ignorable Text {
+pub fn submit(command: Command, now: Moment) {
   atomic Desk {
     run_due_steps(now)
-    reply = Desk.carry_out(command)
-    Desk.post(:reply(reply))
+    Desk.post(:reply(Desk.carry_out(command)))
     run_due_steps(now)
-    reply
   }
 }
 

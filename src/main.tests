@@ -206,7 +206,7 @@ test "the log has each pass's allocations and carryovers, and warns of starvatio
   })
 }
 
-test "a signal stops it once all that it has read is saved and confirmed" with scenarios {
+test "a signal stops it once all that it has done is saved and confirmed" with scenarios {
   with_tool(() => {
     process = start_command("state")
     process.type_text("{setup}pass one 100MB +1h 1m\n")
