@@ -22,3 +22,30 @@
 4. Every product is downlinked exactly once or is still waiting. None is lost or sent twice.
 5. Higher priorities go first, and no room is wasted while data is waiting.
 6. What the program has confirmed or reported still stands after a crash.
+
+## Other rules
+- Queues of equal priority that don't all fit get the same fraction of what they're owed, or of what
+  else they hold. Rounding can leave a report a few bytes away from the plan.
+- Bytes from a pass's spare room aren't a debt: a queue that sent more than it was owed just has no
+  carryover. A starving queue's first slice counts against its share.
+- A new share or priority applies at once. A smaller share cuts the carryover to twice itself. A queue
+  that's added during a pass has its whole share of that pass.
+- A pass counts toward a queue's guarantee only if the queue held data as it began. If the guarantee
+  is lowered below what a queue has already waited, the next pass serves it.
+- A queue is logged as near starvation when it was passed over and the next pass has to serve it.
+- A queue sends its products in the order that they were added. A product's name can be used only once
+  in its queue, even after it's downlinked, so it's safe to send an unconfirmed `add` again.
+- Passes can't overlap or share a name, and one that's already over can't be added. A pass of `0s`
+  runs whole, before the feed's next line if it starts `now`.
+- A pass's capacity is a budget and not a rate: room that goes unused early is still there later. It
+  can't be cut below what the pass has already sent.
+- If a pass ends while the program is stopped, or over a minute before the program notices, it sends
+  no more, and is reported as cut short or as missed. A missed pass earns no carryover, and doesn't
+  count toward the guarantee.
+- A size is from 1B to 1000000TB, which is also the most that one queue can ever take.
+- Lines from one feed are carried out in order, and lines from different feeds in no set order. A named
+  pipe's feed ends when its last writer closes it.
+- A change is saved before it's confirmed or reported. A crash can lose the printing of a report, but
+  `report PASS` prints it again. Only one run can use a folder at a time.
+- Product names and reports are kept forever, and each save writes them all: about 35 MB for a million
+  downlinked products.
