@@ -14,7 +14,8 @@ printf 'pass a 50GB now 0.2s\npass b 50GB +0.3s 1.5s\n' > operators
 : > first
 "$PROGRAM" state operators team1 team2 team3 team4 > first 2> log &
 tries=0
-until grep -q '^report a' first || [ $((tries += 1)) -gt 600 ]; do sleep 0.1; done
+until { grep -q '^ok pass b' first && grep -q '^report a' first; } ||
+  [ $((tries += 1)) -gt 600 ]; do sleep 0.1; done
 kill -KILL $! 2> /dev/null || true
 wait
 
