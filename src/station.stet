@@ -273,6 +273,9 @@ fn Station.end_pass(edit self, outcome: Outcome) -> Report {
 spec fn is_summary_of(summary: queues.Summary, before: Queue, after: Queue) -> Bool {
   summary.sent == before.sent - before.reported_bytes
     and after.reported_bytes == after.sent
+    and after.carryover
+      == min(max(before.carryover + before.share - summary.sent, 0), 2 * after.share)
+    and summary.carryover == after.carryover
     and summary.held == after.added - after.sent
     and before.reported_products <= after.reported_products
     and summary.downlinked == after.ends.keys()[before.reported_products..after.reported_products]
