@@ -25,7 +25,10 @@ pub fn rescue(queues: [Queue], capacity: Amount, guarantee: Guarantee) -> List<B
 
   starving = queues.count(queue => would_starve(queue, guarantee))
   slice = max(capacity / rescue_divisor / max(starving, 1), 1)
+
+  // Either the slices add up to a tenth at most, or each is one byte and the pass has one for each.
   prove slice * starving <= capacity
+
   var grants = List<ByteCount>()
   for i, queue in queues {
     invariant grants.sum() <= slice * queues[..i].count(each => would_starve(each, guarantee))

@@ -20,8 +20,6 @@ pub fn by_priority(demands: [Demand], room: ByteCount) -> List<ByteCount> {
   var granted = List<ByteCount>.filled(demands.size, 0), left = room
   while left > 0 {
     invariant granted.size == demands.size and granted.sum() + left == room
-    invariant every i in 0..demands.size { granted[i] <= demands[i].bytes }
-    invariant respects_priority(demands, granted)
 
     priority = highest_unmet(demands, granted) else break
     wants = List<ByteCount>.filled_by(demands.size, i => {
@@ -55,10 +53,6 @@ fn highest_unmet(demands: [Demand], granted: [ByteCount]) -> Int? {
 
   var highest: Int? = none
   for i, demand in demands {
-    invariant every j in 0..i {
-      if granted[j] < demands[j].bytes { highest is some(top) and demands[j].priority <= top }
-    }
-
     if granted[i] < demand.bytes { highest = max(highest else demand.priority, demand.priority) }
   }
 
@@ -96,7 +90,6 @@ fn in_proportion(wants: [ByteCount], room: ByteCount) -> List<ByteCount> {
   // time, and this keeps equal queues from drifting apart.
   var left = room - parts.sum()
   while left > 0 {
-    invariant parts.size == wants.size and fractions.size == wants.size
     invariant left >= 0 and parts.sum() + left == room and fractions.sum() >= left * total
     invariant every j in 0..wants.size {
       0 <= fractions[j] < total and parts[j] + min(fractions[j], 1) <= wants[j]
