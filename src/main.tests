@@ -1,8 +1,9 @@
 // These tests run the real main on a simulated machine.
+import codec
 import tasks
 import server/scenarios {
-  CommandResult, becomes_true, check_all_or_nothing, read_file, run_command, start_command,
-  write_file,
+  CommandResult, becomes_true, check_all_or_nothing, read_file, read_file_bytes, run_command,
+  start_command, write_file,
 }
 
 const setup = "queue camera 2 40MB\nqueue radar 1 30MB\nadd camera a 60MB\nadd radar b 50MB\n"
@@ -180,6 +181,49 @@ test "a damaged state is left as it is" with scenarios {
   with_tool(() => {
     write_file("state/station", "nonsense")
     expect run_command("state setup").exit_code == 2 and read_file("state/station") == "nonsense"
+  })
+}
+
+test "a state with a bit flipped in any byte, or cut off anywhere, is refused" with scenarios {
+  with_tool(() => {
+    expect run_command("state", input: "{setup}pass one 100MB now 0s\n").exit_code == 0
+    good = read_file_bytes("state/station") else panic("it was saved")
+    refusal = CommandResult { exit_code: 2, stderr: "downlink: \"state/station\" is damaged\n" }
+    for at in 0..good.size {
+      var flipped = copy good
+      flipped[at] ^= 1
+      for damaged in [flipped, copy good[..at]] {
+        write_file("state/station", damaged)
+        expect run_command("state", input: "list radar\nreport one\n") == refusal
+      }
+    }
+  })
+}
+
+// Saved before there were checksums: `setup`, a whole pass, and the first second of a long one.
+const old_state = """
+  860d13f428bf62bea0fbd236d8601e24099f727a640684241fdf30f46191a51eb36248a3c067064374776f1eb3c28f72
+  7a64061b80f0fa02a20a8f0bd813d32fdf30f155c35ded77859130b41ecd1b008793036241611b00879303004663616d
+  6572611b005a62021b008793030200011b008793031b005a62026241621b80f0fa02004572616461721b80c3c9011b80
+  f0fa020100001b0d5a620262436f6e658462080881bea036d884241fdf30f46191a51ea9c28f727a6406436f6e651ea9
+  c28f727a64061b00e1f505c048b8a207d32f674cc47985910fa01ecd39e8004663616d6572610000001b008793036141
+  610045726164617201001a8096981b005a6202600404
+  """
+
+test "a state that was saved with no checksum still loads, and then gets one" with scenarios {
+  with_tool(() => {
+    write_file("state/station", codec.from_hex(old_state.replace("\n", "")) else panic("it's hex"))
+    expect run_command("state", input: "report one\n").stdout == """
+      report two: cut short, sent 13B of 50MB
+        camera: sent 0B, holds nothing, carryover 40MB
+        radar: sent 13B, holds 9.999987MB in 1 product, carryover 29.999987MB
+      report one: sent 100MB of 100MB
+        camera: sent 60MB, holds nothing, carryover 0B
+          downlinked a
+        radar: sent 40MB, holds 10MB in 1 product, carryover 0B
+
+      """
+    expect read_file_bytes("state/station") is some(saved) and saved.starts_with("downlink")
   })
 }
 

@@ -2,6 +2,7 @@
 import bytes
 import error
 import io
+import ./checksum
 import ./station { Station }
 
 pub type Storage { file: Path, _lock: io.Lock }
@@ -18,8 +19,10 @@ pub fn Storage.open(folder: Path) -> Storage {
 
 pub fn Storage.load(self) -> Station {
   saved = io.read(@file) catch io.Error { reason: :missing, .. } { return Station.new() }
-  bytes.try_decode<Station>(saved) else fail error.other("{@file.display()} is damaged")
+  decode(saved) else fail error.other("{@file.display()} is damaged")
 }
 
+fn decode(saved: [u8]) -> Station? { bytes.try_decode<Station>(try checksum.verify(saved)) }
+
 // `encoded` is what `bytes.encode` made of a Station.
-pub fn Storage.save(self, encoded: [u8]) { io.save(@file, encoded) }
+pub fn Storage.save(self, encoded: [u8]) { io.save(@file, checksum.add(encoded)) }
