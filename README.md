@@ -57,8 +57,8 @@ if a line was refused or a feed broke off, 2 if it couldn't start, and 3 if it c
 2. Each queue gets its fair share plus its carryover, highest priority first.
 3. Any room left goes to what the queues still hold, highest priority first.
 
-A pass sends a part each second, and each part is decided afresh. Afterward, each queue carries
-forward what it didn't use, up to twice its share.
+A pass sends a part of its plan each second, and is planned afresh whenever a queue or its capacity
+changes. Afterward, each queue carries forward what it didn't use, up to twice its share.
 
 ## What's proved
 For every input, in calls that return:

@@ -43,26 +43,72 @@ pub fn rescue(queues: [Queue], capacity: Amount, guarantee: Guarantee) -> List<B
 // Divides `room` in two rounds, each by priority: first what the queues are owed by their fair
 // shares and carryovers, and then whatever else they hold.
 pub fn allocate(queues: [Queue], room: ByteCount) -> List<ByteCount> {
+  claim is_allocation(queues, room, result)
+
+  allocate_within(queues, queues.map(queue => queue.held()), room)
+}
+
+// Divides the next `bytes` of `room` in the same way, but gives no queue more than is `planned` for
+// it. So however each part is rounded, the parts add up to the plan.
+pub fn next_part(
+  queues: [Queue],
+  planned: [ByteCount],
+  room: ByteCount,
+  bytes: ByteCount,
+) -> List<ByteCount> {
+  proved require bytes <= room and is_allocation(queues, room, planned)
+  claim is_allocation(queues, bytes, result)
+  claim every i in 0..queues.size { result[i] <= planned[i] }
+  claim if bytes == room { result == planned }
+
+  allocate_within(queues, planned, bytes)
+}
+
+fn allocate_within(queues: [Queue], limits: [ByteCount], room: ByteCount) -> List<ByteCount> {
+  require limits.size == queues.size
   claim result.size == queues.size and result.sum() <= room
-  claim every i in 0..queues.size { result[i] <= queues[i].held() }
-
-  // Room is left over only if every queue is emptied.
-  claim if result.sum() < room {
-    every i in 0..queues.size { result[i] == queues[i].held() }
-  }
-
+  claim every i in 0..queues.size { result[i] <= limits[i] }
+  claim if result.sum() < room { result == limits }
   claim every i in 0..queues.size {
     every other in 0..queues.size {
-      is_fair_to(queues[i], result[i], queues[other], result[other])
+      result[i] == limits[i] or is_fair_to(queues[i], result[i], queues[other], result[other])
     }
   }
 
-  owed = queues.map(queue => Demand { priority: queue.priority, bytes: queue.owed() })
+  owed = List.filled_by(queues.size, i => {
+    Demand { priority: queues[i].priority, bytes: min(queues[i].owed(), limits[i]) }
+  })
+
   fair = sharing.by_priority(owed, room)
-  rest =
-    queues.map(queue => Demand { priority: queue.priority, bytes: queue.held() - queue.owed() })
+  rest = List.filled_by(queues.size, i => Demand { ..owed[i], bytes: limits[i] - owed[i].bytes })
   spare = sharing.by_priority(rest, room - fair.sum())
   sharing.add_parts(fair, spare)
+}
+
+// Whether `grants` divides `room` by the rules. Room is left over only if every queue is emptied.
+pub spec fn is_allocation(queues: [Queue], room: Int, grants: [ByteCount]) -> Bool {
+  is_fair(queues, grants)
+    and grants.sum() <= room
+    and (grants.sum() == room or empties(queues, grants))
+}
+
+pub spec fn empties(queues: [Queue], grants: [ByteCount]) -> Bool {
+  grants.size == queues.size and every i in 0..queues.size { grants[i] == queues[i].held() }
+}
+
+// This leaves open how a tie is split.
+pub spec fn is_fair(queues: [Queue], grants: [ByteCount]) -> Bool {
+  grants.size == queues.size and every i in 0..queues.size { is_fair_at(queues, grants, i) }
+}
+
+// This is apart from `is_fair` since the prover can't follow a reader that tests a nested `every`.
+spec fn is_fair_at(queues: [Queue], grants: [ByteCount], i: Int) -> Bool {
+  grants.size == queues.size
+    and 0 <= i < queues.size
+    and grants[i] <= queues[i].held()
+    and every other in 0..queues.size {
+      is_fair_to(queues[i], grants[i], queues[other], grants[other])
+    }
 }
 
 // Whether `queue`, which gets `bytes`, has no complaint about what `other` gets.

@@ -86,8 +86,7 @@ fn in_proportion(wants: [ByteCount], room: ByteCount) -> List<ByteCount> {
     fractions.push(i128(room) * want % total)
   }
 
-  // The bytes that rounding left over go to the largest fractions. A pass is divided a part at a
-  // time, and this keeps equal queues from drifting apart.
+  // The bytes that rounding left over go to the largest fractions.
   var left = room - parts.sum()
   while left > 0 {
     invariant left >= 0 and parts.sum() + left == room and fractions.sum() >= left * total

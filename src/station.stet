@@ -13,6 +13,9 @@ pub type Station {
   pub readonly current: Pass? = none,
   // When the current pass began, or last sent a part.
   last_step: Moment = Moment.epoch(),
+  // What each queue is to get of the rest of the current pass. It's kept from part to part, since
+  // rounding it afresh would drift. A change clears it, and the next part makes another.
+  kept_plan: List<ByteCount>? = none,
   // The passes that haven't begun, earliest first.
   pub readonly upcoming: List<Pass> = [],
   pub readonly reports: Map<Text, Report> = Map(),
@@ -23,12 +26,26 @@ pub type Station {
   // However many queues are about to starve, a pass has a byte for each.
   claim every pass in @upcoming { @queues.size <= pass.capacity }
 
+  // A plan isn't kept past a change that makes it too large, wasteful or unfair.
+  claim @kept_plan is none or @current is not none
+  claim if @kept_plan is some(planned) { planned.sum() <= room_in(@current, @queues) }
+  claim if @kept_plan is some(planned) {
+    planned.sum() >= room_in(@current, @queues) or allocation.empties(@queues, planned)
+  }
+
+  // allow(slow-guard): it compares pairs of queues, and a satellite has few instruments.
+  claim if @kept_plan is some(planned) { allocation.is_fair(@queues, planned) }
+
   claim every method {
     (old @queues).size <= @queues.size
       and every i in 0..(old @queues).size { follows((old @queues)[i], @queues[i]) }
   }
 
 pub Station is Bytes { is_saved = true }
+
+spec fn room_in(current: Pass?, all: [Queue]) -> Int {
+  (current?.capacity else 0) - all.sum(queue => queue.sent_this_pass())
+}
 
 // What no change may do to a queue: drop or resize a product, go back over bytes that were sent,
 // or forget the passes that it has missed without giving it any bytes.
@@ -67,6 +84,7 @@ pub fn Station.set_guarantee(edit self, guarantee: Guarantee) { @guarantee = gua
 pub fn Station.set_queue(edit self, name: Str, priority: Int, share: Amount) {
   if @queues.find_where(queue => queue.name == name) is some(at) {
     @queues[at].configure(priority, share)
+    @kept_plan = none
     return
   }
 
@@ -75,6 +93,7 @@ pub fn Station.set_queue(edit self, name: Str, priority: Int, share: Amount) {
   }
 
   @queues.push(Queue.new(name, priority, share))
+  @kept_plan = none
 }
 
 pub fn Station.add_product(edit self, queue: Str, product: Str, size: Amount) {
@@ -83,6 +102,7 @@ pub fn Station.add_product(edit self, queue: Str, product: Str, size: Amount) {
   }
 
   @queues[@find_queue(queue)].add(product, size)
+  @kept_plan = none
 }
 
 pub fn Station.find_queue(self, name: Str) -> Int {
@@ -108,6 +128,7 @@ pub fn Station.set_capacity(edit self, name: Str, capacity: Amount) {
     sent = pass.capacity - @room()
     if capacity < sent { fail Refusal.already_sent(sent) }
     @current = Pass { ..pass, capacity }
+    @kept_plan = none
     return
   }
 
@@ -139,7 +160,13 @@ pub fn Station.plan(self) -> Plan? {
   if @current is some(pass) { return @plan_rest_of(pass) }
   if @upcoming.is_empty() { return none }
 
-  var trial = Station { guarantee: @guarantee, queues: @queues, upcoming: [@upcoming[0]] }
+  var trial = Station {
+    guarantee: @guarantee,
+    queues: @queues,
+    upcoming: [@upcoming[0]],
+    kept_plan: none,
+  }
+
   next = trial.begin_pass()
   var planned = trial.plan_rest_of(next)
   for edit each in planned.allocations { each.already_sent = 0 }
@@ -147,7 +174,7 @@ pub fn Station.plan(self) -> Plan? {
 }
 
 fn Station.plan_rest_of(self, pass: Pass) -> Plan {
-  grants = allocation.allocate(@queues, @room())
+  grants = @rest_of_plan()
   var allocations = List<Allocation>()
   for i, queue in @queues {
     already_sent = queue.sent_this_pass()
@@ -159,6 +186,13 @@ fn Station.plan_rest_of(self, pass: Pass) -> Plan {
   }
 
   Plan { pass, allocations }
+}
+
+// What each queue will get of the room that's left, if nothing changes.
+fn Station.rest_of_plan(self) -> List<ByteCount> {
+  claim allocation.is_allocation(@queues, room_in(@current, @queues), result)
+
+  if @kept_plan is some(planned) { planned } else { allocation.allocate(@queues, @room()) }
 }
 
 // When `advance` next has something to do.
@@ -231,13 +265,16 @@ pub fn Station.room(self) -> ByteCount {
 
 // Sends up to `bytes` of the current pass, taking them from the queues and from the pass together.
 fn Station.transmit(edit self, bytes: ByteCount) {
-  require bytes <= @room()
+  require @current is not none and bytes <= @room()
   claim every i in 0..@queues.size {
-    @queues[i].sent == old (@queues[i].sent + allocation.allocate(@queues, bytes)[i])
+    @queues[i].sent
+      == old (@queues[i].sent + allocation.next_part(@queues, @rest_of_plan(), @room(), bytes)[i])
   }
 
-  grants = allocation.allocate(@queues, bytes)
+  planned = @rest_of_plan()
+  grants = allocation.next_part(@queues, planned, @room(), bytes)
   send_all(edit @queues, grants)
+  @kept_plan = List<ByteCount>.filled_by(grants.size, i => planned[i] - grants[i])
 }
 
 fn send_all(edit all: [Queue], grants: [ByteCount]) {
@@ -263,6 +300,7 @@ fn Station.end_pass(edit self, outcome: Outcome) -> Report {
   claim every i in 0..@queues.size { is_summary_of(result.queues[i], old @queues[i], @queues[i]) }
 
   pass = @current.take() else panic("a pass is under way")
+  @kept_plan = none
   var summaries = List<queues.Summary>()
   for edit queue in @queues { summaries.push(queue.end_pass()) }
   report = Report { pass, outcome, guarantee: @guarantee, queues: summaries }

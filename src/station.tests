@@ -287,3 +287,65 @@ test "equal queues end a long pass equal, so that neither has a product a byte s
   for second in 0..487 { station.run_until(second) }
   expect station.finish_by(487) == List.filled(count, 50_000_000)
 }
+
+// Runs the one pass a second at a time, and expects it to send just what was planned beforehand.
+fn Station.follow_plan(edit self, seconds: Int) -> List<Int> {
+  planned = @planned_totals()
+  for second in 0..seconds {
+    @run_until(second)
+    expect @planned_totals() == planned
+  }
+
+  expect @finish_by(seconds) == planned
+  planned
+}
+
+fn Station.planned_totals(self) -> List<Int> {
+  (@planned() else panic("there's a pass")).map(((total, _)) => total)
+}
+
+test "unequal shares of one priority end a long pass exactly as planned" {
+  var station = Station.new()
+  for i, products in [2, 6, 2] {
+    station.set_queue("{i}", 1, products * 10_000_000)
+    for number in 0..products { station.add_product("{i}", "{number}", 10_000_000) }
+  }
+
+  seconds = each(30, 3600)
+  station.add_pass(pass("p", 50_000_000, 0, seconds))
+  expect station.follow_plan(seconds) == [10_000_000, 30_000_000, 10_000_000]
+  expect station.reports["p"].queues.map(row => row.downlinked.size) == [1, 3, 1]
+}
+
+test "a pass that nobody changes sends what was planned" (
+  teams: List<(Bool, Small, Small)>,
+  bytes_each: Small,
+  seconds: Small,
+  guarantee: Few,
+) {
+  var station = Station.new()
+  station.set_guarantee(guarantee)
+  for i, (is_urgent, share, size) in teams {
+    station.set_queue("{i}", if is_urgent { 2 } else { 1 }, share * 11)
+    station.add_product("{i}", "a", size * 17)
+  }
+
+  station.add_pass(pass("p", max(teams.size, 1) * bytes_each * 7, 0, seconds))
+  _ = station.follow_plan(seconds)
+}
+
+test "a change during a pass makes a new plan for equal queues, and a restart keeps that one" {
+  var station = Station.new()
+  for name in ["a", "b"] {
+    station.set_queue(name, 1, 1000)
+    station.add_product(name, "first", 120)
+  }
+
+  station.add_pass(pass("p", 100, 0, 10))
+  station.run_until(4)
+  station.add_product("b", "second", 100)
+  expect station.planned() == [(40, 20), (60, 20)]
+  station.run_until(7)
+  restarted = bytes.try_decode<Station>(bytes.encode(station))
+  expect restarted == station and station.finish_by(10) == [40, 60]
+}
