@@ -110,17 +110,34 @@ pub fn Station.find_queue(self, name: Str) -> Int {
 }
 
 pub fn Station.add_pass(edit self, pass: Pass) {
+  claim fails
+    == old (pass.capacity < @queues.size
+      or (@current is some(other) and clash(pass, other))
+      or (any other in @upcoming { clash(pass, other) })
+      or @reports.has(pass.name)
+      or any _, report in @reports { share_time(pass, report.pass) })
+
   if @reports.has(pass.name) or @find_unfinished(other => other.name == pass.name) is not none {
     fail Refusal.duplicate_pass
   }
 
-  if @find_unfinished(other => other.overlaps(pass)) is some(clash) {
-    fail Refusal.overlaps(clash.name)
+  if @find_unfinished(other => other.overlaps(pass)) is some(other) {
+    fail Refusal.overlaps(other.name)
+  }
+
+  for name, report in @reports {
+    if report.pass.overlaps(pass) { fail Refusal.overlaps(name) }
   }
 
   if pass.capacity < @queues.size { fail Refusal.too_small(@queues.size) }
   at = @upcoming.partition_point(other => (other.start, other.end) <= (pass.start, pass.end))
   @upcoming.insert(at, pass)
+}
+
+spec fn clash(one: Pass, other: Pass) -> Bool { one.name == other.name or share_time(one, other) }
+
+spec fn share_time(one: Pass, other: Pass) -> Bool {
+  not (one.end <= other.start or other.end <= one.start)
 }
 
 pub fn Station.set_capacity(edit self, name: Str, capacity: Amount) {

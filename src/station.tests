@@ -77,6 +77,14 @@ test "passes are kept in order of time, and can't overlap or share a name" {
   expect station.add_pass(pass("d", 10, 25, 25)) fails :overlaps("c")
 }
 
+test "a pass that's added late can't overlap one that has ended" {
+  var station = crowded()
+  station.add_pass(pass("p", 100, 0, 10))
+  station.run_until(10)
+  expect station.add_pass(pass("late", 100, 5, 20)) fails :overlaps("p")
+  station.add_pass(pass("late", 100, 10, 20))
+}
+
 test "every upcoming pass has a byte for each queue" {
   var station = crowded()
   expect station.add_pass(pass("tiny", 1)) fails :too_small(2)
