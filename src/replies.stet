@@ -8,6 +8,15 @@ import ./station { Plan, Station }
 
 // Returns the reply, as whole lines.
 pub fn carry_out(edit state: Station, command: Command) -> Text fails Invalid {
+  claim if fails or command is :ask(_) { identical(state, old state) }
+
+  // A product that's confirmed is in the queue that was named, with the size that was given.
+  claim if succeeds and command is :change(:add(queue, product, size)) {
+    any i, before in old state.queues {
+      before.name == queue and station.gains(before, state.queues[i], product, size)
+    }
+  }
+
   {
     match command {
       :change(change) => apply(edit state, change)

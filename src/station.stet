@@ -36,6 +36,8 @@ pub type Station {
   // allow(slow-guard): it compares pairs of queues, and a satellite has few instruments.
   claim if @kept_plan is some(planned) { allocation.is_fair(@queues, planned) }
 
+  claim every method { succeeds or identical(self, old self) }
+
   claim every method {
     (old @queues).size <= @queues.size
       and every i in 0..(old @queues).size { follows((old @queues)[i], @queues[i]) }
@@ -78,10 +80,34 @@ pub data Allocation { queue: Text, bytes: Int, already_sent: ByteCount }
 
 pub fn Station.new() -> Station { Station {} }
 
-pub fn Station.set_guarantee(edit self, guarantee: Guarantee) { @guarantee = guarantee }
+pub fn Station.set_guarantee(edit self, guarantee: Guarantee) {
+  claim identical(self, Station { ..old self, guarantee })
+
+  @guarantee = guarantee
+}
 
 // Adds a queue, or changes the one of that name.
 pub fn Station.set_queue(edit self, name: Str, priority: Int, share: Amount) {
+  claim fails
+    == old (not @queues.any(queue => queue.name == name)
+      and @upcoming.any(pass => pass.capacity <= @queues.size))
+  claim identical(self, Station { ..old self, queues: @queues, kept_plan: @kept_plan })
+  claim if succeeds {
+    any queue in @queues {
+      queue.name == name and queue.priority == priority and queue.share == share
+    }
+  }
+
+  // It adds no product, and leaves the other queues alone.
+  claim every i, queue in @queues {
+    if i < old @queues.size {
+      identical(queue, old @queues[i])
+        or (queue.name == name and identical(queue.ends, old @queues[i].ends))
+    } else {
+      i == old @queues.size and identical(queue, Queue.new(name, priority, share))
+    }
+  }
+
   if @queues.find_where(queue => queue.name == name) is some(at) {
     @queues[at].configure(priority, share)
     @kept_plan = none
@@ -97,12 +123,30 @@ pub fn Station.set_queue(edit self, name: Str, priority: Int, share: Amount) {
 }
 
 pub fn Station.add_product(edit self, queue: Str, product: Str, size: Amount) {
-  claim if succeeds {
-    any each in @queues { each.name == queue and each.ends.has(product) }
+  spec place = (old @queues).find_where(each => each.name == queue)
+  claim succeeds
+    == (place is some(at)
+      and old (not @queues[at].ends.has(product) and @queues[at].added + size <= sizes.max_bytes))
+  claim identical(self, Station { ..old self, queues: @queues, kept_plan: @kept_plan })
+  claim @queues.size == old @queues.size and every i in 0..@queues.size {
+    if succeeds and place == i {
+      gains(old @queues[i], @queues[i], product, size)
+    } else {
+      identical(@queues[i], old @queues[i])
+    }
   }
 
   @queues[@find_queue(queue)].add(product, size)
   @kept_plan = none
+}
+
+// The queue has one more product, of that name and size, at its end.
+pub spec fn gains(before: Queue, after: Queue, product: Str, size: Int) -> Bool {
+  after.ends.keys() == before.ends.keys() + [product]
+    and after.ends.values() == before.ends.values() + [after.added]
+    and after.added == before.added + size
+    and after.priority == before.priority
+    and after.share == before.share
 }
 
 pub fn Station.find_queue(self, name: Str) -> Int {
@@ -116,6 +160,8 @@ pub fn Station.add_pass(edit self, pass: Pass) {
       or (any other in @upcoming { clash(pass, other) })
       or @reports.has(pass.name)
       or any _, report in @reports { share_time(pass, report.pass) })
+  claim identical(self, Station { ..old self, upcoming: @upcoming })
+  claim if succeeds { is_permutation(@upcoming, old @upcoming + [pass]) }
 
   if @reports.has(pass.name) or @find_unfinished(other => other.name == pass.name) is not none {
     fail Refusal.duplicate_pass
@@ -141,6 +187,26 @@ spec fn share_time(one: Pass, other: Pass) -> Bool {
 }
 
 pub fn Station.set_capacity(edit self, name: Str, capacity: Amount) {
+  claim identical(self, Station {
+    ..old self,
+    current: @current,
+    upcoming: @upcoming,
+    kept_plan: @kept_plan,
+  })
+
+  claim if old @current is some(pass) and pass.name == name {
+    succeeds == (capacity >= @queues.sum(queue => queue.sent_this_pass()))
+      and (fails or @current == Pass { ..pass, capacity })
+      and @upcoming == old @upcoming
+  } else {
+    @current == old @current
+      and (fails or any pass in @upcoming { pass.name == name and pass.capacity == capacity })
+  }
+
+  claim @upcoming.size == old @upcoming.size and every i, pass in old @upcoming {
+    @upcoming[i] == pass or (pass.name == name and @upcoming[i] == Pass { ..pass, capacity })
+  }
+
   if @current is some(pass) and pass.name == name {
     sent = pass.capacity - @room()
     if capacity < sent { fail Refusal.already_sent(sent) }
@@ -154,7 +220,15 @@ pub fn Station.set_capacity(edit self, name: Str, capacity: Amount) {
   @upcoming[at].capacity = capacity
 }
 
-pub fn Station.cancel_pass(edit self, name: Str) { _ = @upcoming.remove(@find_upcoming(name)) }
+pub fn Station.cancel_pass(edit self, name: Str) {
+  claim identical(self, Station { ..old self, upcoming: @upcoming })
+  claim if succeeds {
+    (old @upcoming).find_where(pass => pass.name == name) is some(at)
+      and @upcoming == (old @upcoming).without(at)
+  }
+
+  _ = @upcoming.remove(@find_upcoming(name))
+}
 
 pub fn Station.report(self, name: Str) -> read Report {
   if @find_unfinished(pass => pass.name == name) is not none { fail Refusal.pass_has_not_ended }
