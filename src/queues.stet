@@ -121,6 +121,14 @@ pub fn Queue.end_pass(edit self) -> Summary {
 
 // The products that haven't been wholly sent, in order.
 pub fn Queue.waiting(self) -> List<Product> {
+  spec first = @ends.size - result.size
+  claim 0 <= first and every i in 0..@ends.size { (i >= first) == (@ends.value_at(i) > @sent) }
+  claim every i, product in result {
+    product.name == @ends.key_at(first + i)
+      and product.size == @ends.value_at(first + i) - (@ends.values()[..first + i].last() else 0)
+      and product.sent == max(@sent - (@ends.values()[..first + i].last() else 0), 0)
+  }
+
   var products = List<Product>()
   for i in @count_finished()..@ends.size {
     start = if i == 0 { 0 } else { @ends.value_at(i - 1) }

@@ -1,5 +1,6 @@
 // All the queues and passes. It uses no ports, so the time is passed in.
 import bytes { Bytes }
+import ./accounts
 import ./allocation { Guarantee }
 import ./passes { Outcome, Pass, Report }
 import ./queues { Queue }
@@ -35,6 +36,17 @@ pub type Station {
 
   // allow(slow-guard): it compares pairs of queues, and a satellite has few instruments.
   claim if @kept_plan is some(planned) { allocation.is_fair(@queues, planned) }
+
+  // The reports go on agreeing with the queues, and none is ever replaced or dropped.
+  claim every method {
+    if accounts.balance(old self) { accounts.balance(self) }
+  }
+  claim every method {
+    if accounts.balance(old self) {
+      (old @reports).keys().is_prefix_of(@reports.keys())
+        and (old @reports).values().is_prefix_of(@reports.values())
+    }
+  }
 
   claim every method { succeeds or identical(self, old self) }
 
@@ -78,7 +90,11 @@ pub type Event = began(Pass) | sent(ByteCount) | ended(Report)
 pub data Plan { pass: Pass, allocations: List<Allocation> }
 pub data Allocation { queue: Text, bytes: Int, already_sent: ByteCount }
 
-pub fn Station.new() -> Station { Station {} }
+pub fn Station.new() -> Station {
+  claim accounts.balance(result)
+
+  Station {}
+}
 
 pub fn Station.set_guarantee(edit self, guarantee: Guarantee) {
   claim identical(self, Station { ..old self, guarantee })
@@ -400,7 +416,8 @@ fn Station.end_pass(edit self, outcome: Outcome) -> Report {
 }
 
 spec fn is_summary_of(summary: queues.Summary, before: Queue, after: Queue) -> Bool {
-  summary.sent == before.sent - before.reported_bytes
+  summary.queue == after.name
+    and summary.sent == before.sent - before.reported_bytes
     and after.reported_bytes == after.sent
     and after.carryover
       == min(max(before.carryover + before.share - summary.sent, 0), 2 * after.share)

@@ -194,6 +194,7 @@ type Step =
   | guarantee(Few)
   | capacity(Small)
   | wait(seconds: Few)
+  | restart
 
 // Each pass takes 4 seconds, and the next is added as the one before it ends.
 test "a station agrees with a model that works a byte at a time" (steps: List<Step>) {
@@ -220,13 +221,18 @@ test "a station agrees with a model that works a byte at a time" (steps: List<St
           station.set_guarantee(count)
           plain.guarantee = count
         }
-        :capacity(bytes) => {
-          capacity = max(max(bytes, plain.sent()), Team.all.size)
+        :capacity(size) => {
+          capacity = max(max(size, plain.sent()), Team.all.size)
           if now % 4 != 0 { station.set_capacity("p{now / 4}", capacity) }
         }
         :wait(seconds) => for _ in 0..seconds {
           compare_one_second(edit station, edit plain, now, capacity)
           now += 1
+        }
+        :restart => {
+          saved = bytes.encode(station)
+          station = bytes.try_decode<Station>(saved) else panic("it reads back")
+          expect bytes.encode(station) == saved
         }
       }
     }
