@@ -48,7 +48,11 @@ pub fn Queue.new(name: Str, priority: Int, share: Amount) -> Queue {
   Queue { name, priority, share }
 }
 
-pub fn Queue.held(self) -> ByteCount { @added - @sent }
+pub fn Queue.held(self) -> ByteCount {
+  claim result + @sent == (@ends.values().last() else 0)
+
+  @added - @sent
+}
 
 pub fn Queue.sent_this_pass(self) -> ByteCount { @sent - @reported_bytes }
 

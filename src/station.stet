@@ -55,6 +55,34 @@ pub type Station {
       and every i in 0..(old @queues).size { follows((old @queues)[i], @queues[i]) }
   }
 
+  // A carryover changes only when a pass ends, or when its share is cut to less than half of it.
+  claim every method {
+    if (old @current) is none or @current is not none {
+      every i, before in old @queues {
+        @queues[i].carryover == min(before.carryover, 2 * @queues[i].share)
+      }
+    }
+  }
+
+  // What a command has set, only that command changes.
+  claim every pub method except [set_guarantee] { @guarantee == old @guarantee }
+  claim every pub method except [add_product] {
+    every i, before in old @queues { @queues[i].ends.size == before.ends.size }
+  }
+
+  claim every pub method except [set_queue] {
+    @queues.size == old @queues.size and every i, before in old @queues {
+      @queues[i].share == before.share and @queues[i].priority == before.priority
+    }
+  }
+
+  // Only the passing of time begins or ends a pass, or sends anything.
+  claim every pub method except [advance, abandon_ended] {
+    @current?.name == old @current?.name
+      and identical(@reports, old @reports)
+      and every i, before in old @queues { @queues[i].sent == before.sent }
+  }
+
 pub Station is Bytes { is_saved = true }
 
 spec fn room_in(current: Pass?, all: [Queue]) -> Int {
@@ -309,6 +337,57 @@ pub fn Station.next_step(self) -> Moment? {
 
 // Takes the next step of the passes, if it's due. Call it until it returns none.
 pub fn Station.advance(edit self, now: Moment) -> Event? {
+  claim match result {
+    none => identical(self, old self)
+    some(:began(pass)) =>
+      old @current is none and @current == pass and old @upcoming == [pass] + @upcoming
+    some(:sent(_)) => @current is some(pass) and now < pass.end and @current == old @current
+    some(:ended(report)) =>
+      old @current == report.pass and report.pass.end <= now and @current is none
+  }
+
+  claim old @current is none or @upcoming == old @upcoming
+
+  // No pass begins early, and none stays waiting or under way past its time.
+  claim if old @current is some(pass) {
+    now < pass.end or result is some(:ended(_))
+  } else {
+    (result is not none) == (old @upcoming.first() is some(next) and next.start <= now)
+  }
+
+  claim if result is some(:began(_)) {
+    every i, before in old @queues {
+      is_kept_from_starving(before, @queues[i], @guarantee)
+        and jumps_only_if_starving(before, @queues[i], @guarantee)
+    }
+  }
+
+  // Each part goes by priority, and leaves the plan as it was.
+  claim if old @current is not none and result is not none {
+    any part: List<ByteCount> {
+      allocation.is_fair(old @queues, part)
+        and every i, before in old @queues { @queues[i].sent == before.sent + part[i] }
+    }
+  }
+
+  claim if result is some(:sent(_)) {
+    every i, before in old @queues {
+      @queues[i].sent + @rest_of_plan()[i] == before.sent + (old @rest_of_plan())[i]
+    }
+  }
+
+  // A pass that runs to its end sends its plan, and leaves no room unused while data waits.
+  claim if result is some(:ended(report)) {
+    report.outcome == :complete
+      and @reports.get(report.pass.name) == report
+      and is_report_of(report, old @queues, @queues)
+      and (every i, before in old @queues {
+        @queues[i].sent == before.sent + (old @rest_of_plan())[i]
+      })
+      and (report.queues.sum(summary => summary.sent) == report.pass.capacity
+        or @queues.all(queue => queue.sent == queue.added))
+  }
+
   if now < (try @next_step()) { return none }
   pass = copy @current else return :began(@begin_pass())
   before = @room()
@@ -320,6 +399,25 @@ pub fn Station.advance(edit self, now: Moment) -> Event? {
 // Gives up on the earliest pass if it ended before `time`, since nothing sent now would reach the
 // ground. One that never began doesn't count as a pass, so it earns no carryover.
 pub fn Station.abandon_ended(edit self, time: Moment) -> Report? {
+  spec earliest = old @current else old @upcoming.first()
+  claim result?.pass == if earliest is some(pass) and pass.end < time { earliest } else { none }
+  claim every i, before in old @queues { @queues[i].sent == before.sent }
+  claim match result {
+    none => identical(self, old self)
+    some(report) => @current is none
+      and @reports.get(report.pass.name) == report
+      and if old @current is none {
+        report.outcome == :missed
+          and report.queues.is_empty()
+          and identical(@queues, old @queues)
+          and @upcoming == (old @upcoming)[1..]
+      } else {
+        report.outcome == :cut_short
+          and is_report_of(report, old @queues, @queues)
+          and @upcoming == old @upcoming
+      }
+  }
+
   if @current is some(pass) {
     return if pass.end < time { @end_pass(:cut_short) } else { none }
   }
@@ -335,14 +433,7 @@ pub fn Station.abandon_ended(edit self, time: Moment) -> Report? {
 fn Station.begin_pass(edit self) -> ignorable Pass {
   require @current is none and not @upcoming.is_empty()
   claim @current == old @upcoming[0] and @queues.size == old @queues.size
-
-  // The pass serves a queue that holds data, or else is counted, and the count stays in bounds.
-  claim every i in 0..@queues.size {
-    if old @queues[i].held() > 0 and @queues[i].sent == old @queues[i].sent {
-      @queues[i].passes_missed == old @queues[i].passes_missed + 1
-        and @queues[i].passes_missed < @guarantee
-    }
-  }
+  claim every i, before in old @queues { is_kept_from_starving(before, @queues[i], @guarantee) }
 
   pass = @upcoming.remove(0)
   grants = allocation.rescue(@queues, pass.capacity, @guarantee)
@@ -351,6 +442,21 @@ fn Station.begin_pass(edit self) -> ignorable Pass {
   @current = pass
   @last_step = pass.start
   pass
+}
+
+// The pass serves a queue that holds data, or else is counted, and the count stays in bounds.
+spec fn is_kept_from_starving(before: Queue, after: Queue, guarantee: Int) -> Bool {
+  if before.sent < before.added and after.sent == before.sent {
+    after.passes_missed == before.passes_missed + 1 and after.passes_missed < guarantee
+  }
+}
+
+// A queue goes ahead of the priorities only if it has waited as long as it may, and within its
+// share.
+spec fn jumps_only_if_starving(before: Queue, after: Queue, guarantee: Int) -> Bool {
+  if after.sent > before.sent {
+    before.passes_missed + 1 >= guarantee and after.sent - before.sent <= before.share
+  }
 }
 
 fn count_pass(edit all: [Queue]) {
@@ -401,10 +507,11 @@ fn Station.end_pass(edit self, outcome: Outcome) -> Report {
   require @current is not none
   claim result.pass == old @current and @current is none
   claim result.queues.sum(summary => summary.sent) <= result.pass.capacity
-
-  // The report lists just the products that this pass finished, and counts all that are left.
   claim result.queues.size == @queues.size
-  claim every i in 0..@queues.size { is_summary_of(result.queues[i], old @queues[i], @queues[i]) }
+  claim every i in 0..@queues.size {
+    is_summary_of(result.queues[i], old @queues[i], @queues[i])
+      and @queues[i].sent == old @queues[i].sent
+  }
 
   pass = @current.take() else panic("a pass is under way")
   @kept_plan = none
@@ -415,9 +522,17 @@ fn Station.end_pass(edit self, outcome: Outcome) -> Report {
   report
 }
 
+// The report lists just the products that its pass finished, and counts all that are left.
+spec fn is_report_of(report: Report, before: [Queue], after: [Queue]) -> Bool {
+  report.queues.sum(summary => summary.sent) <= report.pass.capacity
+    and report.queues.size == after.size
+    and before.size == after.size
+    and every i in 0..after.size { is_summary_of(report.queues[i], before[i], after[i]) }
+}
+
 spec fn is_summary_of(summary: queues.Summary, before: Queue, after: Queue) -> Bool {
   summary.queue == after.name
-    and summary.sent == before.sent - before.reported_bytes
+    and summary.sent == after.sent - before.reported_bytes
     and after.reported_bytes == after.sent
     and after.carryover
       == min(max(before.carryover + before.share - summary.sent, 0), 2 * after.share)
