@@ -2,6 +2,7 @@
 // A change and its notice go in together, so the notices tell of the changes in their true order.
 import bytes
 import tasks
+import ./accounts
 import ./commands { Command, Invalid }
 import ./passes { Report }
 import ./replies
@@ -21,6 +22,22 @@ pub type State {
   is_saved: Bool = true,
   notices: List<Notice> = [],
   stage: Stage = :reading,
+}
+  // No change that anyone could be told of escapes the next save.
+  claim every method except [take_batch] {
+    if @is_saved { old @is_saved and looks_the_same(old @station, @station) }
+  }
+
+  claim every method {
+    if accounts.balance(old @station) { accounts.balance(@station) }
+  }
+
+spec fn looks_the_same(before: Station, after: Station) -> Bool {
+  identical(after.queues, before.queues)
+    and identical(after.reports, before.reports)
+    and after.current == before.current
+    and after.upcoming == before.upcoming
+    and after.guarantee == before.guarantee
 }
 
 // Notices, and the encoded station that has to be saved before they're shown, if it has changed.
@@ -82,6 +99,15 @@ fn State.count_notices(self) -> Size { @notices.size }
 fn State.has_batch(self) -> Bool { not @is_saved or not @notices.is_empty() }
 
 fn State.take_batch(edit self) -> Batch {
+  claim if result.to_save is some(encoded) {
+    bytes.spells(encoded, @station)
+  } else {
+    old @is_saved
+  }
+
+  claim identical(@station, old @station)
+  claim result.notices == old @notices and @notices.is_empty()
+
   to_save: List<u8>? = if @is_saved { none } else { bytes.encode(@station) }
   @is_saved = true
   changed.wake_all()

@@ -20,6 +20,9 @@ const min_rest = 10ms
 // Runs until the feeds have ended and no pass is left, or until it's canceled. Either way, all that
 // was done is then saved and shown. Returns the number of problems with feeds.
 pub fn run(edit feeds: [io.Reader], storage: Storage) -> Int {
+  claim never uses Stdout except [show]
+  claim never uses show except [publish]
+
   desk.abandon_passes_before(Clock.now())
   (_, problems) = tasks.all(
     () => {
@@ -74,6 +77,14 @@ fn transmit() {
 
 // Saves the changes, and only then shows their notices, so that a crash can't undo what was shown.
 fn publish(storage: Storage) -> Int {
+  claim before show(notices) {
+    last Desk.take_batch returned batch
+      and notices == batch.notices
+      and if batch.to_save is some(encoded) {
+        last Storage.save(_, saved) returned _ and saved == encoded
+      }
+  }
+
   var problems = 0
   while desk.changed.wait_until(forever, () => Desk.has_batch() or Desk.stage() == :finished) {
     if not Desk.has_batch() { break }

@@ -347,6 +347,9 @@ pub fn Station.advance(edit self, now: Moment) -> Event? {
   }
 
   claim old @current is none or @upcoming == old @upcoming
+  claim if result is some(:sent(count)) {
+    identical(@reports, old @reports) and (count > 0 or identical(@queues, old @queues))
+  }
 
   // No pass begins early, and none stays waiting or under way past its time.
   claim if old @current is some(pass) {
@@ -497,6 +500,7 @@ fn send_all(edit all: [Queue], grants: [ByteCount]) {
   claim every i in 0..all.size {
     follows(old all[i], all[i])
       and all[i].sent == old all[i].sent + grants[i]
+      and (grants[i] > 0 or identical(all[i], old all[i]))
       and all[i].passes_missed == if grants[i] > 0 { 0 } else { old all[i].passes_missed }
   }
 

@@ -25,4 +25,10 @@ pub fn Storage.load(self) -> Station {
 fn decode(saved: [u8]) -> Station? { bytes.try_decode<Station>(try checksum.verify(saved)) }
 
 // `encoded` is what `bytes.encode` made of a Station.
-pub fn Storage.save(self, encoded: [u8]) { io.save(@file, checksum.add(encoded)) }
+pub fn Storage.save(self, encoded: [u8]) {
+  claim if succeeds {
+    any io.save(_, file, is_durable) returned _ { is_durable and checksum.verify(file) == encoded }
+  }
+
+  io.save(@file, checksum.add(encoded))
+}
