@@ -48,6 +48,11 @@ pub type Station {
     }
   }
 
+  // No pass waits behind a later one, where it would be missed.
+  claim every method {
+    if is_by_start(old @upcoming) { is_by_start(@upcoming) }
+  }
+
   claim every method { succeeds or identical(self, old self) }
 
   claim every method {
@@ -85,6 +90,12 @@ pub type Station {
 
 pub Station is Bytes { is_saved = true }
 
+spec fn is_by_start(all: [Pass]) -> Bool {
+  every i in 0..all.size {
+    every earlier in 0..i { all[earlier].start <= all[i].start }
+  }
+}
+
 spec fn room_in(current: Pass?, all: [Queue]) -> Int {
   (current?.capacity else 0) - all.sum(queue => queue.sent_this_pass())
 }
@@ -119,7 +130,7 @@ pub data Plan { pass: Pass, allocations: List<Allocation> }
 pub data Allocation { queue: Text, bytes: Int, already_sent: ByteCount }
 
 pub fn Station.new() -> Station {
-  claim accounts.balance(result)
+  claim accounts.balance(result) and is_by_start(result.upcoming)
 
   Station {}
 }
@@ -275,6 +286,9 @@ pub fn Station.cancel_pass(edit self, name: Str) {
 }
 
 pub fn Station.report(self, name: Str) -> read Report {
+  claim if accounts.balance(self) { succeeds == @reports.has(name) }
+  claim if succeeds { @reports.get(name) == result }
+
   if @find_unfinished(pass => pass.name == name) is not none { fail Refusal.pass_has_not_ended }
   @reports.get(name) else fail Refusal.unknown_pass
 }
