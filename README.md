@@ -62,18 +62,41 @@ changes. Afterward, each queue carries forward what it didn't use, up to twice i
 
 ## What's proved
 For every input, in calls that return:
-- The queues never send more in a pass than its capacity, however that's changed.
-- A carryover is what was left unused, and is never more than twice the queue's current share.
-- As a pass begins, each queue that holds data is given bytes, or else its count of missed passes goes
-  up and stays below the guarantee. Only being given bytes lowers that count.
-- No change drops, reorders or resizes a product, or goes back over bytes that were sent. When a pass
-  ends, its report lists just the products whose last byte it carried, and counts the rest as held.
-- In each part of a pass, after the first slices: no queue gets anything while a higher priority is
-  short of its share and carryover, and none gets more than its own while any other is short of those
-  or a higher priority still holds data. A part is left unfilled only if every queue is emptied.
+- **Capacity.** The queues never send more in a pass than its capacity, however that's changed. A pass
+  that runs to its end is full, or else has emptied every queue.
+- **Carryover.** It's never more than twice the queue's current share. It changes only when a pass
+  ends, to what was left unused, or when the share is cut.
+- **Starvation.** As a pass begins, each queue that holds data is given bytes, or else its count of
+  missed passes goes up and stays below the guarantee. Only being given bytes lowers that count.
+- **Exactly once.** A product that's accepted joins the end of its queue, with the size that was given.
+  No change drops, reorders or resizes one, or goes back over bytes that were sent. A report lists just
+  the products whose last byte its pass carried, and is never replaced or dropped. Between passes, the
+  reports and the waiting products together name each product once.
+- **Priority.** Only a queue that would starve gets a first slice, of at most its share. In each part
+  of a pass after that, no queue gets anything while a higher priority is short of its share and
+  carryover, and none gets more than its own while any other is short of those or a higher priority
+  still holds data.
+- **Plans.** If nothing changes during a pass that runs to its end, its parts add up to its plan, to
+  the byte.
+- **Passes.** They begin in order of time, and never early. A new one is refused just if it's too small,
+  or shares a name or some time with another.
+- **Commands.** A question or a refused command changes nothing itself.
+- **Saving.** Every change to a queue, a pass, a report or the guarantee is marked for the next save,
+  and replies and reports are printed only after the save that goes with them has succeeded. A saved
+  file with any one byte changed fails its checksum.
+
+The proofs start from a new station, and are about one run. They reach across a restart only if the
+station reads back as it was saved, which is tested. Loading also checks the checksum, the capacity,
+the carryovers and the plan, but not that the reports agree with the queues.
 
 ## What's only tested
-The timing of passes, the split between equal priorities, plans, reading commands, the printed text,
-the log, feeds that act at once, and saving: that what was confirmed or reported outlasts a kill or a
-power cut. The tests compare the allocator with a plain model, and run a million products through the
-built program, which takes them in at about a million a second.
+- The pace of a pass, the size of the first slices, and the split between equal priorities.
+- Reading commands, the printed text and the log. That includes what `plan` prints, and that it
+  foresees a pass that hasn't begun.
+- Feeds that act at once, and that a reply goes with the same save as its change.
+- That what was confirmed or reported outlasts a kill or a power cut, and that a damaged or cut-off
+  file stops the program from starting.
+
+The tests compare the allocator with a plain model, and run a million products through the built
+program, which takes them in at about a million a second. It isn't proved that nothing panics: a few
+bounds on the arithmetic are checked at run time, and a failure would stop the program.
