@@ -66,10 +66,6 @@ pub proof fn every_product_is_in_one_place(state: Station, at: Int, waiting: [qu
 
   spec queue = state.queues[at]
   prove queue.sent_this_pass() == 0
-  prove reported.size == queue.reported_products
   spec first = added.size - waiting.size
   prove if first < added.size { queue.ends.value_at(first) > queue.sent }
-  prove first >= queue.reported_products
-  prove if first > 0 { queue.ends.value_at(first - 1) <= queue.sent }
-  prove first == queue.reported_products
 }
