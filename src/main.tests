@@ -1,5 +1,7 @@
 // These tests run the real main on a simulated machine.
 import codec
+import file_details
+import io
 import tasks
 import server/scenarios {
   CommandResult, becomes_true, check_all_or_nothing, read_file, read_file_bytes, run_command,
@@ -174,6 +176,35 @@ test "a second run can't use the same folder" with scenarios {
     _ = tasks.sleep(1s)
     expect run_command("state setup")
       == CommandResult { exit_code: 2, stderr: "downlink: another downlink is using state\n" }
+  })
+}
+
+test "a run keeps to its own folder, even if another takes that name" with scenarios {
+  with_tool(() => {
+    first = start_command("state")
+    first.type_text("queue sounder 1 1MB\n")
+    expect becomes_true(1s, () => first.stdout().contains("ok queue"))
+    scenarios.main_host().run_function(() => {
+      io.rename("state", "moved") catch e { panic("{e}") }
+    })
+
+    expect run_command("state setup").exit_code == 0
+    first.type_text("add sounder c 1MB\n")
+    first.close_input()
+    expect first.wait_for_exit(1s) == 0
+    expect run_command("state", input: "list radar\n").stdout.contains("b: 50MB")
+    expect run_command("moved", input: "list sounder\n").stdout.contains("c: 1MB")
+  })
+}
+
+test "a state that's a broken link isn't taken for a new station" with scenarios {
+  with_tool(() => {
+    scenarios.main_host().run_function(() => {
+      io.make_folders("state") catch e { panic("{e}") }
+      file_details.make_symlink("gone", "state/station") catch e { panic("{e}") }
+    })
+
+    expect run_command("state setup").exit_code == 2
   })
 }
 
