@@ -11,6 +11,15 @@ import ./storage { Storage }
 // How long the last save and the last output may take, after a signal.
 const grace = 10s
 
+// A path is only looked up at the start, since it may lead to another station's folder later.
+claim never uses files except [
+  open_feeds,
+  io.Reader.read_line,
+  Storage.open,
+  io.Folder.read,
+  io.Folder.save,
+]
+
 // Shares each ground-station pass among instrument queues. Each FEED has a command on each line:
 //   queue NAME PRIORITY SHARE          add or change a queue. Larger priorities go first
 //   add QUEUE PRODUCT SIZE             add a product, with a size such as 1.5MB
