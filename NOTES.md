@@ -49,6 +49,8 @@
   pipe's feed ends when its last writer closes it.
 - A change is saved before it's confirmed or reported. A crash can lose the printing of a report, but
   `report PASS` prints it again. Only one run can use a folder at a time.
+- A run keeps to the folder that it opened, even if that's moved, and stops at the next save if it's
+  removed. FOLDER may be a link, but the file `station` in it may not.
 - The saved state has a checksum. If it's damaged, the program leaves it as it is and doesn't start.
   One from before there were checksums is read unchecked, and gets one at the next save.
 - Product names and reports are kept forever, and each save writes them all: about 35 MB for a million

@@ -5,21 +5,24 @@ import io
 import ./checksum
 import ./station { Station }
 
-pub type Storage { file: Path, _lock: io.Lock }
+const file_name = "station"
+
+// The folder is held open, so that the one that's saved to is always the one that's locked.
+pub type Storage { folder: io.Folder, _lock: io.Lock }
 
 // Fails if another run is using the folder, since both would send the same products.
-pub fn Storage.open(folder: Path) -> Storage {
-  io.make_folders(folder)
-  lock = io.lock("{folder}/", 0s) catch io.Error { reason: :busy, .. } {
-    fail error.other("another downlink is using {folder.display()}")
+pub fn Storage.open(path: Path) -> Storage {
+  folder = io.Folder.open_or_create(path)
+  lock = folder.lock(0s) catch io.Error { reason: :busy, .. } {
+    fail error.other("another downlink is using {path.display()}")
   }
 
-  Storage { file: "{folder}/station", _lock: lock }
+  Storage { folder, _lock: lock }
 }
 
 pub fn Storage.load(self) -> Station {
-  saved = io.read(@file) catch io.Error { reason: :missing, .. } { return Station.new() }
-  decode(saved) else fail error.other("{@file.display()} is damaged")
+  saved = @folder.read(file_name) catch io.Error { reason: :missing, .. } { return Station.new() }
+  decode(saved) else fail error.other("{@folder.name_of(file_name)} is damaged")
 }
 
 fn decode(saved: [u8]) -> Station? { bytes.try_decode<Station>(try checksum.verify(saved)) }
@@ -27,8 +30,10 @@ fn decode(saved: [u8]) -> Station? { bytes.try_decode<Station>(try checksum.veri
 // `encoded` is what `bytes.encode` made of a Station.
 pub fn Storage.save(self, encoded: [u8]) {
   claim if succeeds {
-    any io.save(_, file, is_durable) returned _ { is_durable and checksum.verify(file) == encoded }
+    any io.Folder.save(_, name, file, _, is_durable) returned _ {
+      name == file_name and is_durable and checksum.verify(file) == encoded
+    }
   }
 
-  io.save(@file, checksum.add(encoded))
+  @folder.save(file_name, checksum.add(encoded))
 }
