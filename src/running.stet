@@ -23,6 +23,9 @@ pub fn run(edit feeds: [io.Reader], storage: Storage) -> Int {
   claim never uses Stdout except [show]
   claim never uses show except [publish]
 
+  // The real log, and Stderr with it, would block every task while its reader is stalled.
+  claim never uses Log
+
   desk.abandon_passes_before(Clock.now())
   (_, problems) = tasks.all(
     () => {
@@ -77,6 +80,9 @@ fn transmit() {
 
 // Saves the changes, and only then shows their notices, so that a crash can't undo what was shown.
 fn publish(storage: Storage) -> Int {
+  // A reader that has stalled can't hold up a save.
+  claim never uses Stdout
+
   claim before show(notices) {
     last Desk.take_batch returned batch
       and notices == batch.notices
