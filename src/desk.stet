@@ -15,18 +15,23 @@ pub const changed = tasks.Notify.new()
 
 pub type Notice = reply(Text) | problem(Text) | began(Plan) | ended(Report)
 
-pub type Stage = reading | feeds_ended | finished
+// Once it's finished nothing more changes, and once it's closed nothing more is saved.
+pub type Stage = reading | feeds_ended | finished | closed
 
 pub type State {
   station: Station,
   is_saved: Bool = true,
+  // A notice waits here for its save, and then in `released` for the printer.
   notices: List<Notice> = [],
+  released: List<Notice> = [],
   stage: Stage = :reading,
 }
   // No change that anyone could be told of escapes the next save.
   claim every method except [take_batch] {
     if @is_saved { old @is_saved and looks_the_same(old @station, @station) }
   }
+
+  claim every method except [release, take_released] { @released == old @released }
 
   claim every method {
     if accounts.balance(old @station) { accounts.balance(@station) }
@@ -53,6 +58,9 @@ pub shared port Desk = State {
   count_notices,
   has_batch,
   take_batch,
+  release,
+  has_released,
+  take_released,
   station_copy,
   stage,
   enter,
@@ -94,7 +102,7 @@ fn State.post(edit self, take notice: Notice) {
   changed.wake_all()
 }
 
-fn State.count_notices(self) -> Size { @notices.size }
+fn State.count_notices(self) -> Size { @notices.size + @released.size }
 
 fn State.has_batch(self) -> Bool { not @is_saved or not @notices.is_empty() }
 
@@ -112,6 +120,22 @@ fn State.take_batch(edit self) -> Batch {
   @is_saved = true
   changed.wake_all()
   Batch { to_save, notices: replace(edit @notices, []) }
+}
+
+fn State.release(edit self, take notices: List<Notice>) {
+  claim @released == old (@released + notices)
+
+  @released.append(notices)
+  changed.wake_all()
+}
+
+fn State.has_released(self) -> Bool { not @released.is_empty() }
+
+fn State.take_released(edit self) -> List<Notice> {
+  claim result == old @released and @released.is_empty()
+
+  changed.wake_all()
+  replace(edit @released, [])
 }
 
 fn State.stage(self) -> Stage { @stage }

@@ -1,40 +1,58 @@
-// The tasks: one for each feed, a transmitter that keeps the passes moving, and a publisher.
+// The tasks: one for each feed, a transmitter that keeps the passes moving, a saver and a printer.
 import io
 import tasks
 import ./commands
-import ./desk { Desk, Notice }
-import ./pass_log
-import ./replies
+import ./desk { Desk }
+import ./printing { Printer }
 import ./storage { Storage }
 
 // The transmitter looks at the clock this often, in case it has been set.
 const clock_check = 10s
 
-// The feeds wait while this many notices are unpublished, so that a slow reader can't fill memory.
+// The feeds wait while this many notices are unprinted, so that a slow reader can't fill memory.
 const max_notices = 100_000
 
-// After a save, the publisher rests for as long as that took, and at least this long, so that many
+// After a save, the saver rests for as long as that took, and at least this long, so that many
 // changes share the next one.
 const min_rest = 10ms
 
 // Runs until the feeds have ended and no pass is left, or until it's canceled. Either way, all that
 // was done is then saved and shown. Returns the number of problems with feeds.
 pub fn run(edit feeds: [io.Reader], storage: Storage) -> Int {
-  claim never uses Stdout except [show]
-  claim never uses show except [publish]
+  claim never uses Stdout except [Printer.show]
+  claim never uses Printer.show except [print_notices]
+  claim never uses Desk.release except [save_changes]
 
   // The real log, and Stderr with it, would block every task while its reader is stalled.
-  claim never uses Log
+  claim never uses Log except [printing.render, Printer.write_errors]
 
   desk.abandon_passes_before(Clock.now())
   (_, problems) = tasks.all(
     () => {
+      work_and_save(edit feeds, storage) catch e {
+        Desk.enter(:closed)
+        fail e
+      }
+
+      Desk.enter(:closed)
+    },
+    () => tasks.uncanceled(forever, print_notices),
+  )
+  problems
+}
+
+fn work_and_save(edit feeds: [io.Reader], storage: Storage) {
+  // A reader that has stalled can't hold up a pass or a save.
+  claim never uses Stdout
+  claim never uses Net
+
+  _ = tasks.all(
+    () => {
       _ = tasks.all(() => read_feeds(edit feeds), transmit)
       Desk.enter(:finished)
     },
-    () => tasks.uncanceled(forever, () => publish(storage)),
+    () => tasks.uncanceled(forever, () => save_changes(storage)),
   )
-  problems
 }
 
 fn read_feeds(edit feeds: [io.Reader]) {
@@ -78,12 +96,9 @@ fn transmit() {
   }
 }
 
-// Saves the changes, and only then shows their notices, so that a crash can't undo what was shown.
-fn publish(storage: Storage) -> Int {
-  // A reader that has stalled can't hold up a save.
-  claim never uses Stdout
-
-  claim before show(notices) {
+// Saves the changes, and only then releases their notices, so that a crash can't undo what's shown.
+fn save_changes(storage: Storage) {
+  claim before Desk.release(notices) {
     last Desk.take_batch returned batch
       and notices == batch.notices
       and if batch.to_save is some(encoded) {
@@ -91,34 +106,31 @@ fn publish(storage: Storage) -> Int {
       }
   }
 
-  var problems = 0
   while desk.changed.wait_until(forever, () => Desk.has_batch() or Desk.stage() == :finished) {
     if not Desk.has_batch() { break }
     began = Clock.monotonic()
     batch = Desk.take_batch()
     if batch.to_save is some(encoded) { storage.save(encoded) }
     rest = max(Clock.monotonic() - began, min_rest)
-    problems += batch.notices.count(notice => notice is :problem(_))
-    show(batch.notices)
+    Desk.release(batch.notices)
     _ = desk.changed.wait_until(rest, () => Desk.stage() == :finished)
+  }
+}
+
+// Returns the number of problems that it has shown.
+fn print_notices() -> Int {
+  claim before Printer.show(_, notices) {
+    last Desk.take_released returned released and notices == released
+  }
+
+  printer = Printer.open()
+  var problems = 0
+  while desk.changed.wait_until(forever, () => Desk.has_released() or Desk.stage() == :closed) {
+    if not Desk.has_released() { break }
+    notices = Desk.take_released()
+    problems += notices.count(notice => notice is :problem(_))
+    printer.show(notices)
   }
 
   problems
-}
-
-fn show(notices: [Notice]) {
-  var output = ""
-  for notice in notices {
-    match notice {
-      :reply(text) => output.add(text)
-      :problem(message) => io.print_error("downlink: {message}")
-      :began(plan) => pass_log.began(plan)
-      :ended(report) => {
-        pass_log.ended(report)
-        output.add(replies.describe_report(report))
-      }
-    }
-  }
-
-  io.write_stdout(output)
 }
