@@ -1,6 +1,6 @@
 #!/bin/sh
 # Nobody reads the output, or the log, as when a pager is left open or a terminal's connection hangs.
-# A pass has to run and be saved all the same.
+# A pass has to run and be saved all the same, and the unread answers mustn't fill memory.
 set -eu
 
 awk 'BEGIN {
@@ -14,12 +14,14 @@ repeat() { yes "$1" | head -n "$2"; }
 { echo 'pass one 1GB +1s 1s'; repeat 'add camera product-1 1kB' 30000; } > floods_log
 
 # Asks a copy of the state, since the folder itself is locked.
-is_pass_saved() {
+ask() {
   rm -rf copy
   mkdir copy
   cp state/station copy
-  echo 'report one' | "$PROGRAM" copy 2> /dev/null | grep -q '^report one: sent 20MB of 1GB'
+  echo "$1" | "$PROGRAM" copy 2> /dev/null
 }
+
+is_pass_saved() { ask 'report one' | grep -q '^report one: sent 20MB of 1GB'; }
 
 # Takes a feed, and where the output and the log go.
 try_stalled() {
@@ -39,4 +41,16 @@ exec 3<> unread
 failed=0
 try_stalled floods_output unread /dev/null
 try_stalled floods_log /dev/null unread
+
+# These answers come to 80 MB. The feed has to wait for the reader, and then go on.
+{ repeat 'list camera' 200; echo 'queue last 1 1MB'; } > asks_much
+rm -rf state
+"$PROGRAM" state products > /dev/null
+"$PROGRAM" state asks_much | {
+  sleep 4
+  ask status > early
+  grep -c -e '^list camera' -e '^ok queue last' > count
+}
+if grep -q 'queue last' early; then echo "the feed ran on with 80 MB unread"; failed=1; fi
+[ "$(cat count)" = 201 ] || { echo "expected 201 answers, but got $(cat count)"; failed=1; }
 exit $failed
