@@ -11,6 +11,9 @@ import ./station { Event, Plan, Station }
 // If a pass ended longer ago than this without our noticing, the machine must have been asleep.
 const max_lateness = 1m
 
+const max_notices = 100_000
+const max_backlog = 16_000_000
+
 pub const changed = tasks.Notify.new()
 
 pub type Notice = reply(Text) | problem(Text) | began(Plan) | ended(Report)
@@ -55,7 +58,7 @@ pub shared port Desk = State {
   plan,
   next_step,
   post,
-  count_notices,
+  has_room,
   has_batch,
   take_batch,
   release,
@@ -102,7 +105,23 @@ fn State.post(edit self, take notice: Notice) {
   changed.wake_all()
 }
 
-fn State.count_notices(self) -> Size { @notices.size + @released.size }
+// Whether the feeds may go on. They wait for a slow reader, so that it can't fill memory.
+fn State.has_room(self) -> Bool {
+  claim result == (weigh_all(@notices) + weigh_all(@released) < max_backlog)
+
+  @notices.size + @released.size < max_notices
+}
+
+// About how many bytes of memory a notice takes. A plan or a report comes just once for each pass,
+// so however large those are, no feed can multiply them.
+fn weigh(notice: Notice) -> Int {
+  match notice {
+    :reply(text) | :problem(text) => 100 + text.size
+    :began(_) | :ended(_) => 100
+  }
+}
+
+fn weigh_all(notices: [Notice]) -> Int { notices.sum(notice => weigh(notice)) }
 
 fn State.has_batch(self) -> Bool { not @is_saved or not @notices.is_empty() }
 

@@ -9,9 +9,6 @@ import ./storage { Storage }
 // The transmitter looks at the clock this often, in case it has been set.
 const clock_check = 10s
 
-// The feeds wait while this many notices are unprinted, so that a slow reader can't fill memory.
-const max_notices = 100_000
-
 // After a save, the saver rests for as long as that took, and at least this long, so that many
 // changes share the next one.
 const min_rest = 10ms
@@ -75,7 +72,7 @@ fn read_feed(edit feed: io.Reader) {
 
     // Reading a file never waits, so the other tasks need to be given a turn.
     if not tasks.yield_now() { return }
-    if not desk.changed.wait_until(forever, () => Desk.count_notices() < max_notices) { return }
+    if not desk.changed.wait_until(forever, () => Desk.has_room()) { return }
   }
 }
 
