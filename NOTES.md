@@ -50,7 +50,8 @@
 - A change is saved before it's confirmed or reported. A crash can lose the printing of a report, but
   `report PASS` prints it again. Only one run can use a folder at a time.
 - Passes run and are saved even while nobody reads the output or the log. Replies and reports wait
-  behind the log, and the feeds wait once many are unread. A log that can't be written is dropped.
+  behind the log, and the feeds wait once about 16 MB is unread. A log that can't be written is
+  dropped.
 - A run keeps to the folder that it opened, even if that's moved, and stops at the next save if it's
   removed. FOLDER may be a link, but the file `station` in it may not.
 - The saved state has a checksum. If it's damaged, the program leaves it as it is and doesn't start.

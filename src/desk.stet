@@ -11,7 +11,7 @@ import ./station { Event, Plan, Station }
 // If a pass ended longer ago than this without our noticing, the machine must have been asleep.
 const max_lateness = 1m
 
-const max_notices = 100_000
+// The feeds wait while the unprinted notices take this many bytes, so that they can't fill memory.
 const max_backlog = 16_000_000
 
 pub const changed = tasks.Notify.new()
@@ -27,8 +27,11 @@ pub type State {
   // A notice waits here for its save, and then in `released` for the printer.
   notices: List<Notice> = [],
   released: List<Notice> = [],
+  backlog: Int = 0,
   stage: Stage = :reading,
 }
+  claim @backlog == weight(@notices) + weight(@released)
+
   // No change that anyone could be told of escapes the next save.
   claim every method except [take_batch] {
     if @is_saved { old @is_saved and looks_the_same(old @station, @station) }
@@ -101,15 +104,15 @@ fn State.next_step(self) -> Moment? { @station.next_step() }
 fn State.station_copy(self) -> Station { @station }
 
 fn State.post(edit self, take notice: Notice) {
+  @backlog += weigh(notice)
   @notices.push(notice)
   changed.wake_all()
 }
 
-// Whether the feeds may go on. They wait for a slow reader, so that it can't fill memory.
 fn State.has_room(self) -> Bool {
-  claim result == (weigh_all(@notices) + weigh_all(@released) < max_backlog)
+  claim result == (weight(@notices) + weight(@released) < max_backlog)
 
-  @notices.size + @released.size < max_notices
+  @backlog < max_backlog
 }
 
 // About how many bytes of memory a notice takes. A plan or a report comes just once for each pass,
@@ -121,7 +124,7 @@ fn weigh(notice: Notice) -> Int {
   }
 }
 
-fn weigh_all(notices: [Notice]) -> Int { notices.sum(notice => weigh(notice)) }
+spec fn weight(notices: [Notice]) -> Int { notices.sum(notice => weigh(notice)) }
 
 fn State.has_batch(self) -> Bool { not @is_saved or not @notices.is_empty() }
 
@@ -137,6 +140,7 @@ fn State.take_batch(edit self) -> Batch {
 
   to_save: List<u8>? = if @is_saved { none } else { bytes.encode(@station) }
   @is_saved = true
+  @backlog -= @notices.sum(notice => weigh(notice))
   changed.wake_all()
   Batch { to_save, notices: replace(edit @notices, []) }
 }
@@ -144,6 +148,7 @@ fn State.take_batch(edit self) -> Batch {
 fn State.release(edit self, take notices: List<Notice>) {
   claim @released == old (@released + notices)
 
+  @backlog += notices.sum(notice => weigh(notice))
   @released.append(notices)
   changed.wake_all()
 }
@@ -153,6 +158,7 @@ fn State.has_released(self) -> Bool { not @released.is_empty() }
 fn State.take_released(edit self) -> List<Notice> {
   claim result == old @released and @released.is_empty()
 
+  @backlog -= @released.sum(notice => weigh(notice))
   changed.wake_all()
   replace(edit @released, [])
 }
