@@ -331,6 +331,24 @@ test "unequal shares of one priority end a long pass exactly as planned" {
   expect station.reports["p"].queues.map(row => row.downlinked.size) == [1, 3, 1]
 }
 
+test "a busy queue that gets none of a pass doesn't cost another queue a product" {
+  var station = Station.new()
+  for i, products in [2, 6, 2] {
+    station.set_queue("{i}", 2, products * 10_000_000)
+    for number in 0..products { station.add_product("{i}", "{number}", 10_000_000) }
+  }
+
+  station.set_queue("low", 1, 1_000_000)
+  station.add_pass(pass("p", 50_000_000, 0, 30))
+  for second in 0..30 {
+    station.run_until(second)
+    station.add_product("low", "{second}", 1000)
+  }
+
+  expect station.finish_by(30) == [10_000_000, 30_000_000, 10_000_000, 0]
+  expect station.reports["p"].queues.map(row => row.downlinked.size) == [1, 3, 1, 0]
+}
+
 test "a pass that nobody changes sends what was planned" (
   teams: List<(Bool, Small, Small)>,
   bytes_each: Small,
