@@ -366,6 +366,47 @@ test "a pass that nobody changes sends what was planned" (
   _ = station.follow_plan(seconds)
 }
 
+type Change = add(size: Small) | configure(priority: Few, share: Small) | new_queue | same_capacity
+
+const megabyte = 1_000_000
+
+fn Station.change(edit self, queue: Str, change: Change, name: Str) {
+  match change {
+    :add(size) => @add_product(queue, name, size * megabyte)
+    :configure(priority, share) => @set_queue(queue, priority, share * megabyte)
+    :new_queue => @set_queue(name, 9, megabyte)
+    :same_capacity => @set_capacity("p", (@plan() else panic("there's a pass")).pass.capacity)
+  }
+}
+
+test "a change that would leave a pass's plan the same beforehand does so during it too" (
+  teams: [(Bool, Small, Small); 4],
+  capacity: Small,
+  changes: List<(u8, Change)>,
+) {
+  var station = Station.new()
+  for i, (is_urgent, share, size) in teams {
+    station.set_queue("{i}", if is_urgent { 3 } else { 2 }, share * megabyte)
+    station.add_product("{i}", "first", size * megabyte)
+  }
+
+  seconds = 7 * changes.size + 1
+  station.add_pass(pass("p", 3 * capacity * megabyte, 0, seconds))
+  planned = station.planned_totals()
+  var beforehand = station
+  for number, (team, change) in changes {
+    queue = "{Int(team) % teams.size}"
+    var trial = beforehand
+    trial.change(queue, change, "new{number}")
+    if trial.planned_totals()[..teams.size] != planned { continue }
+    beforehand = trial
+    station.run_until(7 * number + 1)
+    station.change(queue, change, "new{number}")
+  }
+
+  expect station.finish_by(seconds)[..teams.size] == planned
+}
+
 test "a change during a pass makes a new plan for equal queues, and a restart keeps that one" {
   var station = Station.new()
   for name in ["a", "b"] {
