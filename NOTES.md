@@ -26,8 +26,8 @@
 ## Other rules
 - Queues of equal priority that don't all fit get the same fraction of what they're owed, or of what
   else they hold, to within a byte.
-- A pass sends exactly its plan, even across a restart. A new product, a change to a queue or a change
-  to its capacity makes a new plan for the room that's left.
+- A pass sends exactly its plan, even across a restart. A new capacity, or a change to a queue that
+  bears on the plan, makes a new one for the room that's left. Other changes leave it as it is.
 - Bytes from a pass's spare room aren't a debt: a queue that sent more than it was owed just has no
   carryover. A starving queue's first slice counts against its share.
 - A new share or priority applies at once. A smaller share cuts the carryover to twice itself. A queue

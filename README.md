@@ -57,8 +57,8 @@ if a line was refused or a feed broke off, 2 if it couldn't start, and 3 if it c
 2. Each queue gets its fair share plus its carryover, highest priority first.
 3. Any room left goes to what the queues still hold, highest priority first.
 
-A pass sends a part of its plan each second, and is planned afresh whenever a queue or its capacity
-changes. Afterward, each queue carries forward what it didn't use, up to twice its share.
+A pass sends a part of its plan each second, and the rest is planned afresh after any change that
+bears on it. Afterward, each queue carries forward what it didn't use, up to twice its share.
 
 ## What's proved
 For every input, in calls that return:
@@ -91,6 +91,7 @@ the carryovers and the plan, but not that the reports agree with the queues.
 
 ## What's only tested
 - The pace of a pass, the size of the first slices, and the split between equal priorities.
+- That a change with no bearing on a pass leaves its plan as it was, to the byte.
 - Reading commands, the printed text and the log. That includes what `plan` prints, and that it
   foresees a pass that hasn't begun.
 - Feeds that act at once, and that a reply goes with the same save as its change.

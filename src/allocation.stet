@@ -85,6 +85,49 @@ fn allocate_within(queues: [Queue], limits: [ByteCount], room: ByteCount) -> Lis
   sharing.add_parts(fair, spare)
 }
 
+// The round and the priority at which a plan runs out of room. What comes earlier is met in full,
+// and what comes later gets nothing.
+pub data Cutoff { is_first_round: Bool, priority: Int }
+
+// Returns none if the plan gives nothing.
+pub fn cutoff(queues: [Queue], planned: [ByteCount]) -> Cutoff? {
+  proved require is_fair(queues, planned)
+  claim if result is some(found) { is_within(found, queues, planned) }
+
+  var last: Cutoff? = none
+  for i, queue in queues {
+    invariant every j in 0..i {
+      planned[j] <= if last is some(found) { found.stake(queues[j]).1 } else { 0 }
+    }
+
+    invariant if last is some(found) {
+      every j in 0..queues.size { found.stake(queues[j]).0 <= planned[j] }
+    }
+
+    most = if last is some(found) { found.stake(queue).1 } else { 0 }
+    if planned[i] > most {
+      last = Cutoff { is_first_round: planned[i] <= queue.owed(), priority: queue.priority }
+    }
+  }
+
+  last
+}
+
+// The least and the most that a plan with this cutoff gives a queue. They differ only if the queue
+// is among those that split the last of the room.
+pub fn Cutoff.stake(self, queue: Queue) -> (ByteCount, ByteCount) {
+  (least, most) = if @is_first_round { (0, queue.owed()) } else { (queue.owed(), queue.held()) }
+  if queue.priority > @priority { return (most, most) }
+  if queue.priority < @priority { return (least, least) }
+  (least, most)
+}
+
+pub spec fn is_within(cutoff: Cutoff, queues: [Queue], grants: [ByteCount]) -> Bool {
+  grants.size == queues.size and every i in 0..queues.size {
+    cutoff.stake(queues[i]).0 <= grants[i] <= cutoff.stake(queues[i]).1
+  }
+}
+
 // Whether `grants` divides `room` by the rules. Room is left over only if every queue is emptied.
 pub spec fn is_allocation(queues: [Queue], room: Int, grants: [ByteCount]) -> Bool {
   is_fair(queues, grants)

@@ -15,7 +15,8 @@ pub type Station {
   // When the current pass began, or last sent a part.
   last_step: Moment = Moment.epoch(),
   // What each queue is to get of the rest of the current pass. It's kept from part to part, since
-  // rounding it afresh would drift. A change clears it, and the next part makes another.
+  // rounding it afresh would drift. A change that bears on it clears it, and the next part makes
+  // another.
   kept_plan: List<ByteCount>? = none,
   // The passes that haven't begun, earliest first.
   pub readonly upcoming: List<Pass> = [],
@@ -164,8 +165,10 @@ pub fn Station.set_queue(edit self, name: Str, priority: Int, share: Amount) {
   }
 
   if @queues.find_where(queue => queue.name == name) is some(at) {
+    cutoff = @cutoff()
+    stake = cutoff?.stake(@queues[at])
     @queues[at].configure(priority, share)
-    @kept_plan = none
+    if stake is none or cutoff?.stake(@queues[at]) != stake { @kept_plan = none }
     return
   }
 
@@ -174,7 +177,7 @@ pub fn Station.set_queue(edit self, name: Str, priority: Int, share: Amount) {
   }
 
   @queues.push(Queue.new(name, priority, share))
-  @kept_plan = none
+  if edit @kept_plan is some(planned) { planned.push(0) }
 }
 
 pub fn Station.add_product(edit self, queue: Str, product: Str, size: Amount) {
@@ -191,8 +194,17 @@ pub fn Station.add_product(edit self, queue: Str, product: Str, size: Amount) {
     }
   }
 
-  @queues[@find_queue(queue)].add(product, size)
-  @kept_plan = none
+  at = @find_queue(queue)
+  cutoff = @cutoff()
+  stake = cutoff?.stake(@queues[at])
+  @queues[at].add(product, size)
+  if stake is none or cutoff?.stake(@queues[at]) != stake { @kept_plan = none }
+}
+
+// Where the kept plan runs out of room, if it does.
+fn Station.cutoff(self) -> allocation.Cutoff? {
+  some(planned) = @kept_plan else return none
+  if planned.sum() < @room() { none } else { allocation.cutoff(@queues, planned) }
 }
 
 // The queue has one more product, of that name and size, at its end.
@@ -265,8 +277,8 @@ pub fn Station.set_capacity(edit self, name: Str, capacity: Amount) {
   if @current is some(pass) and pass.name == name {
     sent = pass.capacity - @room()
     if capacity < sent { fail Refusal.already_sent(sent) }
+    if capacity != pass.capacity { @kept_plan = none }
     @current = Pass { ..pass, capacity }
-    @kept_plan = none
     return
   }
 

@@ -390,8 +390,9 @@ test "a change that would leave a pass's plan the same beforehand does so during
     station.add_product("{i}", "first", size * megabyte)
   }
 
+  // With a round capacity, a queue could join a tie and by chance get just what it had before.
   seconds = 7 * changes.size + 1
-  station.add_pass(pass("p", 3 * capacity * megabyte, 0, seconds))
+  station.add_pass(pass("p", 3 * capacity * megabyte + 123_457, 0, seconds))
   planned = station.planned_totals()
   var beforehand = station
   for number, (team, change) in changes {
