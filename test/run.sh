@@ -44,3 +44,17 @@ report two: sent 2MB of 5MB
   camera: sent 2MB, holds nothing, carryover 0B
     downlinked b
 END
+
+# Two readers of one pipe would each get pieces of its lines, so it can't be named twice.
+ln -s team alias
+for feeds in 'team team' 'team operators alias' '- /dev/stdin' '/dev/fd/0 -'; do
+  echo 'guarantee 2' | expect_exit 2 timeout 5 "$PROGRAM" twice $feeds
+  expect_text err 'are the same pipe'
+  [ ! -e twice ] || { echo "$feeds: it started"; exit 1; }
+done
+
+# Different pipes are fine, and so is a file that's read twice.
+echo 'guarantee 2' > change
+echo 'guarantee 3' > team &
+echo 'guarantee 4' | expect_exit 0 "$PROGRAM" twice team - change change
+[ "$(grep -c '^ok guarantee' out)" = 4 ] || { echo "expected 4 replies: $(cat out)"; exit 1; }
