@@ -46,7 +46,7 @@
   count toward the guarantee.
 - A size is from 1B to 1000000TB, which is also the most that one queue can ever take.
 - Lines from one feed are carried out in order, and lines from different feeds in no set order. A named
-  pipe's feed ends when its last writer closes it.
+  pipe's feed ends when its last writer closes it. No pipe can be given twice, under any name.
 - A change is saved before it's confirmed or reported. A crash can lose the printing of a report, but
   `report PASS` prints it again. Only one run can use a folder at a time.
 - Passes run and are saved even while nobody reads the output or the log. Replies and reports wait

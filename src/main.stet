@@ -2,6 +2,7 @@
 //
 // Reads commands from all the feeds at once, and runs each pass when its time comes.
 import cli
+import error
 import io
 import sockets
 import ./desk { Desk }
@@ -37,7 +38,22 @@ Options is cli.Cli { folder as "FOLDER", feeds as "FEED" }
 
 fn open_feeds(named: [cli.FileOrDash]) -> List<io.Reader> {
   if named.is_empty() { return [io.stdin()] }
+  refuse_shared_pipes(named)
   named.map(feed => io.reader_or_stdin(feed.path()))
+}
+
+// Two readers of one pipe would each get pieces of its lines.
+fn refuse_shared_pipes(named: [cli.FileOrDash]) {
+  var pipes = List<(io.Stat, Text)>()
+  for feed in named {
+    stat = io.stat(feed.path() else "/dev/stdin") else continue
+    if stat.kind is not (:pipe | :socket) { continue }
+    if pipes.first_where(((other, _)) => other.is_same_file(stat)) is some((_, first)) {
+      fail error.other("the feeds {first} and {feed} are the same pipe")
+    }
+
+    pipes.push((stat, "{feed}"))
+  }
 }
 
 fn run(options: Options) -> u8 {
