@@ -39,6 +39,16 @@ test "a pass that the machine slept through is missed" {
   expect Desk.station_copy().reports["p"].outcome == :missed
 }
 
+test "a pass can't be added ahead of the one that's under way, where it would wait past its end" {
+  expect send("pass long 100B now 10m")
+  expect not send("pass short 100B now 0s")
+
+  // The clock is set back.
+  earlier = Clock.now() - 1h
+  command = commands.parse("pass early 100B now 1m", earlier) else panic("it's a command")
+  expect submit(command, earlier) fails
+}
+
 type Request = add(Team, product: Few, size: Small) | share(Team, Small) | whole_pass(Small)
 type Answer = accepted(Bool) | report(List<model.Row>)
 
