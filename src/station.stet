@@ -49,9 +49,9 @@ pub type Station {
     }
   }
 
-  // No pass waits behind a later one, where it would be missed.
+  // No pass has to wait past its start for another to end.
   claim every method {
-    if is_by_start(old @upcoming) { is_by_start(@upcoming) }
+    if is_in_order(old @current, old @upcoming) { is_in_order(@current, @upcoming) }
   }
 
   claim every method { succeeds or identical(self, old self) }
@@ -91,9 +91,10 @@ pub type Station {
 
 pub Station is Bytes { is_saved = true }
 
-spec fn is_by_start(all: [Pass]) -> Bool {
-  every i in 0..all.size {
-    every earlier in 0..i { all[earlier].start <= all[i].start }
+spec fn is_in_order(current: Pass?, upcoming: [Pass]) -> Bool {
+  every i, pass in upcoming {
+    (if current is some(first) { first.end <= pass.start } else { true })
+      and every earlier in 0..i { upcoming[earlier].end <= pass.start }
   }
 }
 
@@ -131,7 +132,7 @@ pub data Plan { pass: Pass, allocations: List<Allocation> }
 pub data Allocation { queue: Text, bytes: Int, already_sent: ByteCount }
 
 pub fn Station.new() -> Station {
-  claim accounts.balance(result) and is_by_start(result.upcoming)
+  claim accounts.balance(result) and is_in_order(result.current, result.upcoming)
 
   Station {}
 }
