@@ -37,8 +37,9 @@
 - A queue is logged as near starvation when it was passed over and the next pass has to serve it.
 - A queue sends its products in the order that they were added. A product's name can be used only once
   in its queue, even after it's downlinked, so it's safe to send an unconfirmed `add` again.
-- A pass can't overlap or share a name with another, even one that has ended, and one that's already
-  over can't be added. A pass of `0s` runs whole, before the feed's next line if it starts `now`.
+- A pass can't overlap or share a name with another, even one that has ended. One that's already over,
+  or that comes before the pass under way, can't be added. A pass of `0s` runs whole, before the feed's
+  next line if it starts `now`.
 - A pass's capacity is a budget and not a rate: room that goes unused early is still there later. It
   can't be cut below what the pass has already sent.
 - If a pass ends while the program is stopped, or over a minute before the program notices, it sends

@@ -78,8 +78,9 @@ For every input, in calls that return:
   still holds data.
 - **Plans.** If nothing changes during a pass that runs to its end, its parts add up to its plan, to
   the byte.
-- **Passes.** They begin in order of time, and never early. A new one is refused just if it's too small,
-  or shares a name or some time with another.
+- **Passes.** None begins early, or has to wait past its start for another to end. Once its line has been
+  read, a new one is refused just if it's too small, shares a name or some time with another, or comes
+  before the one under way.
 - **Commands.** A question or a refused command changes nothing itself.
 - **Saving.** Every change to a queue, a pass, a report or the guarantee is marked for the next save,
   and replies and reports are printed only after the save that goes with them has succeeded. A saved

@@ -43,6 +43,7 @@ fn explain(refusal: station.Refusal) -> Text {
     :pass_has_not_ended => "that pass hasn't ended"
     :already_sent(bytes) => "that pass has already sent {format(bytes)}"
     :overlaps(pass) => "that would overlap pass {pass}"
+    :before_current(pass) => "that would come before pass {pass}, which has begun"
     :too_small(minimum) => "a pass needs a byte for each queue, so at least {format(minimum)}"
     :too_many_queues(pass) => "pass {pass} is too small to have a byte for another queue"
   }

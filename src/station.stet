@@ -122,6 +122,7 @@ pub type Refusal =
   | pass_has_not_ended
   | already_sent(bytes: Int)
   | overlaps(pass: Text)
+  | before_current(pass: Text)
   | too_small(minimum: Int)
   | too_many_queues(pass: Text)
 
@@ -224,7 +225,7 @@ pub fn Station.find_queue(self, name: Str) -> Int {
 pub fn Station.add_pass(edit self, pass: Pass) {
   claim fails
     == old (pass.capacity < @queues.size
-      or (@current is some(other) and clash(pass, other))
+      or (@current is some(other) and (pass.name == other.name or pass.start < other.end))
       or (any other in @upcoming { clash(pass, other) })
       or @reports.has(pass.name)
       or any _, report in @reports { share_time(pass, report.pass) })
@@ -239,6 +240,7 @@ pub fn Station.add_pass(edit self, pass: Pass) {
     fail Refusal.overlaps(other.name)
   }
 
+  if @current is some(other) and pass.start < other.end { fail Refusal.before_current(other.name) }
   for name, report in @reports {
     if report.pass.overlaps(pass) { fail Refusal.overlaps(name) }
   }
