@@ -13,6 +13,18 @@
   against starving, so such a pass, or the queue that would be one too many for it, is refused.
 - **May a product be split between passes?** Here it may. It counts as downlinked in the pass that
   carries its last byte.
+- **Does one byte count as being served?** Here it does. If a higher priority leaves 1B of each pass, a
+  lower one gets just that each time, and never a first slice or a warning. The alternative is to count
+  a pass as missed unless the queue got as much as a first slice.
+- **Is a queue that fills during a pass owed bytes from it?** Here it isn't, so even with a guarantee of
+  1 it can get nothing until the next pass. The alternative is to hold back room for such queues.
+- **Is a capacity a budget or a rate?** Here it's a budget. So a program that's restarted a second
+  before a pass ends reports all of that pass as downlinked, which a real link couldn't do. The
+  alternative is to lose the room of every second that goes unused.
+- **Should a missed pass's report show what each queue holds?** Here it has no rows, since nothing
+  changed, though the spec asks for them after each pass.
+- **Is a feed's last line carried out if it has no newline?** Here it is, as files often end so. But if
+  a writer dies in mid-line, `cancel p12` can arrive as `cancel p1`. The alternative is to refuse it.
 
 ## Rules that must always hold
 1. A pass never carries more than its capacity, even if that's changed while it's under way.

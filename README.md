@@ -50,7 +50,8 @@ Sizes need a unit: B, kB, MB, GB or TB, in powers of 1,000. A word that begins w
 
 It runs until every feed has ended and no pass is left, or until Ctrl-C. Standard error has refused
 lines, and a log of each pass's allocations, carryovers and queues near starvation. It exits with 1
-if a line was refused or a feed broke off, 2 if it couldn't start, and 3 if it couldn't save or print.
+if a line was refused or a feed broke off, 2 if it couldn't start, and 3 if it couldn't save or write
+to standard output.
 
 ## How a pass is shared
 1. As it begins, the queues that would otherwise starve get a first slice.
@@ -78,13 +79,13 @@ For every input, in calls that return:
   still holds data.
 - **Plans.** If nothing changes during a pass that runs to its end, its parts add up to its plan, to
   the byte.
-- **Passes.** None begins early, or has to wait past its start for another to end. Once its line has been
-  read, a new one is refused just if it's too small, shares a name or some time with another, or comes
+- **Passes.** None begins early, or has to wait past its start for another to end. A new one with a
+  valid line is refused just if it's too small, shares a name or some time with another, or comes
   before the one under way.
 - **Commands.** A question or a refused command changes nothing itself.
 - **Saving.** Every change to a queue, a pass, a report or the guarantee is marked for the next save,
   and replies and reports are printed only after the save that goes with them has succeeded. A saved
-  file with any one byte changed fails its checksum.
+  file with any one byte changed fails its checksum. The tasks that run passes and save never print.
 
 The proofs start from a new station, and are about one run. They reach across a restart only if the
 station reads back as it was saved, which is tested. Loading also checks the checksum, the capacity,
@@ -93,9 +94,11 @@ the carryovers and the plan, but not that the reports agree with the queues.
 ## What's only tested
 - The pace of a pass, the size of the first slices, and the split between equal priorities.
 - That a change with no bearing on a pass leaves its plan as it was, to the byte.
-- Reading commands, the printed text and the log. That includes what `plan` prints, and that it
-  foresees a pass that hasn't begun.
+- Reading commands, the printed text and the log. That includes refusing a pass that's already over,
+  what `plan` prints, and that it foresees a pass that hasn't begun.
 - Feeds that act at once, and that a reply goes with the same save as its change.
+- That passes are run and saved while nobody reads the output or the log, and that the feeds then wait.
+- That a run saves only to the folder that it locked, and refuses a pipe that's given twice.
 - That what was confirmed or reported outlasts a kill or a power cut, and that a damaged or cut-off
   file stops the program from starting.
 
