@@ -130,6 +130,26 @@ test "after a kill, a pass carries on if there's time, or else is cut short" wit
   })
 }
 
+const camera = "queue camera 1 1GB\n"
+const crater = "add camera crater 900MB\n"
+
+const only_a_tenth_is_sent = """
+  report p: sent 100MB of 1GB, 900MB lapsed
+    camera: sent 100MB, holds 800MB in 1 product, carryover 900MB
+
+  """
+
+test "a product that comes in a pass's last second gets just that second's part" with scenarios {
+  with_tool(() => {
+    process = start_command("state")
+    process.type_text("{camera}pass p 1GB now 10s\n")
+    _ = tasks.sleep(9500ms)
+    process.type_text(crater)
+    process.close_input()
+    expect process.wait_for_exit(1s) == 0 and answers(process.stdout()) == only_a_tenth_is_sent
+  })
+}
+
 test "whatever fails during a save, the state is the old one or the new one" with scenarios {
   with_tool(() => {
     expect run_command("state setup").exit_code == 0
