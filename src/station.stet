@@ -394,6 +394,14 @@ pub fn Station.advance(edit self, now: Moment) -> Event? {
     }
   }
 
+  // Time isn't saved up: whatever a part sends, the room that's left is that of the time that's
+  // left.
+  claim if result is some(:sent(_)) and @current is some(pass) {
+    now < @last_step + 1s
+      and @last_step <= now
+      and is_room_from(@last_step, @room(), old @last_step, old @room(), pass.end)
+  }
+
   // Each part goes by priority, and leaves the plan as it was.
   claim if old @current is not none and result is not none {
     any part: List<ByteCount> {
@@ -426,6 +434,13 @@ pub fn Station.advance(edit self, now: Moment) -> Event? {
   @transmit(pass.allowance(before, @last_step, now))
   @last_step = now
   if now >= pass.end { :ended(@end_pass(:complete)) } else { :sent(before - @room()) }
+}
+
+// If `whole` is spread evenly from `start` to `end`, then `room` is what falls after `time`,
+// rounded up to a byte.
+spec fn is_room_from(time: Moment, room: Int, start: Moment, whole: Int, end: Moment) -> Bool {
+  length = end.micros() - start.micros()
+  (room - 1) * length < whole * (end.micros() - time.micros()) <= room * length
 }
 
 // Gives up on the earliest pass if it ended before `time`, since nothing sent now would reach the
