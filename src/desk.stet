@@ -32,9 +32,9 @@ pub type State {
 }
   claim @backlog == weight(@notices) + weight(@released)
 
-  // No change that anyone could be told of escapes the next save.
+  // No change escapes the next save.
   claim every method except [take_batch] {
-    if @is_saved { old @is_saved and looks_the_same(old @station, @station) }
+    if @is_saved { old @is_saved and identical(@station, old @station) }
   }
 
   claim every method except [release, take_released] { @released == old @released }
@@ -42,14 +42,6 @@ pub type State {
   claim every method {
     if accounts.balance(old @station) { accounts.balance(@station) }
   }
-
-spec fn looks_the_same(before: Station, after: Station) -> Bool {
-  identical(after.queues, before.queues)
-    and identical(after.reports, before.reports)
-    and after.current == before.current
-    and after.upcoming == before.upcoming
-    and after.guarantee == before.guarantee
-}
 
 // Notices, and the encoded station that has to be saved before they're shown, if it has changed.
 pub data Batch { to_save: List<u8>?, notices: List<Notice> }
@@ -82,7 +74,7 @@ fn State.carry_out(edit self, command: Command) -> Text fails Invalid {
 
 fn State.advance(edit self, now: Moment) -> Event? {
   event = try @station.advance(now)
-  if event != :sent(0) { @mark_unsaved() }
+  @mark_unsaved()
   event
 }
 
@@ -180,7 +172,7 @@ pub fn submit(command: Command, now: Moment) {
   }
 }
 
-// Takes the bytes that are due by `now` from the queues and from the pass's budget, as one step.
+// Takes the bytes that are due by `now` from the queues and from the pass's room, as one step.
 pub fn catch_up(now: Moment) {
   atomic Desk { run_due_steps(now) }
 }

@@ -16,7 +16,7 @@ pub data Queue {
   passes_missed: Int = 0,
 }
 
-pub data Model { guarantee: Int = 4, queues: List<Queue> = [] }
+pub data Model { guarantee: Int = 4, queues: List<Queue> = [], lapsed: Int = 0 }
 
 // A queue's name, bytes sent, products downlinked, bytes held and carryover.
 pub type Row = (Text, Int, List<Text>, Int, Int)
@@ -67,13 +67,19 @@ fn Queue.would_starve(self, guarantee: Int) -> Bool {
 
 pub fn Model.sent(self) -> Int { @queues.sum(queue => queue.sent) }
 
+pub fn Model.room(self, capacity: Int) -> Int { max(capacity - @sent() - @lapsed, 0) }
+
 pub fn Model.send(edit self, bytes: Int) {
   for _ in 0..bytes {
     best = @queues.find_max_by(queue => {
       (not queue.bytes.is_empty(), queue.sent < queue.share + queue.carryover, queue.priority)
     })
 
-    if best is some(at) and not @queues[at].bytes.is_empty() { @queues[at].send_byte() }
+    if best is some(at) and not @queues[at].bytes.is_empty() {
+      @queues[at].send_byte()
+    } else {
+      @lapsed += 1
+    }
   }
 }
 
@@ -84,6 +90,7 @@ fn Queue.send_byte(edit self) {
 }
 
 pub fn Model.end_pass(edit self) -> List<Row> {
+  @lapsed = 0
   var rows = List<Row>()
   for edit queue in @queues {
     queue.carryover += queue.share - queue.sent

@@ -135,7 +135,8 @@ fn describe_products(queue: Queue) -> Text {
 }
 
 pub fn describe_report(report: Report) -> Text {
-  usage = "sent {format(report.sent())} of {format(report.pass.capacity)}"
+  var usage = "sent {format(report.sent())} of {format(report.pass.capacity)}"
+  if report.shortfall() > 0 { usage.add(", {format(report.shortfall())} lapsed") }
   var text = match report.outcome {
     :complete => "report {report.pass.name}: {usage}\n"
     :cut_short => "report {report.pass.name}: cut short, {usage}\n"

@@ -51,6 +51,34 @@ test "the plan, the status and a queue's list show a pass's progress" {
     """
 }
 
+test "a report tells of lapsed room only if the pass ran to its end and data still waits" {
+  var state = prepared()
+  _ = state.send("capacity p 1GB")
+  state.run_for(9s)
+  expect state.send("status").contains("under way with 100MB left")
+  (line, ending) = each(
+    ("add radar d 100MB", "sent 211.5MB of 1GB"),
+    ("add radar d 101MB", "sent 211.5MB of 1GB, 788.5MB lapsed"),
+  )
+  _ = state.send(line)
+  expect state.send("plan").starts_with("plan p: 211.5MB of 1GB\n")
+  var stopped = copy state
+  _ = stopped.abandon_ended(Moment.epoch() + 11s)
+  expect stopped.send("report p").starts_with("report p: cut short, sent 111.5MB of 1GB\n")
+  state.run_for(10s)
+  expect state.send("report p").starts_with("report p: {ending}\n")
+}
+
+test "after a cut in the capacity, a report gives only what's short of the new one" {
+  var state = prepared()
+  _ = state.send("capacity p 1GB")
+  state.run_for(9s)
+  _ = state.send("add radar d 1GB")
+  _ = state.send("capacity p 200MB")
+  state.run_for(10s)
+  expect state.send("report p").starts_with("report p: sent 111.5MB of 200MB, 88.5MB lapsed\n")
+}
+
 test "operators' changes are confirmed" {
   var state = prepared()
   expect state.send("guarantee 2") == "ok guarantee 2\n" and state.guarantee == 2

@@ -12,8 +12,9 @@ pub type Station {
   pub readonly guarantee: Guarantee = default_guarantee,
   pub readonly queues: List<Queue> = [],
   pub readonly current: Pass? = none,
-  // When the current pass began, or last sent a part.
+  // The current pass's room up to this time has been sent, or else has lapsed.
   last_step: Moment = Moment.epoch(),
+  lapsed: ByteCount = 0,
   // What each queue is to get of the rest of the current pass. It's kept from part to part, since
   // rounding it afresh would drift. A change that bears on it clears it, and the next part makes
   // another.
@@ -25,14 +26,16 @@ pub type Station {
   // No pass is overcommitted, and nothing is sent between passes.
   claim @queues.sum(queue => queue.sent_this_pass()) <= (@current?.capacity else 0)
 
+  claim @lapsed == 0 or @current is not none
+
   // However many queues are about to starve, a pass has a byte for each.
   claim every pass in @upcoming { @queues.size <= pass.capacity }
 
   // A plan isn't kept past a change that makes it too large, wasteful or unfair.
   claim @kept_plan is none or @current is not none
-  claim if @kept_plan is some(planned) { planned.sum() <= room_in(@current, @queues) }
+  claim if @kept_plan is some(planned) { planned.sum() <= room_in(@current, @queues, @lapsed) }
   claim if @kept_plan is some(planned) {
-    planned.sum() >= room_in(@current, @queues) or allocation.empties(@queues, planned)
+    planned.sum() >= room_in(@current, @queues, @lapsed) or allocation.empties(@queues, planned)
   }
 
   // allow(slow-guard): it compares pairs of queues, and a satellite has few instruments.
@@ -70,6 +73,15 @@ pub type Station {
     }
   }
 
+  // What has lapsed stays lapsed, and no pass sends in it, however its capacity is changed.
+  claim every method {
+    if (old @current) is not none and @current is not none {
+      old @lapsed <= @lapsed
+        and (total_sent(@queues) == total_sent(old @queues)
+          or total_sent(@queues) + @lapsed <= (@current?.capacity else 0))
+    }
+  }
+
   // What a command has set, only that command changes.
   claim every pub method except [set_guarantee] { @guarantee == old @guarantee }
   claim every pub method except [add_product] {
@@ -82,10 +94,11 @@ pub type Station {
     }
   }
 
-  // Only the passing of time begins or ends a pass, or sends anything.
+  // Only the passing of time begins or ends a pass, sends anything or lets it lapse.
   claim every pub method except [advance, abandon_ended] {
     @current?.name == old @current?.name
       and identical(@reports, old @reports)
+      and @lapsed == old @lapsed
       and every i, before in old @queues { @queues[i].sent == before.sent }
   }
 
@@ -98,9 +111,11 @@ spec fn is_in_order(current: Pass?, upcoming: [Pass]) -> Bool {
   }
 }
 
-spec fn room_in(current: Pass?, all: [Queue]) -> Int {
-  (current?.capacity else 0) - all.sum(queue => queue.sent_this_pass())
+spec fn room_in(current: Pass?, all: [Queue], lapsed: Int) -> Int {
+  max((current?.capacity else 0) - all.sum(queue => queue.sent_this_pass()) - lapsed, 0)
 }
+
+spec fn total_sent(all: [Queue]) -> Int { all.sum(queue => queue.sent_this_pass()) }
 
 // What no change may do to a queue: drop or resize a product, go back over bytes that were sent,
 // or forget the passes that it has missed without giving it any bytes.
@@ -278,7 +293,7 @@ pub fn Station.set_capacity(edit self, name: Str, capacity: Amount) {
   }
 
   if @current is some(pass) and pass.name == name {
-    sent = pass.capacity - @room()
+    sent = @sent_this_pass()
     if capacity < sent { fail Refusal.already_sent(sent) }
     if capacity != pass.capacity { @kept_plan = none }
     @current = Pass { ..pass, capacity }
@@ -328,6 +343,7 @@ pub fn Station.plan(self) -> Plan? {
     guarantee: @guarantee,
     queues: @queues,
     upcoming: [@upcoming[0]],
+    lapsed: 0,
     kept_plan: none,
   }
 
@@ -354,7 +370,7 @@ fn Station.plan_rest_of(self, pass: Pass) -> Plan {
 
 // What each queue will get of the room that's left, if nothing changes.
 fn Station.rest_of_plan(self) -> List<ByteCount> {
-  claim allocation.is_allocation(@queues, room_in(@current, @queues), result)
+  claim allocation.is_allocation(@queues, room_in(@current, @queues, @lapsed), result)
 
   if @kept_plan is some(planned) { planned } else { allocation.allocate(@queues, @room()) }
 }
@@ -399,7 +415,13 @@ pub fn Station.advance(edit self, now: Moment) -> Event? {
   claim if result is some(:sent(_)) and @current is some(pass) {
     now < @last_step + 1s
       and @last_step <= now
-      and is_room_from(@last_step, @room(), old @last_step, old @room(), pass.end)
+      and passes.is_room_from(@last_step, @room(), old @last_step, old @room(), pass.end)
+  }
+
+  // While data waits, nothing lapses.
+  claim if result is some(:began(_) | :sent(_)) {
+    @lapsed == old @lapsed
+      or (result is some(:sent(_)) and @queues.all(queue => queue.sent == queue.added))
   }
 
   // Each part goes by priority, and leaves the plan as it was.
@@ -416,7 +438,7 @@ pub fn Station.advance(edit self, now: Moment) -> Event? {
     }
   }
 
-  // A pass that runs to its end sends its plan, and leaves no room unused while data waits.
+  // A pass that runs to its end sends its plan, and uses all the room that's left if data waits.
   claim if result is some(:ended(report)) {
     report.outcome == :complete
       and @reports.get(report.pass.name) == report
@@ -424,23 +446,18 @@ pub fn Station.advance(edit self, now: Moment) -> Event? {
       and (every i, before in old @queues {
         @queues[i].sent == before.sent + (old @rest_of_plan())[i]
       })
-      and (report.queues.sum(summary => summary.sent) == report.pass.capacity
+      and report.queues.sum(summary => summary.sent) <= old (@sent_this_pass() + @room())
+      and (report.queues.sum(summary => summary.sent) == old (@sent_this_pass() + @room())
         or @queues.all(queue => queue.sent == queue.added))
   }
 
   if now < (try @next_step()) { return none }
   pass = copy @current else return :began(@begin_pass())
-  before = @room()
-  @transmit(pass.allowance(before, @last_step, now))
-  @last_step = now
-  if now >= pass.end { :ended(@end_pass(:complete)) } else { :sent(before - @room()) }
-}
-
-// If `whole` is spread evenly from `start` to `end`, then `room` is what falls after `time`,
-// rounded up to a byte.
-spec fn is_room_from(time: Moment, room: Int, start: Moment, whole: Int, end: Moment) -> Bool {
-  length = end.micros() - start.micros()
-  (room - 1) * length < whole * (end.micros() - time.micros()) <= room * length
+  before = @sent_this_pass()
+  due = pass.latest_step(@last_step, now)
+  @transmit(pass.allowance(@room(), @last_step, due))
+  @last_step = due
+  if now >= pass.end { :ended(@end_pass(:complete)) } else { :sent(@sent_this_pass() - before) }
 }
 
 // Gives up on the earliest pass if it ended before `time`, since nothing sent now would reach the
@@ -518,14 +535,17 @@ fn count_pass(edit all: [Queue]) {
   for edit queue in all { queue.begin_pass() }
 }
 
-// How many more bytes the current pass can carry.
+fn Station.sent_this_pass(self) -> ByteCount { @queues.sum(queue => queue.sent_this_pass()) }
+
+// How many more bytes the current pass can carry. Its capacity may be cut into what has lapsed.
 pub fn Station.room(self) -> ByteCount {
-  (@current?.capacity else 0) - @queues.sum(queue => queue.sent_this_pass())
+  max((@current?.capacity else 0) - @sent_this_pass() - @lapsed, 0)
 }
 
-// Sends up to `bytes` of the current pass, taking them from the queues and from the pass together.
+// Uses up the next `bytes` of the current pass. What the queues can't fill of them lapses.
 fn Station.transmit(edit self, bytes: ByteCount) {
   require @current is not none and bytes <= @room()
+  claim total_sent(@queues) + @lapsed == old (total_sent(@queues) + @lapsed) + bytes
   claim every i in 0..@queues.size {
     @queues[i].sent
       == old (@queues[i].sent + allocation.next_part(@queues, @rest_of_plan(), @room(), bytes)[i])
@@ -534,6 +554,7 @@ fn Station.transmit(edit self, bytes: ByteCount) {
   planned = @rest_of_plan()
   grants = allocation.next_part(@queues, planned, @room(), bytes)
   send_all(edit @queues, grants)
+  @lapsed += bytes - grants.sum()
   @kept_plan = List<ByteCount>.filled_by(grants.size, i => planned[i] - grants[i])
 }
 
@@ -563,6 +584,7 @@ fn Station.end_pass(edit self, outcome: Outcome) -> Report {
 
   pass = @current.take() else panic("a pass is under way")
   @kept_plan = none
+  @lapsed = 0
   var summaries = List<queues.Summary>()
   for edit queue in @queues { summaries.push(queue.end_pass()) }
   report = Report { pass, outcome, guarantee: @guarantee, queues: summaries }

@@ -112,13 +112,40 @@ test "a pass waits for its start, and then sends a part each second" {
   expect station.finish_by(14) == [100, 0] and station.next_step() is none
 }
 
-test "room that went unused early in a pass is still there later" {
+// A pass of 100 bytes in 10 seconds has sent 15 of them, and has then had nothing to send.
+fn idle_until(time: Moment) -> Station {
   var station = Station.new()
   station.set_queue("camera", 1, 10)
+  station.add_product("camera", "early", 15)
   station.add_pass(pass("p", 100, 0, 10))
-  station.run_until(8)
+  while station.advance(time) is not none {}
+  station
+}
+
+test "room that goes unused lapses, but a product has the whole part for its own second" {
+  var station = idle_until(at(8) + each(0s, 999ms))
   station.add_product("camera", "late", 500)
-  expect station.advance(at(9)) == :sent(50)
+  expect station.room() == 20 and station.planned() == [(35, 15)]
+  expect station.advance(at(9)) == :sent(10)
+  expect station.finish_by(10) == [35]
+}
+
+test "a new capacity leaves what hasn't been sent and hasn't lapsed, or else nothing" {
+  var station = idle_until(at(8))
+  station.add_product("camera", "late", 500)
+  expect station.set_capacity("p", 14) fails :already_sent(15)
+  station.set_capacity("p", 15)
+  expect station.room() == 0 and station.advance(at(9)) == :sent(0)
+  (capacity, room) = each((50, 0), (80, 0), (81, 1), (200, 120))
+  station.set_capacity("p", capacity)
+  expect station.room() == room and station.finish_by(10) == [15 + room]
+}
+
+test "what lapsed in one pass isn't taken from the next" {
+  var station = idle_until(at(10))
+  station.add_product("camera", "late", 500)
+  station.add_pass(pass("next", 100, 10, 20))
+  expect station.finish_by(20) == [100]
 }
 
 test "passes that ended while nothing was running send no more" {
@@ -246,7 +273,8 @@ fn compare_one_second(edit station: Station, edit plain: Model, now: Int, capaci
   }
 
   station.run_until(now + 1)
-  plain.send((capacity - plain.sent()) / (4 - now % 4))
+  plain.send(plain.room(capacity) / (4 - now % 4))
+  expect station.room() == plain.room(capacity)
   if now % 4 == 3 {
     expect plain.end_pass() == model.rows_of(station.reports["p{now / 4}"])
   }
