@@ -39,6 +39,25 @@ test "a pass that the machine slept through is missed" {
   expect Desk.station_copy().reports["p"].outcome == :missed
 }
 
+test "a pass sends nothing for a gap of over a minute, and loses nothing by a shorter one" {
+  start = Clock.now()
+  expect send("add camera a 1kB") and send("pass p 100B now 100s")
+  catch_up(start + 10s)
+  (gap, sent) = each((1m, 100), (1m + 1us, 40))
+  catch_up(start + 10s + gap)
+  catch_up(start + 100s)
+  expect Desk.station_copy().reports["p"].sent() == sent
+}
+
+test "a pass that ends in a gap of over a minute sends no more, however soon that's noticed" {
+  start = Clock.now()
+  expect send("add camera a 1kB") and send("pass p 100B now 100s")
+  expect send("pass q 100B +100s 10s") and send("pass r 100B +110s 20s")
+  for seconds in [50, 120, 130] { catch_up(start + 1s * seconds) }
+  expect Desk.station_copy().reports.values().map(report => (report.outcome, report.sent()))
+    == [(:cut_short, 50), (:missed, 0), (:complete, 50)]
+}
+
 test "a pass can't be added ahead of the one that's under way, where it would wait past its end" {
   expect send("pass long 100B now 10m")
   expect not send("pass short 100B now 0s")

@@ -3,6 +3,7 @@ import codec
 import file_details
 import io
 import tasks
+import ./sizes
 import server/scenarios {
   CommandResult, becomes_true, check_all_or_nothing, read_file, read_file_bytes, run_command,
   start_command, write_file,
@@ -147,6 +148,41 @@ test "a product that comes in a pass's last second gets just that second's part"
     process.type_text(crater)
     process.close_input()
     expect process.wait_for_exit(1s) == 0 and answers(process.stdout()) == only_a_tenth_is_sent
+  })
+}
+
+// Expects crater to be still waiting, after a pass that had time for `most` bytes of it. Starting
+// the program takes a little of that time.
+fn expect_part_of_crater(output: Str, most: Int) {
+  word = answers(output).words().get(3) else panic("there's a report")
+  sent = sizes.parse(word) else panic("it's a size")
+  expect most * 97 / 100 <= sent <= most
+  rest = sizes.format(1_000_000_000 - sent)
+  expect answers(output) == """
+    report p: sent {word} of 1GB, {rest} lapsed
+      camera: sent {word}, holds {sizes.format(900_000_000 - sent)} in 1 product, carryover {rest}
+
+    """
+}
+
+test "a pass sends nothing for the time that the program was stopped" with scenarios {
+  with_tool(() => {
+    // It's killed before the pass begins, or else after its third part.
+    (killed_at, most) = each((500ms, 100_000_000), (4500ms, 400_000_000))
+    process = start_command("state")
+    process.type_text("{camera}{crater}pass p 1GB +1s 10s\n")
+    expect becomes_true(1s, () => process.stdout().contains("ok pass"))
+    _ = tasks.sleep(killed_at)
+    process.signal(:kill)
+    _ = tasks.sleep(10s - killed_at)
+    expect_part_of_crater(run_command("state").stdout, most)
+  })
+}
+
+test "a pass sends nothing for the time before it was added" with scenarios {
+  with_tool(() => {
+    pass = "pass p 1GB {Clock.now() - 598s} 10m\n"
+    expect_part_of_crater(run_command("state", input: "{camera}{crater}{pass}").stdout, 3_333_334)
   })
 }
 
