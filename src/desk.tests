@@ -19,8 +19,9 @@ fn two_queues() -> State {
 with Desk = two_queues()
 
 // Returns whether the command was accepted.
-fn send(line: Str) -> Bool {
-  now = Clock.now()
+fn send(line: Str) -> Bool { send_at(line, Clock.now()) }
+
+fn send_at(line: Str, now: Moment) -> Bool {
   submit(commands.parse(line, now) else panic("it's a command"), now) catch _ { return false }
   true
 }
@@ -66,6 +67,44 @@ test "a pass can't be added ahead of the one that's under way, where it would wa
   earlier = Clock.now() - 1h
   command = commands.parse("pass early 100B now 1m", earlier) else panic("it's a command")
   expect submit(command, earlier) fails
+}
+
+type Seconds = Int where 0 <= it <= 90
+type Happening = add(size: Small) | wait(Seconds) | restart(after: Seconds)
+
+// The link carries 5 bytes in each of the pass's 200 seconds, if there's data and a program to send
+// it.
+test "a pass sends just what its link could carry, however it's idle, stopped or late" (
+  added_at: Seconds,
+  history: List<Happening>,
+) {
+  start = Clock.now()
+  var second = added_at - 45, held = 100, sent = 0
+  expect send_at("add camera first 100B", start + 1s * second)
+  expect send_at("pass p 1000B {start} 200s", start + 1s * second)
+  for number, happening in history + [:wait(60)] {
+    match happening {
+      :add(size) => {
+        expect send_at("add camera {number} {10 * size}B", start + 1s * second)
+        held += 10 * size
+      }
+      :wait(seconds) => {
+        since = max(second, 0)
+        second += seconds
+        catch_up(start + 1s * second)
+        live_seconds = if second - since > 60 { 0 } else { max(min(second, 200) - since, 0) }
+        carried = min(held, 5 * live_seconds)
+        held -= carried
+        sent += carried
+      }
+      :restart(seconds) => {
+        second += seconds
+        abandon_passes_before(start + 1s * second)
+      }
+    }
+
+    expect Desk.station_copy().queues[0].sent == sent
+  }
 }
 
 type Request = add(Team, product: Few, size: Small) | share(Team, Small) | whole_pass(Small)
