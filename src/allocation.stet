@@ -1,12 +1,12 @@
 // Decides how much of a pass each queue gets. Each answer has a number for each queue, in order.
 import ./queues { Queue }
 import ./sharing { Demand }
-import ./sizes { Amount, ByteCount }
+import ./sizes { ByteCount }
 
 // A queue that holds data gets some bytes at least once in this many passes.
 pub type Guarantee = Int where 1 <= it
 
-// The queues that would starve split one part in this many of a pass.
+// The queues that would starve split one part in this many of a pass's room.
 const rescue_divisor = 10
 
 // Whether the next pass to begin has to give this queue some bytes.
@@ -14,20 +14,24 @@ pub fn would_starve(queue: Queue, guarantee: Guarantee) -> Bool {
   queue.held() > 0 and queue.passes_missed >= guarantee - 1
 }
 
+pub fn count_starving(queues: [Queue], guarantee: Guarantee) -> Size {
+  queues.count(queue => would_starve(queue, guarantee))
+}
+
 // What's sent as a pass begins, ahead of every priority, so that no queue starves.
-pub fn rescue(queues: [Queue], capacity: Amount, guarantee: Guarantee) -> List<ByteCount> {
-  proved require queues.size <= capacity
-  claim result.size == queues.size and result.sum() <= capacity
+pub fn rescue(queues: [Queue], room: ByteCount, guarantee: Guarantee) -> List<ByteCount> {
+  proved require count_starving(queues, guarantee) <= room
+  claim result.size == queues.size and result.sum() <= room
   claim every i in 0..queues.size {
     result[i] <= min(queues[i].held(), queues[i].share)
       and (result[i] > 0) == would_starve(queues[i], guarantee)
   }
 
-  starving = queues.count(queue => would_starve(queue, guarantee))
-  slice = max(capacity / rescue_divisor / max(starving, 1), 1)
+  starving = count_starving(queues, guarantee)
+  slice = max(room / rescue_divisor / max(starving, 1), 1)
 
   // Either the slices add up to a tenth at most, or each is one byte and the pass has one for each.
-  prove slice * starving <= capacity
+  prove slice * starving <= room
 
   var grants = List<ByteCount>()
   for i, queue in queues {

@@ -1,4 +1,4 @@
-fn holding(bytes: ByteCount, priority: Int, share: Amount, passes_missed: Size = 0) -> Queue {
+fn holding(bytes: ByteCount, priority: Int, share: sizes.Amount, passes_missed: Size = 0) -> Queue {
   var queue = Queue.new("queue", priority, share)
   if bytes > 0 { queue.add("product", bytes) }
   for _ in 0..passes_missed { queue.begin_pass() }

@@ -8,9 +8,6 @@ import ./passes { Report }
 import ./replies
 import ./station { Event, Plan, Station }
 
-// If a pass ended longer ago than this without our noticing, the machine must have been asleep.
-const max_lateness = 1m
-
 // The feeds wait while the unprinted notices take this many bytes, so that they can't fill memory.
 const max_backlog = 16_000_000
 
@@ -50,6 +47,9 @@ pub shared port Desk = State {
   carry_out,
   advance,
   abandon_ended,
+  skip_to,
+  begin_late,
+  was_stopped,
   plan,
   next_step,
   post,
@@ -84,11 +84,22 @@ fn State.abandon_ended(edit self, time: Moment) -> Report? {
   report
 }
 
+fn State.skip_to(edit self, now: Moment) {
+  if @station.skip_to(now) { @mark_unsaved() }
+}
+
+fn State.begin_late(edit self, now: Moment) -> Bool {
+  has_begun = @station.begin_late(now)
+  if has_begun { @mark_unsaved() }
+  has_begun
+}
+
 fn State.mark_unsaved(edit self) {
   @is_saved = false
   changed.wake_all()
 }
 
+fn State.was_stopped(self, now: Moment) -> Bool { @station.was_stopped(now) }
 fn State.plan(self) -> Plan? { @station.plan() }
 fn State.next_step(self) -> Moment? { @station.next_step() }
 
@@ -168,6 +179,9 @@ pub fn submit(command: Command, now: Moment) {
   atomic Desk {
     run_due_steps(now)
     Desk.post(:reply(Desk.carry_out(command)))
+
+    // Only a pass that was added just now can be overdue.
+    if Desk.begin_late(now) { post_plan() }
     run_due_steps(now)
   }
 }
@@ -177,15 +191,22 @@ pub fn catch_up(now: Moment) {
   atomic Desk { run_due_steps(now) }
 }
 
-pub fn abandon_passes_before(time: Moment) {
-  while Desk.abandon_ended(time) is some(report) { Desk.post(:ended(report)) }
+// Takes the passes up again at `now`, after a time in which nothing could be sent.
+pub fn resume(now: Moment) {
+  while Desk.abandon_ended(now) is some(report) { Desk.post(:ended(report)) }
+  Desk.skip_to(now)
+  if Desk.begin_late(now) { post_plan() }
+}
+
+fn post_plan() {
+  Desk.post(:began(Desk.plan() else panic("a pass is under way")))
 }
 
 fn run_due_steps(now: Moment) {
-  abandon_passes_before(now - max_lateness)
+  if Desk.was_stopped(now) { resume(now) }
   while Desk.advance(now) is some(event) {
     match event {
-      :began(_) => Desk.post(:began(Desk.plan() else panic("a pass is under way")))
+      :began(_) => post_plan()
       :sent(_) => {}
       :ended(report) => Desk.post(:ended(report))
     }

@@ -59,6 +59,27 @@ test "a pass that ends in a gap of over a minute sends no more, however soon tha
     == [(:cut_short, 50), (:missed, 0), (:complete, 50)]
 }
 
+test "a pass that begins late, for whatever reason, serves the queues that would starve" {
+  start = Clock.now()
+  for line in ["guarantee 1", "add camera a 1kB", "add radar b 1kB"] { expect send(line) }
+  for line in ["queue camera 1 1kB", "queue radar 2 1kB"] { expect send(line) }
+
+  // The two queues split a tenth of the room that's left, or else have a byte each.
+  (late, sent) = each((75s, [5, 95]), (99900ms, [1, 1]), (100s, [1, 1]))
+  line = "pass p 400B {start + 1s} 100s"
+  now = start + 1s + late
+  match each("added late", "restarted", "asleep") {
+    "added late" => expect send_at(line, now)
+    reason => {
+      expect send(line)
+      if reason == "restarted" { resume(now) } else { catch_up(now) }
+    }
+  }
+
+  catch_up(start + 101s)
+  expect Desk.station_copy().reports["p"].queues.map(row => Int(row.sent)) == sent
+}
+
 test "a pass can't be added ahead of the one that's under way, where it would wait past its end" {
   expect send("pass long 100B now 10m")
   expect not send("pass short 100B now 0s")
@@ -99,7 +120,7 @@ test "a pass sends just what its link could carry, however it's idle, stopped or
       }
       :restart(seconds) => {
         second += seconds
-        abandon_passes_before(start + 1s * second)
+        resume(start + 1s * second)
       }
     }
 

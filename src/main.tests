@@ -3,7 +3,7 @@ import codec
 import file_details
 import io
 import tasks
-import ./sizes
+import ./sizes { format }
 import server/scenarios {
   CommandResult, becomes_true, check_all_or_nothing, read_file, read_file_bytes, run_command,
   start_command, write_file,
@@ -18,6 +18,20 @@ fn with_tool(scene: fn()) {
 // Leaves out the lines that confirm changes.
 fn answers(output: Str) -> Text {
   output.lines().filter(line => not line.starts_with("ok ")).map(line => "{line}\n").join("")
+}
+
+// Types only once the program is reading, so that `now` is the time at which this returns.
+fn start_and_type(lines: Str) -> scenarios.HostProcess {
+  process = start_command("state")
+  _ = tasks.sleep(100ms)
+  process.type_text(lines)
+  process
+}
+
+// How much the first report says was sent.
+fn first_sent(output: Str) -> Int {
+  sizes.parse(answers(output).words().get(3) else panic("there's a report"))
+    else panic("it's a size")
 }
 
 test "it runs until the last pass has ended, and reports each one" with scenarios {
@@ -114,8 +128,7 @@ test "the next run has the same queues, products, carryovers and reports" with s
 test "after a kill, a pass carries on if there's time, or else is cut short" with scenarios {
   with_tool(() => {
     passes = "pass one 100MB now 10s\npass two 100MB +20s 5s\n"
-    process = start_command("state")
-    process.type_text("{setup}{passes}")
+    process = start_and_type("{setup}{passes}")
     _ = tasks.sleep(5500ms)
     process.signal(:kill)
     pause = each(1s, 30s)
@@ -123,7 +136,13 @@ test "after a kill, a pass carries on if there's time, or else is cut short" wit
     reports =
       run_command("state").stdout.lines().filter(line => line.starts_with("report")).join("\n")
     if pause == 1s {
-      expect reports == "report one: sent 100MB of 100MB\nreport two: sent 10MB of 100MB"
+      // It sent nothing from its fifth part until it was started again, 1.5 seconds later.
+      sent = first_sent(reports)
+      expect 84_800_000 <= sent <= 85_000_000
+      expect reports == """
+        report one: sent {format(sent)} of 100MB, {format(100_000_000 - sent)} lapsed
+        report two: sent {format(110_000_000 - sent)} of 100MB
+        """
     } else {
       expect reports
         == "report one: cut short, sent 50MB of 100MB\nreport two: missed, sent 0B of 100MB"
@@ -154,13 +173,12 @@ test "a product that comes in a pass's last second gets just that second's part"
 // Expects crater to be still waiting, after a pass that had time for `most` bytes of it. Starting
 // the program takes a little of that time.
 fn expect_part_of_crater(output: Str, most: Int) {
-  word = answers(output).words().get(3) else panic("there's a report")
-  sent = sizes.parse(word) else panic("it's a size")
+  sent = first_sent(output)
   expect most * 97 / 100 <= sent <= most
-  rest = sizes.format(1_000_000_000 - sent)
+  rest = format(1_000_000_000 - sent)
   expect answers(output) == """
-    report p: sent {word} of 1GB, {rest} lapsed
-      camera: sent {word}, holds {sizes.format(900_000_000 - sent)} in 1 product, carryover {rest}
+    report p: sent {format(sent)} of 1GB, {rest} lapsed
+      camera: sent {format(sent)}, holds {format(900_000_000 - sent)} in 1 product, carryover {rest}
 
     """
 }
@@ -169,13 +187,23 @@ test "a pass sends nothing for the time that the program was stopped" with scena
   with_tool(() => {
     // It's killed before the pass begins, or else after its third part.
     (killed_at, most) = each((500ms, 100_000_000), (4500ms, 400_000_000))
-    process = start_command("state")
-    process.type_text("{camera}{crater}pass p 1GB +1s 10s\n")
-    expect becomes_true(1s, () => process.stdout().contains("ok pass"))
+    process = start_and_type("{camera}{crater}pass p 1GB +1s 10s\n")
     _ = tasks.sleep(killed_at)
     process.signal(:kill)
     _ = tasks.sleep(10s - killed_at)
     expect_part_of_crater(run_command("state").stdout, most)
+  })
+}
+
+test "what has lapsed stays lapsed after a kill, even if the capacity is then raised"
+    with scenarios {
+  with_tool(() => {
+    process = start_and_type("{camera}pass p 1GB now 10s\n")
+    _ = tasks.sleep(8100ms)
+    process.signal(:kill)
+    _ = tasks.sleep(900ms)
+    changes = "{crater}capacity p 2GB\ncapacity p 1GB\n"
+    expect_part_of_crater(run_command("state", input: changes).stdout, 100_000_000)
   })
 }
 

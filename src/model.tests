@@ -46,14 +46,18 @@ pub fn Model.add(edit self, name: Str, product: Str, size: Int) -> Bool {
   true
 }
 
-pub fn Model.begin_pass(edit self, capacity: Int) {
+// `late` of the capacity falls before the pass could begin.
+pub fn Model.begin_pass(edit self, capacity: Int, late: Int = 0) {
   for edit queue in @queues { queue.held_data_at_start = not queue.bytes.is_empty() }
   guarantee = @guarantee
   starving = @queues.count(queue => queue.would_starve(guarantee))
+  @lapsed = late
+  while capacity - @lapsed < starving { @lapsed -= 1 }
+  room = capacity - @lapsed
   for edit queue in @queues {
     if not queue.would_starve(guarantee) { continue }
     queue.send_byte()
-    while (queue.sent + 1) * starving * 10 <= capacity
+    while (queue.sent + 1) * starving * 10 <= room
         and queue.sent < queue.share
         and not queue.bytes.is_empty() {
       queue.send_byte()

@@ -23,7 +23,7 @@ pub fn run(edit feeds: [io.Reader], storage: Storage) -> Int {
   // The real log, and Stderr with it, would block every task while its reader is stalled.
   claim never uses Log except [printing.render, Printer.write_errors]
 
-  desk.abandon_passes_before(Clock.now())
+  desk.resume(Clock.now())
   (_, problems) = tasks.all(
     () => {
       work_and_save(edit feeds, storage) catch e {

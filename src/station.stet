@@ -8,6 +8,9 @@ import ./sizes { Amount, ByteCount }
 
 const default_guarantee = 4
 
+// After a longer gap than this between two parts, the machine must have been asleep.
+const max_gap = 1m
+
 pub type Station {
   pub readonly guarantee: Guarantee = default_guarantee,
   pub readonly queues: List<Queue> = [],
@@ -75,7 +78,7 @@ pub type Station {
 
   // What has lapsed stays lapsed, and no pass sends in it, however its capacity is changed.
   claim every method {
-    if (old @current) is not none and @current is not none {
+    if @current is not none {
       old @lapsed <= @lapsed
         and (total_sent(@queues) == total_sent(old @queues)
           or total_sent(@queues) + @lapsed <= (@current?.capacity else 0))
@@ -95,7 +98,7 @@ pub type Station {
   }
 
   // Only the passing of time begins or ends a pass, sends anything or lets it lapse.
-  claim every pub method except [advance, abandon_ended] {
+  claim every pub method except [advance, abandon_ended, skip_to, begin_late] {
     @current?.name == old @current?.name
       and identical(@reports, old @reports)
       and @lapsed == old @lapsed
@@ -347,7 +350,7 @@ pub fn Station.plan(self) -> Plan? {
     kept_plan: none,
   }
 
-  next = trial.begin_pass()
+  next = trial.begin_pass(@upcoming[0].start)
   var planned = trial.plan_rest_of(next)
   for edit each in planned.allocations { each.already_sent = 0 }
   planned
@@ -378,6 +381,12 @@ fn Station.rest_of_plan(self) -> List<ByteCount> {
 // When `advance` next has something to do.
 pub fn Station.next_step(self) -> Moment? {
   if @current is some(pass) { pass.step_after(@last_step) } else { @upcoming.first()?.start }
+}
+
+// Whether the next part is so late that the program counts as having been stopped until `now`.
+pub fn Station.was_stopped(self, now: Moment) -> Bool {
+  since = if @current is none { @upcoming.first()?.start else return false } else { @last_step }
+  now - since > max_gap
 }
 
 // Takes the next step of the passes, if it's due. Call it until it returns none.
@@ -452,7 +461,7 @@ pub fn Station.advance(edit self, now: Moment) -> Event? {
   }
 
   if now < (try @next_step()) { return none }
-  pass = copy @current else return :began(@begin_pass())
+  pass = copy @current else return :began(@begin_pass(@upcoming[0].start))
   before = @sent_this_pass()
   due = pass.latest_step(@last_step, now)
   @transmit(pass.allowance(@room(), @last_step, due))
@@ -492,19 +501,95 @@ pub fn Station.abandon_ended(edit self, time: Moment) -> Report? {
   report
 }
 
-// Begins the next pass. The queues that would starve are served at once, so that neither a later
-// product nor a cut in the capacity can take their bytes away.
-fn Station.begin_pass(edit self) -> ignorable Pass {
-  require @current is none and not @upcoming.is_empty()
+// Lets the current pass's room lapse up to `now`, since the program was stopped. Returns whether
+// there was any time to skip.
+pub fn Station.skip_to(edit self, now: Moment) -> Bool {
+  claim result == (@current is not none and old @last_step < now)
+  claim result or identical(self, old self)
+  claim identical(self, Station {
+    ..old self,
+    last_step: @last_step,
+    lapsed: @lapsed,
+    kept_plan: @kept_plan,
+  })
+
+  claim if result and @current is some(pass) {
+    @last_step == now
+      and if now < pass.end {
+        passes.is_room_from(now, @room(), old @last_step, old @room(), pass.end)
+      } else {
+        @room() == 0
+      }
+  }
+
+  pass = copy @current else return false
+  if now <= @last_step { return false }
+  lost = pass.allowance(@room(), @last_step, now)
+  if lost > 0 { @kept_plan = none }
+  @lapsed += lost
+  @last_step = now
+  true
+}
+
+// Begins the next pass without its room before `now`, if it should have begun by then but couldn't.
+// Returns whether it did.
+pub fn Station.begin_late(edit self, now: Moment) -> Bool {
+  claim result == old (@current is none and @upcoming.first() is some(next) and next.start < now)
+  claim result or identical(self, old self)
+  claim identical(@reports, old @reports)
+  claim if result {
+    @current is some(pass)
+      and old @upcoming == [pass] + @upcoming
+      and @last_step == now
+      and is_room_of_late(pass, now, pass.capacity - @lapsed, old @queues, @guarantee)
+  }
+
+  claim if result {
+    every i, before in old @queues {
+      is_kept_from_starving(before, @queues[i], @guarantee)
+        and jumps_only_if_starving(before, @queues[i], @guarantee)
+    }
+  }
+
+  is_late = @current is none and @upcoming.first() is some(next) and next.start < now
+  if is_late { @begin_pass(now) }
+  is_late
+}
+
+// A pass that begins at `time` has the room that falls after it, or a byte for each queue that
+// would starve if that's more.
+spec fn is_room_of_late(
+  pass: Pass,
+  time: Moment,
+  room: Int,
+  all: [Queue],
+  guarantee: Guarantee,
+) -> Bool {
+  starving = all.count(queue => allocation.would_starve(queue, guarantee))
+  length = pass.end.micros() - pass.start.micros()
+  time_left = pass.end.micros() - time.micros()
+  if time_left <= 0 { return room == starving }
+  room >= starving
+    and pass.capacity * time_left <= room * length
+    and (room == starving or (room - 1) * length < pass.capacity * time_left)
+}
+
+// Begins the next pass as of `time`. The queues that would starve are served at once, so that
+// neither a later product nor a cut in the capacity can take their bytes away.
+fn Station.begin_pass(edit self, time: Moment) -> ignorable Pass {
+  require @current is none and @upcoming.first() is some(next) and next.start <= time
   claim @current == old @upcoming[0] and @queues.size == old @queues.size
   claim every i, before in old @queues { is_kept_from_starving(before, @queues[i], @guarantee) }
 
   pass = @upcoming.remove(0)
-  grants = allocation.rescue(@queues, pass.capacity, @guarantee)
+  lost = if time > pass.start { pass.allowance(pass.capacity, pass.start, time) } else { 0 }
+  room = max(pass.capacity - lost, allocation.count_starving(@queues, @guarantee))
+  grants = allocation.rescue(@queues, room, @guarantee)
   count_pass(edit @queues)
   send_all(edit @queues, grants)
   @current = pass
-  @last_step = pass.start
+  @last_step = time
+  @lapsed = pass.capacity - room
   pass
 }
 

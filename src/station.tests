@@ -141,6 +141,18 @@ test "a new capacity leaves what hasn't been sent and hasn't lapsed, or else not
   expect station.room() == room and station.finish_by(10) == [15 + room]
 }
 
+test "a stop takes its own time's room and no more, and the rest is shared afresh" {
+  var station = crowded()
+  station.add_pass(pass("p", 200, 0, 10))
+  station.run_until(2)
+  expect station.planned() == [(150, 40), (50, 0)]
+
+  // The clock is set back.
+  expect not station.skip_to(at(1))
+  expect station.skip_to(at(6)) and not station.skip_to(at(6))
+  expect station.planned() == [(100, 40), (20, 0)] and station.finish_by(10) == [100, 20]
+}
+
 test "what lapsed in one pass isn't taken from the next" {
   var station = idle_until(at(10))
   station.add_product("camera", "late", 500)
@@ -221,6 +233,7 @@ type Step =
   | guarantee(Few)
   | capacity(Small)
   | wait(seconds: Few)
+  | stop(seconds: Few)
   | restart
 
 // Each pass takes 4 seconds, and the next is added as the one before it ends.
@@ -256,6 +269,12 @@ test "a station agrees with a model that works a byte at a time" (steps: List<St
           compare_one_second(edit station, edit plain, now, capacity)
           now += 1
         }
+        :stop(seconds) => {
+          // It starts again no later than the end of the pass.
+          skipped = min(seconds, 4 - now % 4)
+          compare_stop(edit station, edit plain, now, skipped, capacity)
+          now += skipped
+        }
         :restart => {
           saved = bytes.encode(station)
           station = bytes.try_decode<Station>(saved) else panic("it reads back")
@@ -274,9 +293,27 @@ fn compare_one_second(edit station: Station, edit plain: Model, now: Int, capaci
 
   station.run_until(now + 1)
   plain.send(plain.room(capacity) / (4 - now % 4))
+  compare(station, edit plain, now + 1, capacity)
+}
+
+fn compare_stop(edit station: Station, edit plain: Model, now: Int, seconds: Int, capacity: Int) {
+  if now % 4 == 0 {
+    station.add_pass(pass("p{now / 4}", capacity, now, now + 4))
+    expect station.begin_late(at(now + seconds))
+    plain.begin_pass(capacity, late: capacity * seconds / 4)
+  } else {
+    expect station.skip_to(at(now + seconds))
+    plain.lapsed += plain.room(capacity) * seconds / (4 - now % 4)
+  }
+
+  station.run_until(now + seconds)
+  compare(station, edit plain, now + seconds, capacity)
+}
+
+fn compare(station: Station, edit plain: Model, now: Int, capacity: Int) {
   expect station.room() == plain.room(capacity)
-  if now % 4 == 3 {
-    expect plain.end_pass() == model.rows_of(station.reports["p{now / 4}"])
+  if now % 4 == 0 {
+    expect plain.end_pass() == model.rows_of(station.reports["p{now / 4 - 1}"])
   }
 }
 
