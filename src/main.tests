@@ -214,6 +214,24 @@ test "a pass sends nothing for the time before it was added" with scenarios {
   })
 }
 
+test "a missed pass's report has a row for each queue, as it stood then" with scenarios {
+  with_tool(() => {
+    process = start_and_type("queue camera 2 40MB\nadd camera crater 60MB\npass p 100MB +1s 1s\n")
+    _ = tasks.sleep(500ms)
+    process.signal(:kill)
+    _ = tasks.sleep(3s)
+    result = run_command("state", input: "queue radar 1 1MB\nadd camera ridge 1MB\nreport p\n")
+    report = """
+      report p: missed, sent 0B of 100MB
+        camera: sent 0B, holds 60MB in 1 product, carryover 0B
+
+      """
+    expect answers(result.stdout) == report + report
+    expect result.stderr
+      == "warn: pass ended pass=\"p\" outcome=\"missed\" capacity=100000000 sent=0\n"
+  })
+}
+
 test "whatever fails during a save, the state is the old one or the new one" with scenarios {
   with_tool(() => {
     expect run_command("state setup").exit_code == 0
