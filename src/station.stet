@@ -481,7 +481,8 @@ pub fn Station.abandon_ended(edit self, time: Moment) -> Report? {
       and @reports.get(report.pass.name) == report
       and if old @current is none {
         report.outcome == :missed
-          and report.queues.is_empty()
+          and report.queues.size == @queues.size
+          and (every i, row in report.queues { is_idle_summary_of(row, @queues[i]) })
           and identical(@queues, old @queues)
           and @upcoming == (old @upcoming)[1..]
       } else {
@@ -696,4 +697,14 @@ spec fn is_summary_of(summary: queues.Summary, before: Queue, after: Queue) -> B
     and before.reported_products <= after.reported_products
     and summary.downlinked == after.ends.keys()[before.reported_products..after.reported_products]
     and summary.products_held == after.ends.size - after.reported_products
+}
+
+// The row shows the queue as it stands, with nothing sent.
+spec fn is_idle_summary_of(summary: queues.Summary, queue: Queue) -> Bool {
+  summary.queue == queue.name
+    and summary.sent == 0
+    and summary.downlinked.is_empty()
+    and summary.carryover == queue.carryover
+    and summary.held == queue.added - queue.sent
+    and summary.products_held == queue.ends.size - queue.reported_products
 }
