@@ -360,6 +360,22 @@ test "a state that was saved with no checksum still loads, and then gets one" wi
   })
 }
 
+// Saved when a missed pass's report had no rows: one queue with a product, and such a report.
+const rowless_state = """
+  646f776e6c696e6b52575815870d13f428bf62bea046c6fbd236d86000e0a10a8f0bd813d32fdf30f155c35ded778591
+  30b41ecd0062466372617465721b00879303004663616d6572611b005a62021b0087930302000000e062417084620808
+  81bea036d884241fdf30f46191a51eec8a9c137c640641701eac488d137c64061b00e1f505c017b3600404
+  """
+
+test "a report that was saved with no rows still prints with none" with scenarios {
+  with_tool(() => {
+    saved = codec.from_hex(rowless_state.replace("\n", "")) else panic("it's hex")
+    write_file("state/station", saved)
+    expect run_command("state", input: "report p\n").stdout
+      == "report p: missed, sent 0B of 100MB\n"
+  })
+}
+
 test "the log has each pass's allocations and carryovers, and warns of starvation" with scenarios {
   with_tool(() => {
     queues = "guarantee 2\nqueue high 2 100B\nqueue low 1 50B\nadd high a 1kB\nadd low b 1kB\n"

@@ -20,6 +20,8 @@ pub fn ended(report: Report) {
     [("capacity", report.pass.capacity), ("sent", report.sent())],
   )
 
+  // A missed pass allocates nothing, and brings no queue nearer to starving.
+  if report.outcome == :missed { return }
   for summary in report.queues {
     logging.log(:info, "allocated", about(pass, summary.queue), [
       ("bytes", summary.sent),

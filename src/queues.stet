@@ -112,12 +112,17 @@ pub fn Queue.end_pass(edit self) -> Summary {
   @carryover = (@carryover + @share - sent).clamp(0, 2 * @share)
   @reported_bytes = @sent
   @reported_products = finished
+  Summary { ..@idle_summary(), sent, downlinked }
+}
+
+// How it stands between passes, as the summary of one in which it sent nothing.
+pub fn Queue.idle_summary(self) -> Summary {
   Summary {
     queue: @name,
-    sent,
-    downlinked,
+    sent: 0,
+    downlinked: [],
     held: @held(),
-    products_held: @ends.size - finished,
+    products_held: @ends.size - @reported_products,
     carryover: @carryover,
     passes_missed: @passes_missed,
   }

@@ -497,7 +497,14 @@ pub fn Station.abandon_ended(edit self, time: Moment) -> Report? {
   }
 
   if (try @upcoming.first()).end >= time { return none }
-  report = Report { pass: @upcoming.remove(0), outcome: :missed, guarantee: @guarantee, queues: [] }
+  rows = @queues.map(queue => queue.idle_summary())
+  report = Report {
+    pass: @upcoming.remove(0),
+    outcome: :missed,
+    guarantee: @guarantee,
+    queues: rows,
+  }
+
   @reports[report.pass.name] = report
   report
 }

@@ -172,6 +172,8 @@ test "passes that ended while nothing was running send no more" {
   expect station.abandon_ended(at(25)) is none
   expect station.queues.map(queue => (Int(queue.sent), queue.carryover)) == [(30, 70), (0, 50)]
   expect station.queues[1].passes_missed == 1
+  expect model.rows_of(station.reports["p1"])
+    == [("high", 0, [], 9970, 70), ("low", 0, [], 10_000, 50)]
 }
 
 test "a pass's capacity can change before it and during it, down to what it has sent" {
