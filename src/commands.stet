@@ -9,7 +9,7 @@ pub type Command = change(Change) | ask(Question)
 pub type Change =
   | queue(name: Text, priority: Int, share: Amount)
   | add(queue: Text, product: Text, size: Amount)
-  | pass(Pass)
+  | pass(Pass, is_now: Bool)
   | capacity(pass: Text, Amount)
   | cancel(pass: Text)
   | guarantee(Guarantee)
@@ -55,7 +55,7 @@ fn parse_operands(verb: Verb, operands: [Str], now: Moment) -> Command {
       :change(:queue(name, parse_priority(priority), parse_size(share)))
     (:add, [queue, product, size]) => :change(:add(queue, product, parse_size(size)))
     (:pass, [name, capacity, start, duration]) =>
-      :change(:pass(parse_pass(name, capacity, start, duration, now)))
+      :change(:pass(parse_pass(name, capacity, start, duration, now), start == "now"))
     (:capacity, [pass, capacity]) => :change(:capacity(pass, parse_size(capacity)))
     (:cancel, [pass]) => :change(:cancel(pass))
     (:guarantee, [count]) => :change(:guarantee(parse_guarantee(count)))

@@ -22,7 +22,7 @@ test "a pass starts now, after a delay or at a time" {
   (word, delay) = each(("now", 0s), ("+1h30m", 90m), ("2027-01-07T12:59:00+01:00", -1m))
   start = noon + delay
   expect parse("pass p 1kB {word} 8m", noon)
-    == :change(:pass(Pass { name: "p", capacity: 1000, start, end: start + 8m }))
+    == :change(:pass(Pass { name: "p", capacity: 1000, start, end: start + 8m }, delay == 0s))
 }
 
 test "a mistake is explained" {

@@ -52,6 +52,163 @@ test "it runs until the last pass has ended, and reports each one" with scenario
   })
 }
 
+fn expect_output(input: Str, output: Str) {
+  result = run_command("state", input: input)
+  expect result.exit_code == 0 and result.stdout == output
+}
+
+test "passes that start now print the same in every rehearsal" with scenarios {
+  with_tool(() => {
+    expect_output(
+      """
+        queue camera 2 40MB
+        queue radar 1 30MB
+        add camera crater 60MB
+        add camera ridge 50MB
+        add radar sweep 10MB
+        pass svalbard-1 100MB now 0s
+        """,
+      """
+        ok queue camera: priority 2, share 40MB
+        ok queue radar: priority 1, share 30MB
+        ok add camera crater: 60MB
+        ok add camera ridge: 50MB
+        ok add radar sweep: 10MB
+        ok pass svalbard-1: 100MB now for 0s
+        report svalbard-1: sent 100MB of 100MB
+          camera: sent 90MB, holds 20MB in 1 product, carryover 0B
+            downlinked crater
+          radar: sent 10MB, holds nothing, carryover 20MB
+            downlinked sweep
+
+        """,
+    )
+
+    expect_output(
+      """
+        add radar storm 80MB
+        pass troll-1 90MB now 3s
+        """,
+      """
+        ok add radar storm: 80MB
+        ok pass troll-1: 90MB now for 3s
+        report troll-1: sent 90MB of 90MB
+          camera: sent 20MB, holds nothing, carryover 20MB
+            downlinked ridge
+          radar: sent 70MB, holds 10MB in 1 product, carryover 0B
+
+        """,
+    )
+
+    expect_output(
+      """
+        pass troll-2 100MB now 2s
+        """,
+      """
+        ok pass troll-2: 100MB now for 2s
+        report troll-2: sent 10MB of 100MB
+          camera: sent 0B, holds nothing, carryover 60MB
+          radar: sent 10MB, holds nothing, carryover 20MB
+            downlinked storm
+
+        """,
+    )
+  })
+}
+
+test "a product that's added in a pass's first second has all of the pass" with scenarios {
+  with_tool(() => {
+    expect_output(
+      """
+        queue camera 1 1GB
+        pass p 1GB now 3s
+        add camera crater 1GB
+        """,
+      """
+        ok queue camera: priority 1, share 1GB
+        ok pass p: 1GB now for 3s
+        ok add camera crater: 1GB
+        report p: sent 1GB of 1GB
+          camera: sent 1GB, holds nothing, carryover 0B
+            downlinked crater
+
+        """,
+    )
+  })
+}
+
+test "a capacity that's cut at once is sent in full" with scenarios {
+  with_tool(() => {
+    expect_output(
+      """
+        queue camera 1 1GB
+        add camera crater 900MB
+        pass p 1GB now 2s
+        capacity p 300MB
+        """,
+      """
+        ok queue camera: priority 1, share 1GB
+        ok add camera crater: 900MB
+        ok pass p: 1GB now for 2s
+        ok capacity p: 300MB
+        report p: sent 300MB of 300MB
+          camera: sent 300MB, holds 600MB in 1 product, carryover 700MB
+
+        """,
+    )
+  })
+}
+
+test "a pass that begins on time takes its first slices from all of its capacity" with scenarios {
+  with_tool(() => {
+    expect_output(
+      """
+        guarantee 1
+        queue high 2 100MB
+        queue low 1 50MB
+        add high a 500MB
+        add low b 500MB
+        pass p 100MB now 2s
+        """,
+      """
+        ok guarantee 1
+        ok queue high: priority 2, share 100MB
+        ok queue low: priority 1, share 50MB
+        ok add high a: 500MB
+        ok add low b: 500MB
+        ok pass p: 100MB now for 2s
+        report p: sent 100MB of 100MB
+          high: sent 95MB, holds 405MB in 1 product, carryover 5MB
+          low: sent 5MB, holds 495MB in 1 product, carryover 45MB
+
+        """,
+    )
+  })
+}
+
+test "a pass that's yet to begin is confirmed by its time, and planned in full" with scenarios {
+  with_tool(() => {
+    expect_output(
+      """
+        queue camera 1 40MB
+        add camera crater 60MB
+        pass later 50MB 2090-01-01T12:00:00Z 10m
+        plan
+        cancel later
+        """,
+      """
+        ok queue camera: priority 1, share 40MB
+        ok add camera crater: 60MB
+        ok pass later: 50MB at 2090-01-01T12:00:00.000Z for 10m0s
+        plan later: 50MB of 50MB
+          camera: 50MB
+        ok cancel later
+
+        """,
+    )
+  })
+}
+
 test "a feed that stays open can add to a pass that's under way, and change it" with scenarios {
   with_tool(() => {
     write_file("operators", "{setup}pass one 100MB now 10s\n")

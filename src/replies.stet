@@ -59,9 +59,9 @@ fn apply(edit state: Station, change: Change) -> Text {
       state.add_product(queue, product, size)
       "ok add {queue} {product}: {format(size)}\n"
     }
-    :pass(pass) => {
+    :pass(pass, is_now) => {
       state.add_pass(pass)
-      "ok pass {describe_pass(pass)}\n"
+      "ok pass {describe_pass(pass, is_now)}\n"
     }
     :capacity(pass, capacity) => {
       state.set_capacity(pass, capacity)
@@ -87,9 +87,10 @@ fn answer(state: Station, question: Question) -> Text {
   }
 }
 
-fn describe_pass(pass: Pass) -> Text {
+fn describe_pass(pass: Pass, is_now: Bool = false) -> Text {
+  start = if is_now { "now" } else { "at {pass.start}" }
   duration = time.format_duration(pass.end - pass.start)
-  "{pass.name}: {format(pass.capacity)} at {pass.start} for {duration}"
+  "{pass.name}: {format(pass.capacity)} {start} for {duration}"
 }
 
 fn describe_holding(bytes: Int, products: Int) -> Text {

@@ -14,8 +14,7 @@ fn prepared() -> Station {
   expect state.send("add camera a 60MB") == "ok add camera a: 60MB\n"
   expect state.send("add camera b 50MB") == "ok add camera b: 50MB\n"
   expect state.send("add radar c 1.5MB") == "ok add radar c: 1.5MB\n"
-  expect state.send("pass p 100MB now 10s")
-    == "ok pass p: 100MB at 1970-01-01T00:00:00.000Z for 10s\n"
+  expect state.send("pass p 100MB now 10s") == "ok pass p: 100MB now for 10s\n"
   state
 }
 
@@ -84,6 +83,12 @@ test "operators' changes are confirmed" {
   expect state.send("guarantee 2") == "ok guarantee 2\n" and state.guarantee == 2
   expect state.send("capacity p 1GB") == "ok capacity p: 1GB\n"
   expect state.send("cancel p") == "ok cancel p\n" and state.send("plan") == "plan: no passes\n"
+}
+
+test "a start that isn't the word now is confirmed by its time, even if that's now" {
+  var state = Station.new()
+  expect state.send("pass now 1GB {each("+0s", "1970-01-01T00:00:00Z")} 10s")
+    == "ok pass now: 1GB at 1970-01-01T00:00:00.000Z for 10s\n"
 }
 
 test "a refusal says why, and changes nothing" {
