@@ -48,6 +48,9 @@ tmp/main data <(echo 'pass troll-1 100MB now 4s') <(sleep 1; echo 'add radar sto
 
 Sizes need a unit: B, kB, MB, GB or TB, in powers of 1,000. A word that begins with `#` starts a comment.
 
+**Warning:** a feed's last line is carried out even if it has no newline. So a writer that dies in
+mid-line can leave a shorter command, which is carried out: `cancel p12` can arrive as `cancel p1`.
+
 It runs until every feed has ended and no pass is left, or until Ctrl-C. Standard error has refused
 lines, and a log of each pass's allocations, carryovers and queues near starvation. It exits with 1
 if a line was refused or a feed broke off, 2 if it couldn't start, and 3 if it couldn't save or write
@@ -61,14 +64,28 @@ to standard output.
 A pass sends a part of its plan each second, and the rest is planned afresh after any change that
 bears on it. Afterward, each queue carries forward what it didn't use, up to twice its share.
 
+A capacity is a rate: a pass's room is spread evenly over its time. Room **lapses**, and can't be used
+later, if it falls to a time when no queue held data, the program was stopped, or the pass hadn't yet
+been added. A gap of over a minute between two parts counts as stopped. A product can use the whole
+part for the second in which it's added, and `plan` and `status` count only on the room that's left. If
+a pass runs to its end short of its capacity while data still waits, its report gives the difference:
+
+```text
+report p: sent 100MB of 1GB, 900MB lapsed
+```
+
 ## What's proved
 For every input, in calls that return:
 - **Capacity.** The queues never send more in a pass than its capacity, however that's changed. A pass
-  that runs to its end is full, or else has emptied every queue.
+  that runs to its end uses all the room that hadn't lapsed, or else has emptied every queue.
+- **Lapsing.** What has lapsed stays lapsed, and no pass sends in it. After a part, a stop or a late
+  beginning, the room left is that of the time left, though a late pass keeps a byte for each queue
+  that would starve. A part lets nothing lapse unless it empties every queue. Noticing a stop, or that
+  a pass was added late, is only tested.
 - **Carryover.** It's never more than twice the queue's current share. It changes only when a pass
   ends, to what was left unused, or when the share is cut.
-- **Starvation.** As a pass begins, each queue that holds data is given bytes, or else its count of
-  missed passes goes up and stays below the guarantee. Only being given bytes lowers that count.
+- **Starvation.** As a pass begins, however late, each queue that holds data is given bytes, or else
+  its count of missed passes goes up and stays below the guarantee. Only being given bytes lowers it.
 - **Exactly once.** A product that's accepted joins the end of its queue, with the size that was given.
   No change drops, reorders or resizes one, or goes back over bytes that were sent. A report lists just
   the products whose last byte its pass carried, and is never replaced or dropped. Between passes, the
@@ -77,8 +94,9 @@ For every input, in calls that return:
   of a pass after that, no queue gets anything while a higher priority is short of its share and
   carryover, and none gets more than its own while any other is short of those or a higher priority
   still holds data.
-- **Plans.** If nothing changes during a pass that runs to its end, its parts add up to its plan, to
-  the byte.
+- **Plans.** If nothing changes during a pass that runs to its end with no stop, its parts add up to
+  its plan, to the byte.
+- **Missed passes.** One changes no queue, and its report has a row for each, as it then stands.
 - **Passes.** None begins early, or has to wait past its start for another to end. A new one with a
   valid line is refused just if it's too small, shares a name or some time with another, or comes
   before the one under way.
@@ -92,7 +110,9 @@ station reads back as it was saved, which is tested. Loading also checks the che
 the carryovers and the plan, but not that the reports agree with the queues.
 
 ## What's only tested
-- The pace of a pass, the size of the first slices, and the split between equal priorities.
+- That room lapses for just the time that the program was stopped, or the pass hadn't been added, and
+  that a product has the whole part for its own second.
+- The size of the first slices, and the split between equal priorities.
 - That a change with no bearing on a pass leaves its plan as it was, to the byte.
 - Reading commands, the printed text and the log. That includes refusing a pass that's already over,
   what `plan` prints, and that it foresees a pass that hasn't begun.
