@@ -1,35 +1,35 @@
 # Notes
 
 ## Open questions about the spec
-- **May a capacity that's raised late be sent in the time that's left?** Here it may, since the room
-  left is the new capacity less what was sent and what lapsed. So raising a pass from 1GB to 10GB in its
-  last second reports 9GB more. The alternative is to raise only the rate of the time that's left.
-- **Do first slices take time to send?** Here they're sent as the pass begins, so a pass that's killed
-  at once can still report up to a tenth of its room. The alternative is to pace them, but then a stop
-  or a cut in the capacity could starve a queue.
-- **Is a machine that slept through a pass's start stopped?** Here the gap is counted from that start,
-  so it's stopped only if it wakes over a minute later. The alternative is to count from when it slept.
+- **Should word on a whole pass need its newline?** A feed's last line is carried out without one. So
+  a writer that dies in mid-line can turn `received p1 camera ridge` into `received p1`, which frees
+  products that nobody vouched for, and is final. Here it's carried out, as any such line is. The
+  alternative is to refuse a last `received` or `lost` that has no newline.
 
 ## Rules that must always hold
 1. A pass never carries more than its capacity, even if that's changed while it's under way.
-2. A queue's carryover is never more than two passes' worth of its fair share.
+2. A queue's carryover is never more than two passes' worth of its fair share, even after a loss.
 3. A queue that holds data gets some bytes at least once in every configured number of passes,
    whatever its priority.
-4. Every product is downlinked exactly once or is still waiting. None is lost or sent twice.
+4. Every byte is waiting, or was carried by exactly one pass that hasn't lost it. Only a lost byte is
+   sent again.
 5. Higher priorities go first.
 6. What the program has confirmed or reported still stands after a crash.
 7. No pass sends in room that has lapsed.
 8. While the program runs and data waits, no room lapses.
 9. No queue starves, however late a pass begins.
+10. A product is freed exactly once, when the ground has received all of its bytes, and never before.
 
 ## Other rules
 - A fair share is an amount of data for each pass, and shares may add up to more than a pass holds.
 - A queue that was crowded out carries its share forward, as a quiet one does.
 - The queues that would starve split a tenth of the room that a pass begins with, evenly. Each gets at
   least one byte, and at most its fair share. Those single bytes never lapse, however late it begins.
+- First slices take no time to send, so a pass that's killed at once can report a tenth of its room.
 - A pass that's too small to give each queue a byte is refused, and so is the queue that would be one
   too many for it.
-- A product may be split between passes. It's downlinked in the pass that carries its last byte.
+- A product may be split between passes. A report lists it as downlinked if its pass carried some of
+  it, and none of it waits as that pass ends. So after a loss, a second report can list it.
 - One byte counts as being served, so a queue that gets 1B of each pass has no first slice or warning.
 - A queue that fills during a pass isn't owed bytes from it, even with a guarantee of 1.
 - Queues of equal priority that don't all fit get the same fraction of what they're owed, or of what
@@ -43,15 +43,28 @@
 - A pass counts toward a queue's guarantee only if the queue held data as it began. If the guarantee
   is lowered below what a queue has already waited, the next pass serves it.
 - A queue is logged as near starvation when it was passed over and the next pass has to serve it.
-- A queue sends its products in the order that they were added. A product's name can be used only once
-  in its queue, even after it's downlinked, so it's safe to send an unconfirmed `add` again.
+- A queue always sends the waiting bytes of its earliest-added product first. A product's name can be
+  used only once in its queue, even after it's freed, so it's safe to repeat an `add` that got no reply.
+- Word from the ground is final, may come in any order, and never affects what other passes carried.
+  It covers all that one pass carried of a product, even if some of that was being sent again.
+- `received` and `lost` are refused for an unknown pass, queue or product, for a pass that hasn't ended,
+  or if they cover no bytes. But `received PASS` alone may cover none.
+- Rows of bytes go by pass as they ended, then by queue as created, then by product as added.
+- Lost bytes are held again, and aren't counted as sent by `list`. The pass that lost them still counts
+  as having served the queue, and its report keeps all of its lines.
+- A loss raises the carryover at once by its bytes, up to twice the current share. During a pass it bears
+  on the plan as an `add` does, and all that the queue sends in that pass counts against the raise.
+- In a state from before word could be given, the passes that had ended count as received, and their
+  downlinked products as freed, though no report shows `free` for them. One under way is unconfirmed.
 - A pass can't overlap or share a name with another, even one that has ended. One that's already over,
   or that comes before the pass under way, can't be added. A pass of `0s` runs whole, before the feed's
   next line if it starts `now`.
 - After `capacity` on a pass under way, the room left is the new capacity, less what was sent and what
-  lapsed, or else nothing. It can't be cut below what the pass has already sent.
+  lapsed, or else nothing. It can't be cut below what the pass has already sent. A raise can all be sent
+  in the time that's left, even in the last second.
 - A pass's seconds are counted from when it began, or from the end of its last stop. A stop is counted
   from the last part that was saved, so the second in which it comes lapses too.
+- A machine that slept through a pass's start counts as stopped only if it wakes over a minute after it.
 - If a pass ends while the program is stopped, it sends no more, and is reported as cut short or as
   missed. A missed pass earns no carryover, and doesn't count toward the guarantee.
 - A missed pass's report shows each queue as it stood when that was found, but its log names no queue.
@@ -59,7 +72,8 @@
 - If a pass was under way in a state from before room could lapse, none of its room up to its last
   saved part counts as lapsed.
 - A pass is confirmed with `now` if its START was that word. Otherwise, and in `status`, it has the time.
-- A size is from 1B to 1000000TB, which is also the most that one queue can ever take.
+- A size is from 1B to 1000000TB, which is also the most that one queue can ever take. Lost bytes don't
+  count toward that a second time.
 - Lines from one feed are carried out in order, and lines from different feeds in no set order. A named
   pipe's feed ends when its last writer closes it. No pipe can be given twice, under any name.
 - A change is saved before it's confirmed or reported. A crash can lose the printing of a report, but
