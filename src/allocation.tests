@@ -16,7 +16,7 @@ test "a low priority's share goes before a high priority's backlog, which gets t
 
 test "a queue that was quiet catches up with its carryover" {
   var quiet = holding(0, 1, 10)
-  for _ in 0..5 { _ = quiet.end_pass() }
+  for pass in 0..5 { _ = quiet.end_pass(pass) }
   quiet.add("burst", 500)
   expect allocate([quiet, holding(500, 2, 20)], 100) == [30, 70]
 }

@@ -213,7 +213,7 @@ test "no pass is overcommitted and no carryover overflows, while everyone acts a
   expect state.reports.size == 4
   for i, queue in state.queues {
     downlinked = state.reports.values().flat_map(report => copy report.queues[i].downlinked)
-    expect downlinked + queue.waiting().map(product => copy product.name)
+    expect downlinked + queue.stock.waiting().map(product => copy product.name)
       == List.filled_by(10, number => "{number}")
   }
 }

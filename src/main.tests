@@ -502,7 +502,7 @@ const old_state = """
 
 test "a state that was saved with no checksum still loads, and then gets one" with scenarios {
   with_tool(() => {
-    write_file("state/station", codec.from_hex(old_state.replace("\n", "")) else panic("it's hex"))
+    write_state(old_state)
     expect run_command("state", input: "report one\n").stdout == """
       report two: cut short, sent 13B of 50MB
         camera: sent 0B, holds nothing, carryover 40MB
@@ -526,10 +526,46 @@ const rowless_state = """
 
 test "a report that was saved with no rows still prints with none" with scenarios {
   with_tool(() => {
-    saved = codec.from_hex(rowless_state.replace("\n", "")) else panic("it's hex")
-    write_file("state/station", saved)
+    write_state(rowless_state)
     expect run_command("state", input: "report p\n").stdout
       == "report p: missed, sent 0B of 100MB\n"
+  })
+}
+
+// Saved when a queue was a position in a stream. Products a to e have 10MB each, pass p1 carried
+// 15MB of them, and p2 has carried 20MB in its first second.
+const stream_state = """
+  646f776e6c696e6b64766d03880d13f428bf62c87fbea046c6fbd236d8601e21522e797c640684241fdf30f46191a51e
+  61943d797c64064270321ee10f1f797c64061b005a620200a10a8f0bd813d32fdf30f155c35ded77859130b41ecd1ac0
+  e1e46a41611a80969841621b002d310141631b80c3c90141641b005a620241651b80f0fa02004663616d6572611a8096
+  981b80f0fa020100011bc00e1602ea01c0e1e400624270318462080881bea036d884241fdf30f46191a51ed10f1f797c
+  64064270311ed10f1f797c64061ac0e1e4c048b8a107d32f674cc47985910fa01ecd39e8004663616d65726104001bc0
+  0e16021ac0e1e46141610404
+  """
+
+fn write_state(hex: Str) {
+  write_file("state/station", codec.from_hex(hex.replace("\n", "")) else panic("it's hex"))
+}
+
+test "a state that was saved before products had records carries on where it was" with scenarios {
+  with_tool(() => {
+    write_state(stream_state)
+    expect_output(
+      "report p1\nlist camera\n",
+      """
+        report p2: cut short, sent 20MB of 40MB
+          camera: sent 20MB, holds 15MB in 2 products, carryover 0B
+            downlinked b
+            downlinked c
+        report p1: sent 15MB of 15MB
+          camera: sent 15MB, holds 35MB in 4 products, carryover 0B
+            downlinked a
+        list camera: holds 15MB in 2 products
+          d: 10MB (5MB sent)
+          e: 10MB
+
+        """,
+    )
   })
 }
 

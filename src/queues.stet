@@ -1,33 +1,126 @@
-// One instrument's queue. Its products lie end to end in one stream of bytes, and all that's kept
-// of their sending is a position in that stream, which only moves forward. So no byte can be
-// skipped or sent twice.
+// One instrument's queue: its share of the passes, its products and what each pass carried of them.
 import bytes { Bytes }
+import ./ledger { Ledger }
 import ./sizes { Amount, ByteCount }
+import ./stock { Item, Stock }
 
 pub type Queue {
   pub readonly name: Text,
   pub readonly priority: Int,
   pub readonly share: Amount,
   pub readonly carryover: Int = 0,
-  // Every product that was ever added, in order, with the position where it ends.
-  pub readonly ends: Map<Text, ByteCount> = Map(),
+  pub readonly stock: Stock = Stock.new(),
+  pub readonly ledger: Ledger = Ledger.new(),
   pub readonly added: ByteCount = 0,
   pub readonly sent: ByteCount = 0,
-  // How many bytes, and how many whole products, the passes that have ended sent.
+  // How many of those bytes the passes that have ended sent.
   pub readonly reported_bytes: ByteCount = 0,
-  pub readonly reported_products: Size = 0,
   // How many passes have begun while it held data, since it was last given any bytes.
   pub readonly passes_missed: Size = 0,
 }
   claim 0 <= @carryover <= 2 * @share
   claim @reported_bytes <= @sent <= @added
+  claim @added == @stock.items.values().sum(item => item.size)
+  claim @added - @sent == @stock.items.values().sum(item => item.waiting)
+  claim @sent - @reported_bytes == @ledger.carrying.values().sum()
+  claim every product, _ in @ledger.carrying { product < @stock.items.size }
+  claim every piece in @ledger.pieces { piece.product < @stock.items.size }
+
+pub Queue is Bytes {
+  version = 2
+
+  // What the passes that had ended carried counts as received.
+  fn upgrade(take old: QueueV1) -> Queue {
+    items = old.items()
+    carrying = carrying_of(items.values())
+    Queue {
+      name: old.name,
+      priority: old.priority,
+      share: old.share,
+      carryover: old.carryover,
+      stock: Stock.of(items),
+      ledger: Ledger.new(carrying),
+      added: old.added,
+      sent: old.sent,
+      reported_bytes: old.reported_bytes,
+      passes_missed: old.passes_missed,
+    }
+  }
+}
+
+// A queue as it was saved when its products lay end to end in one stream of bytes, and `sent` and
+// `reported_bytes` were positions in that stream.
+type QueueV1 {
+  name: Text,
+  priority: Int,
+  share: Amount,
+  carryover: Int = 0,
+  ends: Map<Text, ByteCount> = Map(),
+  added: ByteCount = 0,
+  sent: ByteCount = 0,
+  reported_bytes: ByteCount = 0,
+  reported_products: Size = 0,
+  passes_missed: Size = 0,
+}
+  where every i in 0..ends.size {
+    ends.value_at(i) > if i == 0 { 0 } else { ends.value_at(i - 1) }
+  }
+  claim 0 <= @carryover <= 2 * @share
+  claim @reported_bytes <= @sent <= @added
   claim @ends.values().is_sorted() and @added == (@ends.values().last() else 0)
-  claim @reported_products <= @ends.size
-  claim every i in 0..@ends.size {
-    (i < @reported_products) == (@ends.value_at(i) <= @reported_bytes)
+
+pub QueueV1 is Bytes
+
+fn QueueV1.items(self) -> Map<Text, Item> {
+  claim result.size == @ends.size
+  claim result.values().sum(item => item.size) == @added
+  claim result.values().sum(item => item.waiting) == @added - @sent
+  claim result.values().sum(item => item.received) == @reported_bytes
+  claim every i in 0..result.size {
+    (result.value_at(i).waiting > 0) == (@ends.value_at(i) > @sent)
   }
 
-pub Queue is Bytes
+  var items = Map<Text, Item>(), start: ByteCount = 0
+  for i in 0..@ends.size {
+    invariant items.keys() == @ends.keys()[..i]
+    invariant start == if i == 0 { 0 } else { @ends.value_at(i - 1) }
+    invariant items.values().sum(item => item.size) == start
+    invariant items.values().sum(item => item.waiting) == max(start - @sent, 0)
+    invariant items.values().sum(item => item.received) == min(start, @reported_bytes)
+    invariant every j in 0..i {
+      (items.value_at(j).waiting > 0) == (@ends.value_at(j) > @sent)
+    }
+
+    end = @ends.value_at(i)
+    items[@ends.key_at(i)] = Item {
+      size: end - start,
+      waiting: end - @sent.clamp(start, end),
+      received: @reported_bytes.clamp(start, end) - start,
+    }
+
+    start = end
+  }
+
+  items
+}
+
+// The bytes of each product that are neither waiting nor received.
+fn carrying_of(items: [Item]) -> Map<Size, Amount> {
+  claim result.values().sum() == items.sum(item => item.size - item.waiting - item.received)
+  claim every product, _ in result { product < items.size }
+
+  var carrying = Map<Size, Amount>()
+  for i, item in items {
+    invariant carrying.size <= i and every product, _ in carrying { product < i }
+    invariant carrying.values().sum()
+      == items[..i].sum(each => each.size - each.waiting - each.received)
+
+    bytes = item.size - item.waiting - item.received
+    if bytes > 0 { carrying[i] = bytes }
+  }
+
+  carrying
+}
 
 // What a queue sent in one pass, and how it stood afterward.
 pub data Summary {
@@ -40,16 +133,21 @@ pub data Summary {
   passes_missed: Size,
 }
 
-pub data Product { name: Text, size: Int, sent: Int }
-
 pub type Refusal = duplicate_product | too_much_data
+
+// Every byte is waiting, or was carried by exactly one pass.
+pub spec fn adds_up(queue: Queue) -> Bool {
+  every product, item in queue.stock.items.values() {
+    item.size == item.waiting + queue.ledger.carried_of(product)
+  }
+}
 
 pub fn Queue.new(name: Str, priority: Int, share: Amount) -> Queue {
   Queue { name, priority, share }
 }
 
 pub fn Queue.held(self) -> ByteCount {
-  claim result + @sent == (@ends.values().last() else 0)
+  claim result == @stock.items.values().sum(item => item.waiting)
 
   @added - @sent
 }
@@ -69,18 +167,24 @@ pub fn Queue.configure(edit self, priority: Int, share: Amount) {
 }
 
 pub fn Queue.add(edit self, product: Str, size: Amount) {
-  claim fails == old (@ends.has(product) or @added + size > sizes.max_bytes)
+  claim fails == old (@stock.items.has(product) or @added + size > sizes.max_bytes)
   claim if fails { identical(self, old self) }
-  claim identical(self, Queue { ..old self, ends: @ends, added: @added })
-  claim if succeeds {
-    @added == old @added + size
-      and @ends.keys() == old @ends.keys() + [product]
-      and @ends.values() == old @ends.values() + [@added]
-  }
+  claim identical(self, Queue { ..old self, stock: @stock, added: @added })
+  claim if succeeds { gains(old self, self, product, size) }
 
-  if @ends.has(product) { fail Refusal.duplicate_product }
+  if @stock.items.has(product) { fail Refusal.duplicate_product }
   @added = ByteCount.of(@added + size) else fail Refusal.too_much_data
-  @ends[product] = @added
+  @stock.add(product, size)
+}
+
+// The queue has one more product at its end, of that name and size, and all of it is waiting.
+pub spec fn gains(before: Queue, after: Queue, product: Str, size: Amount) -> Bool {
+  after.stock.items.keys() == before.stock.items.keys() + [product]
+    and after.stock.items.values()
+      == before.stock.items.values() + [Item { size, waiting: size, received: 0 }]
+    and after.added == before.added + size
+    and after.priority == before.priority
+    and after.share == before.share
 }
 
 pub fn Queue.begin_pass(edit self) {
@@ -90,29 +194,44 @@ pub fn Queue.begin_pass(edit self) {
 pub fn Queue.send(edit self, bytes: ByteCount) {
   require bytes <= @held()
 
+  var left = bytes
+  while left > 0 {
+    (product, taken) = @stock.take_earliest(left)
+    @ledger.carry(product, taken)
+    left -= taken
+  }
+
   @sent += bytes
   if bytes > 0 { @passes_missed = 0 }
 }
 
-// Carries the unused share forward, and lists the products whose last byte went in this pass.
-pub fn Queue.end_pass(edit self) -> Summary {
+// Carries the unused share forward, and lists the products that this pass left with nothing
+// waiting.
+pub fn Queue.end_pass(edit self, pass: Size) -> Summary {
   claim @carryover == old min(max(@carryover + @share - @sent_this_pass(), 0), 2 * @share)
   claim result.sent == old @sent_this_pass() and @sent_this_pass() == 0
   claim result.held == @held() and result.carryover == @carryover
-
-  // The list takes up where the last pass's left off, and the rest of the products are still held.
-  claim result.downlinked == @ends.keys()[old @reported_products..@reported_products]
-  claim result.products_held == @ends.size - @reported_products
-  claim identical(@ends, old @ends) and @sent == old @sent and @passes_missed == old @passes_missed
+  claim result.downlinked == downlinked_since(old self, self)
+  claim result.products_held == @stock.count_waiting()
+  claim identical(@stock, old @stock) and @sent == old @sent
+  claim @passes_missed == old @passes_missed
 
   sent = @sent_this_pass()
-  first = @reported_products
-  finished = @count_finished()
-  downlinked = List<Text>.filled_by(finished - first, i => copy @ends.key_at(first + i))
+  first = @ledger.pieces.size
+  @ledger.end_pass(pass)
+  finished = @ledger.pieces[first..].filter(piece => not @stock.is_waiting(piece.product))
+  downlinked = finished.map(piece => copy @stock.name_of(piece.product))
   @carryover = (@carryover + @share - sent).clamp(0, 2 * @share)
   @reported_bytes = @sent
-  @reported_products = finished
   Summary { ..@idle_summary(), sent, downlinked }
+}
+
+// The products of the new pieces that have nothing waiting, in order.
+pub spec fn downlinked_since(before: Queue, after: Queue) -> [Text] {
+  new_pieces = after.ledger.pieces[min(before.ledger.pieces.size, after.ledger.pieces.size)..]
+  new_pieces
+    .filter(piece => after.stock.items.value_at(piece.product).waiting == 0)
+    .map(piece => after.stock.items.key_at(piece.product))
 }
 
 // How it stands between passes, as the summary of one in which it sent nothing.
@@ -122,37 +241,8 @@ pub fn Queue.idle_summary(self) -> Summary {
     sent: 0,
     downlinked: [],
     held: @held(),
-    products_held: @ends.size - @reported_products,
+    products_held: @stock.count_waiting(),
     carryover: @carryover,
     passes_missed: @passes_missed,
   }
-}
-
-// The products that haven't been wholly sent, in order.
-pub fn Queue.waiting(self) -> List<Product> {
-  spec first = @ends.size - result.size
-  claim 0 <= first and every i in 0..@ends.size { (i >= first) == (@ends.value_at(i) > @sent) }
-  claim every i, product in result {
-    product.name == @ends.key_at(first + i)
-      and product.size == @ends.value_at(first + i) - (@ends.values()[..first + i].last() else 0)
-      and product.sent == max(@sent - (@ends.values()[..first + i].last() else 0), 0)
-  }
-
-  var products = List<Product>()
-  for i in @count_finished()..@ends.size {
-    start = if i == 0 { 0 } else { @ends.value_at(i - 1) }
-    size = @ends.value_at(i) - start
-    products.push(Product { name: @ends.key_at(i), size, sent: max(@sent - start, 0) })
-  }
-
-  products
-}
-
-pub fn Queue.count_waiting(self) -> Size { @ends.size - @count_finished() }
-
-fn Queue.count_finished(self) -> Size {
-  claim @reported_products <= result <= @ends.size
-  claim every i in 0..@ends.size { (i < result) == (@ends.value_at(i) <= @sent) }
-
-  @ends.size.partition_point(i => @ends.value_at(i) <= @sent)
 }

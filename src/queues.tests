@@ -1,18 +1,20 @@
+import ./stock { Product }
+
 fn run_pass(edit queue: Queue, bytes: ByteCount) -> Summary {
   queue.begin_pass()
   queue.send(bytes)
-  queue.end_pass()
+  queue.end_pass(queue.ledger.pieces.size)
 }
 
 test "a product is downlinked by the pass that carries its last byte" {
   var queue = Queue.new("camera", 1, 10)
   for product in ["a", "b", "c"] { queue.add(product, 10) }
   expect run_pass(edit queue, 19).downlinked == ["a"]
-  expect queue.waiting()
+  expect queue.stock.waiting()
     == [Product { name: "b", size: 10, sent: 9 }, Product { name: "c", size: 10, sent: 0 }]
   expect run_pass(edit queue, 0).downlinked.is_empty()
   expect run_pass(edit queue, 11).downlinked == ["b", "c"]
-  expect queue.waiting().is_empty()
+  expect queue.stock.waiting().is_empty()
 }
 
 test "a product can't be added again, whether it's waiting or downlinked" {
@@ -53,7 +55,7 @@ test "only a pass that begins while it holds data counts as missed" {
   var queue = Queue.new("camera", 1, 10)
   queue.begin_pass()
   queue.add("a", 10)
-  expect queue.end_pass().passes_missed == 0
+  expect queue.end_pass(0).passes_missed == 0
   expect run_pass(edit queue, 0).passes_missed == 1
   expect run_pass(edit queue, 1).passes_missed == 0
 }

@@ -13,7 +13,7 @@ pub fn carry_out(edit state: Station, command: Command) -> Text fails Invalid {
   // A product that's confirmed is in the queue that was named, with the size that was given.
   claim if succeeds and command is :change(:add(queue, product, size)) {
     any i, before in old state.queues {
-      before.name == queue and station.gains(before, state.queues[i], product, size)
+      before.name == queue and queues.gains(before, state.queues[i], product, size)
     }
   }
 
@@ -113,7 +113,7 @@ fn describe_status(state: Station) -> Text {
   var text = "status: guarantee {state.guarantee}\n"
   for queue in state.queues {
     text.add("  queue {queue.name}: priority {queue.priority}, share {format(queue.share)}, ")
-    text.add("{describe_holding(queue.held(), queue.count_waiting())}, ")
+    text.add("{describe_holding(queue.held(), queue.stock.count_waiting())}, ")
     text.add("carryover {format(queue.carryover)}\n")
   }
 
@@ -126,8 +126,8 @@ fn describe_status(state: Station) -> Text {
 }
 
 fn describe_products(queue: Queue) -> Text {
-  var text = "list {queue.name}: {describe_holding(queue.held(), queue.count_waiting())}\n"
-  for product in queue.waiting() {
+  var text = "list {queue.name}: {describe_holding(queue.held(), queue.stock.count_waiting())}\n"
+  for product in queue.stock.waiting() {
     progress = if product.sent > 0 { " ({format(product.sent)} sent)" } else { "" }
     text.add("  {product.name}: {format(product.size)}{progress}\n")
   }

@@ -5,6 +5,7 @@ import ./allocation { Guarantee }
 import ./passes { Outcome, Pass, Report }
 import ./queues { Queue }
 import ./sizes { Amount, ByteCount }
+import ./stock
 
 const default_guarantee = 4
 
@@ -88,7 +89,7 @@ pub type Station {
   // What a command has set, only that command changes.
   claim every pub method except [set_guarantee] { @guarantee == old @guarantee }
   claim every pub method except [add_product] {
-    every i, before in old @queues { @queues[i].ends.size == before.ends.size }
+    every i, before in old @queues { @queues[i].stock.items.size == before.stock.items.size }
   }
 
   claim every pub method except [set_queue] {
@@ -124,10 +125,9 @@ spec fn total_sent(all: [Queue]) -> Int { all.sum(queue => queue.sent_this_pass(
 // or forget the passes that it has missed without giving it any bytes.
 spec fn follows(before: Queue, after: Queue) -> Bool {
   after.name == before.name
-    and before.ends.keys().is_prefix_of(after.ends.keys())
-    and before.ends.values().is_prefix_of(after.ends.values())
+    and stock.keeps_products(before.stock, after.stock)
+    and before.ledger.pieces.is_prefix_of(after.ledger.pieces)
     and before.sent <= after.sent
-    and before.reported_products <= after.reported_products
     and (before.sent < after.sent or before.passes_missed <= after.passes_missed)
 }
 
@@ -178,7 +178,7 @@ pub fn Station.set_queue(edit self, name: Str, priority: Int, share: Amount) {
   claim every i, queue in @queues {
     if i < old @queues.size {
       identical(queue, old @queues[i])
-        or (queue.name == name and identical(queue.ends, old @queues[i].ends))
+        or (queue.name == name and identical(queue.stock, old @queues[i].stock))
     } else {
       i == old @queues.size and identical(queue, Queue.new(name, priority, share))
     }
@@ -204,11 +204,12 @@ pub fn Station.add_product(edit self, queue: Str, product: Str, size: Amount) {
   spec place = (old @queues).find_where(each => each.name == queue)
   claim succeeds
     == (place is some(at)
-      and old (not @queues[at].ends.has(product) and @queues[at].added + size <= sizes.max_bytes))
+      and old (not @queues[at].stock.items.has(product)
+        and @queues[at].added + size <= sizes.max_bytes))
   claim identical(self, Station { ..old self, queues: @queues, kept_plan: @kept_plan })
   claim @queues.size == old @queues.size and every i in 0..@queues.size {
     if succeeds and place == i {
-      gains(old @queues[i], @queues[i], product, size)
+      queues.gains(old @queues[i], @queues[i], product, size)
     } else {
       identical(@queues[i], old @queues[i])
     }
@@ -225,15 +226,6 @@ pub fn Station.add_product(edit self, queue: Str, product: Str, size: Amount) {
 fn Station.cutoff(self) -> allocation.Cutoff? {
   some(planned) = @kept_plan else return none
   if planned.sum() < @room() { none } else { allocation.cutoff(@queues, planned) }
-}
-
-// The queue has one more product, of that name and size, at its end.
-pub spec fn gains(before: Queue, after: Queue, product: Str, size: Int) -> Bool {
-  after.ends.keys() == before.ends.keys() + [product]
-    and after.ends.values() == before.ends.values() + [after.added]
-    and after.added == before.added + size
-    and after.priority == before.priority
-    and after.share == before.share
 }
 
 pub fn Station.find_queue(self, name: Str) -> Int {
@@ -679,7 +671,7 @@ fn Station.end_pass(edit self, outcome: Outcome) -> Report {
   @kept_plan = none
   @lapsed = 0
   var summaries = List<queues.Summary>()
-  for edit queue in @queues { summaries.push(queue.end_pass()) }
+  for edit queue in @queues { summaries.push(queue.end_pass(@reports.size)) }
   report = Report { pass, outcome, guarantee: @guarantee, queues: summaries }
   @reports[pass.name] = report
   report
@@ -701,9 +693,8 @@ spec fn is_summary_of(summary: queues.Summary, before: Queue, after: Queue) -> B
       == min(max(before.carryover + before.share - summary.sent, 0), 2 * after.share)
     and summary.carryover == after.carryover
     and summary.held == after.added - after.sent
-    and before.reported_products <= after.reported_products
-    and summary.downlinked == after.ends.keys()[before.reported_products..after.reported_products]
-    and summary.products_held == after.ends.size - after.reported_products
+    and summary.downlinked == queues.downlinked_since(before, after)
+    and summary.products_held == after.stock.count_waiting()
 }
 
 // The row shows the queue as it stands, with nothing sent.
@@ -713,5 +704,5 @@ spec fn is_idle_summary_of(summary: queues.Summary, queue: Queue) -> Bool {
     and summary.downlinked.is_empty()
     and summary.carryover == queue.carryover
     and summary.held == queue.added - queue.sent
-    and summary.products_held == queue.ends.size - queue.reported_products
+    and summary.products_held == queue.stock.count_waiting()
 }

@@ -349,7 +349,7 @@ test "the reports never show a broken promise" (
       held[i] -= row.sent
       downlinked[i].extend(row.downlinked)
       expect passes_missed[i] < guarantee and row.carryover <= 2 * teams[i].1
-      waiting = station.queues[i].waiting()
+      waiting = station.queues[i].stock.waiting()
       expect downlinked[i] + waiting.map(product => copy product.name) == added[i]
       expect row.held == held[i] and waiting.sum(product => product.size - product.sent) == held[i]
     }

@@ -1,0 +1,47 @@
+// What each pass carried of one queue's products. Passes are numbered in the order that they ended,
+// and products in the order that they were added.
+import bytes { Bytes }
+import ./sizes { Amount }
+
+// All the bytes that one pass carried of one product.
+pub data Piece { pass: Size, product: Size, bytes: Amount }
+
+pub type Ledger {
+  // The bytes of each product that the current pass has carried so far.
+  pub readonly carrying: Map<Size, Amount> = Map(),
+  // Those of the passes that have ended, by pass and then by product.
+  pub readonly pieces: List<Piece> = [],
+}
+  claim every i in 1..@pieces.size { is_before(@pieces[i - 1], @pieces[i]) }
+
+pub Ledger is Bytes
+
+spec fn is_before(one: Piece, other: Piece) -> Bool {
+  one.pass < other.pass or (one.pass == other.pass and one.product < other.product)
+}
+
+pub spec fn carried_by(pieces: [Piece], pass: Int) -> Int {
+  pieces.sum(piece => if piece.pass == pass { piece.bytes } else { 0 })
+}
+
+// How much of a product the passes have carried, including the current one.
+pub spec fn Ledger.carried_of(self, product: Int) -> Int {
+  @carrying.entry_list().sum(entry => if entry.key == product { entry.value } else { 0 })
+    + @pieces.sum(piece => if piece.product == product { piece.bytes } else { 0 })
+}
+
+pub fn Ledger.new(take carrying: Map<Size, Amount> = Map()) -> Ledger { Ledger { carrying } }
+
+pub fn Ledger.carry(edit self, product: Size, bytes: Amount) {
+  @carrying[product] = (@carrying.get(product) else 0) + bytes
+}
+
+// Makes a piece of each product that the current pass carried.
+pub fn Ledger.end_pass(edit self, pass: Size) {
+  require (@pieces.last()?.pass else -1) < pass
+
+  var carried = @carrying.map((product, bytes) => Piece { pass, product, bytes })
+  carried.sort_by_int(piece => piece.product)
+  @pieces.append(carried)
+  @carrying = Map()
+}

@@ -1,0 +1,77 @@
+// One queue's products, and how much of each is waiting. A product's number is its place in the
+// order in which they were added.
+import bytes { Bytes }
+import ./sizes { Amount, ByteCount }
+
+// The rest of its bytes were carried, and there's no word of them yet.
+pub data Item { size: Amount, waiting: ByteCount, received: ByteCount }
+  where waiting + received <= size
+
+pub type Stock {
+  pub readonly items: Map<Text, Item> = Map(),
+  // The earliest product that has never been wholly sent.
+  next: Size = 0,
+}
+  claim @next <= @items.size
+  claim every i in @next..@items.size { @items.value_at(i).waiting > 0 }
+  claim every i in 0..@next { @items.value_at(i).waiting == 0 }
+
+pub Stock is Bytes
+
+// What `list` shows of a product.
+pub data Product { name: Text, size: Int, sent: Int }
+
+// No product was dropped, moved or resized, and none of its bytes stopped being received.
+pub spec fn keeps_products(before: Stock, after: Stock) -> Bool {
+  before.items.size <= after.items.size and every i in 0..before.items.size {
+    after.items.key_at(i) == before.items.key_at(i)
+      and after.items.value_at(i).size == before.items.value_at(i).size
+      and after.items.value_at(i).received >= before.items.value_at(i).received
+  }
+}
+
+pub fn Stock.new() -> Stock { Stock {} }
+
+// `items` were sent in order, so those that wait come last.
+pub fn Stock.of(take items: Map<Text, Item>) -> Stock {
+  proved require every i in 1..items.size {
+    items.value_at(i - 1).waiting == 0 or items.value_at(i).waiting > 0
+  }
+
+  next = items.values().find_where(item => item.waiting > 0) else items.size
+  Stock { items, next }
+}
+
+pub fn Stock.add(edit self, name: Str, size: Amount) {
+  require not @items.has(name)
+
+  @items[name] = Item { size, waiting: size, received: 0 }
+}
+
+// Takes up to `most` bytes of the earliest product that waits. Returns its number, and how many.
+pub fn Stock.take_earliest(edit self, most: Amount) -> (Size, Amount) {
+  product = @next
+  edit item = @items.value_at(product)
+  taken = min(most, item.waiting)
+  item.waiting -= taken
+  if item.waiting == 0 { @next += 1 }
+  (product, taken)
+}
+
+pub fn Stock.name_of(self, product: Int) -> Str { @items.key_at(product) }
+
+pub fn Stock.is_waiting(self, product: Int) -> Bool { @items.value_at(product).waiting > 0 }
+
+pub fn Stock.count_waiting(self) -> Size {
+  claim result == @items.values().count(item => item.waiting > 0)
+
+  @items.size - @next
+}
+
+// The products that have bytes waiting, in order.
+pub fn Stock.waiting(self) -> List<Product> {
+  List.filled_by(@items.size - @next, i => {
+    item = @items.value_at(@next + i)
+    Product { name: @name_of(@next + i), size: item.size, sent: item.size - item.waiting }
+  })
+}
