@@ -14,19 +14,20 @@ pub type Change =
   | cancel(pass: Text)
   | guarantee(Guarantee)
 
-pub type Question = plan | status | list(queue: Text) | report(pass: Text)
+pub type Question = plan | status | list(queue: Text) | report(pass: Text) | unconfirmed
 
-table Verb  | operands: Str {
-  queue     | " NAME PRIORITY SHARE"
-  add       | " QUEUE PRODUCT SIZE"
-  pass      | " NAME CAPACITY START DURATION"
-  capacity  | " PASS CAPACITY"
-  cancel    | " PASS"
-  guarantee | " PASSES"
-  plan      | ""
-  status    | ""
-  list      | " QUEUE"
-  report    | " PASS"
+table Verb    | operands: Str {
+  queue       | " NAME PRIORITY SHARE"
+  add         | " QUEUE PRODUCT SIZE"
+  pass        | " NAME CAPACITY START DURATION"
+  capacity    | " PASS CAPACITY"
+  cancel      | " PASS"
+  guarantee   | " PASSES"
+  plan        | ""
+  status      | ""
+  list        | " QUEUE"
+  report      | " PASS"
+  unconfirmed | ""
 }
 
 pub data Invalid { message: Text }
@@ -63,6 +64,7 @@ fn parse_operands(verb: Verb, operands: [Str], now: Moment) -> Command {
     (:status, []) => :ask(:status)
     (:list, [queue]) => :ask(:list(queue))
     (:report, [pass]) => :ask(:report(pass))
+    (:unconfirmed, []) => :ask(:unconfirmed)
     else => fail Invalid { message: "usage: {verb.name}{verb.operands}" }
   }
 }

@@ -15,6 +15,7 @@ test "each command is read" {
   expect parse("plan", noon) == :ask(:plan) and parse("status", noon) == :ask(:status)
   expect parse("list camera", noon) == :ask(:list("camera"))
   expect parse("report p", noon) == :ask(:report("p"))
+  expect parse("unconfirmed", noon) == :ask(:unconfirmed)
   expect parse(each("", "  ", "# a note"), noon) is none
 }
 

@@ -4,7 +4,10 @@ import bytes { Bytes }
 import ./sizes { Amount }
 
 // All the bytes that one pass carried of one product.
-pub data Piece { pass: Size, product: Size, bytes: Amount }
+pub data Piece { pass: Size, product: Size, bytes: Amount, fate: Fate = :unconfirmed }
+
+// What the ground has said of a piece. The one that's received last of its product is `freed`.
+pub type Fate = unconfirmed | lost | received | freed
 
 pub type Ledger {
   // The bytes of each product that the current pass has carried so far.
@@ -44,4 +47,8 @@ pub fn Ledger.end_pass(edit self, pass: Size) {
   carried.sort_by_int(piece => piece.product)
   @pieces.append(carried)
   @carrying = Map()
+}
+
+pub fn Ledger.unconfirmed(self) -> List<Piece> {
+  @pieces.filter(piece => piece.fate == :unconfirmed)
 }

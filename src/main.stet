@@ -28,7 +28,7 @@ claim never uses files except [
 //   capacity PASS CAPACITY             change a pass, even one that's under way
 //   cancel PASS                        remove a pass that hasn't begun
 //   guarantee PASSES                   serve every waiting queue at least this often
-//   plan, status, list QUEUE, report PASS
+//   plan, status, list QUEUE, report PASS, unconfirmed
 data Options {
   folder: cli.File,             // where the queues and passes are kept between runs
   feeds: List<cli.FileOrDash>,  // files or pipes, read at once. Standard input by default, or for -

@@ -1,6 +1,7 @@
 // Carries out commands, and words their replies and each pass's report.
 import time
 import ./commands { Change, Command, Invalid, Question }
+import ./ledger { Piece }
 import ./passes { Pass, Report }
 import ./queues { Queue }
 import ./sizes { format }
@@ -84,6 +85,7 @@ fn answer(state: Station, question: Question) -> Text {
     :status => describe_status(state)
     :list(name) => describe_products(state.queues[state.find_queue(name)])
     :report(pass) => describe_report(state.report(pass))
+    :unconfirmed => describe_unconfirmed(state)
   }
 }
 
@@ -133,6 +135,30 @@ fn describe_products(queue: Queue) -> Text {
   }
 
   text
+}
+
+fn describe_unconfirmed(state: Station) -> Text {
+  var pieces = List<(Int, Piece)>()
+  for at, queue in state.queues {
+    pieces.append(queue.ledger.unconfirmed().map(piece => (at, piece)))
+  }
+
+  // The sort is stable, so within a pass they stay by queue and then by product.
+  pieces.sort_by_int(((_, piece)) => piece.pass)
+
+  // Ten full queues hold more bytes than an Int can count.
+  var total: i128 = 0, rows = ""
+  for (at, piece) in pieces {
+    total += piece.bytes
+    product = describe_product(state.queues[at], piece)
+    rows.add("  {state.reports.key_at(piece.pass)} {product}: {format(piece.bytes)}\n")
+  }
+
+  "unconfirmed: {format(total)}\n{rows}"
+}
+
+fn describe_product(queue: Queue, piece: Piece) -> Text {
+  "{queue.name} {queue.stock.name_of(piece.product)}"
 }
 
 pub fn describe_report(report: Report) -> Text {

@@ -110,3 +110,45 @@ test "a refusal says why, and changes nothing" {
   )
   expect state.send(line) == "refused: {reason}" and state == before
 }
+
+test "a pass's bytes are unconfirmed once it has ended, even if it's cut short" {
+  var state = prepared()
+  state.run_for(7s)
+  expect state.send("unconfirmed") == "unconfirmed: 0B\n"
+  _ = state.abandon_ended(Moment.epoch() + 11s)
+  expect state.send("unconfirmed")
+    == "unconfirmed: 70MB\n  p camera a: 60MB\n  p camera b: 8.5MB\n  p radar c: 1.5MB\n"
+}
+
+// Carries out lines that all succeed, and runs each pass of 0s that they add.
+fn Station.send_all(edit self, lines: [Str]) {
+  for line in lines {
+    expect @send(line).starts_with("ok ")
+    @run_for(0s)
+  }
+}
+
+test "unconfirmed bytes go by pass as ended, queue as created and product as added" {
+  var state = Station.new()
+  state.send_all(["queue y 1 3B", "queue x 2 3B", "add x b 4B", "add y b 2B", "add y a 2B"])
+  state.send_all(["pass q 6B now 0s", "pass p 6B now 0s"])
+  expect state.send("unconfirmed") == """
+    unconfirmed: 8B
+      q y b: 2B
+      q y a: 1B
+      q x b: 3B
+      p y a: 1B
+      p x b: 1B
+
+    """
+}
+
+test "more bytes can be unconfirmed than an Int can count" {
+  var state = Station.new()
+  for i in 0..10 {
+    state.send_all(["queue {i} 1 1B", "add {i} a 1000000TB", "pass {i} 1000000TB now 0s"])
+  }
+
+  state.send_all(["queue last 1 1B", "add last a 1B", "pass last 1kB now 0s"])
+  expect state.send("unconfirmed").starts_with("unconfirmed: 10000000.000000000001TB\n")
+}

@@ -29,11 +29,11 @@ pub fn parse(text: Str) -> Amount? {
 }
 
 // Writes a size exactly, in the largest unit that it fills.
-pub fn format(size: Int) -> Text {
+pub fn format(size: i128) -> Text {
   unit = Unit.all.first_where(each => size >= 10.pow(each.zeros)) else Unit.bytes
   scale = 10.pow(unit.zeros)
   if size % scale == 0 { return "{size / scale}{unit.symbol}" }
-  var fraction = (size % scale).zero_pad(unit.zeros)
+  var fraction = Int(size % scale).zero_pad(unit.zeros)
   while fraction.ends_with("0") { _ = fraction.pop() }
   "{size / scale}.{fraction}{unit.symbol}"
 }
