@@ -3,6 +3,7 @@ import time
 import ./allocation { Guarantee }
 import ./passes { Pass }
 import ./sizes { Amount }
+import ./station { Subject }
 
 pub type Command = change(Change) | ask(Question)
 
@@ -13,6 +14,7 @@ pub type Change =
   | capacity(pass: Text, Amount)
   | cancel(pass: Text)
   | guarantee(Guarantee)
+  | received(Subject)
 
 pub type Question = plan | status | list(queue: Text) | report(pass: Text) | unconfirmed
 
@@ -27,6 +29,7 @@ table Verb    | operands: Str {
   status      | ""
   list        | " QUEUE"
   report      | " PASS"
+  received    | " PASS [QUEUE PRODUCT]"
   unconfirmed | ""
 }
 
@@ -60,6 +63,9 @@ fn parse_operands(verb: Verb, operands: [Str], now: Moment) -> Command {
     (:capacity, [pass, capacity]) => :change(:capacity(pass, parse_size(capacity)))
     (:cancel, [pass]) => :change(:cancel(pass))
     (:guarantee, [count]) => :change(:guarantee(parse_guarantee(count)))
+    (:received, [pass]) => :change(:received(Subject { pass }))
+    (:received, [pass, queue, product]) =>
+      :change(:received(Subject { pass, only: (queue, product) }))
     (:plan, []) => :ask(:plan)
     (:status, []) => :ask(:status)
     (:list, [queue]) => :ask(:list(queue))

@@ -12,6 +12,9 @@ test "each command is read" {
   expect parse("capacity p 5B", noon) == :change(:capacity("p", 5))
   expect parse("cancel p", noon) == :change(:cancel("p"))
   expect parse("guarantee 3", noon) == :change(:guarantee(3))
+  expect parse("received p", noon) == :change(:received(Subject { pass: "p" }))
+  expect parse("received p camera a", noon)
+    == :change(:received(Subject { pass: "p", only: ("camera", "a") }))
   expect parse("plan", noon) == :ask(:plan) and parse("status", noon) == :ask(:status)
   expect parse("list camera", noon) == :ask(:list("camera"))
   expect parse("report p", noon) == :ask(:report("p"))
@@ -28,6 +31,7 @@ test "a pass starts now, after a delay or at a time" {
 
 test "a mistake is explained" {
   expect problem("add camera 5MB") == "usage: add QUEUE PRODUCT SIZE"
+  expect problem("received p camera") == "usage: received PASS [QUEUE PRODUCT]"
   expect problem("send").starts_with("expected one of queue, add, pass,")
   expect problem("add a b 5") == `expected a size from 1B to 1000000TB, such as 1.5MB, but got "5"`
   expect problem("queue a high 5MB") == `expected a whole number for the priority, but got "high"`

@@ -33,6 +33,14 @@ pub spec fn Ledger.carried_of(self, product: Int) -> Int {
     + @pieces.sum(piece => if piece.product == product { piece.bytes } else { 0 })
 }
 
+// No piece was dropped or altered, and word that had come is final.
+pub spec fn keeps_pieces(before: Ledger, after: Ledger) -> Bool {
+  before.pieces.size <= after.pieces.size and every i, piece in before.pieces {
+    after.pieces[i] == Piece { ..piece, fate: after.pieces[i].fate }
+      and (piece.fate == :unconfirmed or after.pieces[i].fate == piece.fate)
+  }
+}
+
 pub fn Ledger.new(take carrying: Map<Size, Amount> = Map()) -> Ledger { Ledger { carrying } }
 
 pub fn Ledger.carry(edit self, product: Size, bytes: Amount) {
@@ -51,4 +59,31 @@ pub fn Ledger.end_pass(edit self, pass: Size) {
 
 pub fn Ledger.unconfirmed(self) -> List<Piece> {
   @pieces.filter(piece => piece.fate == :unconfirmed)
+}
+
+// Where a pass's pieces begin and end, or else just its piece of one product.
+pub fn Ledger.find(self, pass: Int, product: Int?) -> (Size, Size) {
+  claim result.0 <= result.1 <= @pieces.size
+  claim every i, piece in @pieces { (result.0 <= i < result.1) == is_named(piece, pass, product) }
+
+  first = @pieces.partition_point(piece => (piece.pass, piece.product) < (pass, product else 0))
+  end = @pieces.partition_point(
+    piece => (piece.pass, piece.product) <= (pass, product else Int.max_value())
+  )
+  (first, end)
+}
+
+pub spec fn is_named(piece: Piece, pass: Int, product: Int?) -> Bool {
+  piece.pass == pass and (product is none or product == piece.product)
+}
+
+pub fn Ledger.pieces_of(self, pass: Int) -> [Piece] {
+  (first, end) = @find(pass, none)
+  @pieces[first..end]
+}
+
+pub fn Ledger.settle(edit self, at: Size, fate: Fate) {
+  require at < @pieces.size and @pieces[at].fate == :unconfirmed
+
+  @pieces[at].fate = fate
 }

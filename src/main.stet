@@ -28,7 +28,9 @@ claim never uses files except [
 //   capacity PASS CAPACITY             change a pass, even one that's under way
 //   cancel PASS                        remove a pass that hasn't begun
 //   guarantee PASSES                   serve every waiting queue at least this often
+//   received PASS [QUEUE PRODUCT]      say that what a pass carried arrived
 //   plan, status, list QUEUE, report PASS, unconfirmed
+// Keep a product on board until it's shown as `free`. One that's only `downlinked` may yet be lost.
 data Options {
   folder: cli.File,             // where the queues and passes are kept between runs
   feeds: List<cli.FileOrDash>,  // files or pipes, read at once. Standard input by default, or for -

@@ -569,6 +569,30 @@ test "a state that was saved before products had records carries on where it was
   })
 }
 
+test "in such a state, the passes that had ended count as received" with scenarios {
+  with_tool(() => {
+    write_state(stream_state)
+    expect run_command("state").exit_code == 0
+    expect_output(
+      "unconfirmed\nreceived p1\nreceived p2\nreport p1\n",
+      """
+        unconfirmed: 20MB
+          p2 camera b: 5MB
+          p2 camera c: 10MB
+          p2 camera d: 5MB
+        ok received p1: 0B
+        ok received p2: 20MB
+          free camera b
+          free camera c
+        report p1: sent 15MB of 15MB
+          camera: sent 15MB, holds 35MB in 4 products, carryover 0B
+            downlinked a
+
+        """,
+    )
+  })
+}
+
 test "the log has each pass's allocations and carryovers, and warns of starvation" with scenarios {
   with_tool(() => {
     queues = "guarantee 2\nqueue high 2 100B\nqueue low 1 50B\nadd high a 1kB\nadd low b 1kB\n"

@@ -1,6 +1,6 @@
 // One instrument's queue: its share of the passes, its products and what each pass carried of them.
 import bytes { Bytes }
-import ./ledger { Ledger }
+import ./ledger { Ledger, Piece }
 import ./sizes { Amount, ByteCount }
 import ./stock { Item, Stock }
 
@@ -232,6 +232,26 @@ pub spec fn downlinked_since(before: Queue, after: Queue) -> [Text] {
   new_pieces
     .filter(piece => after.stock.items.value_at(piece.product).waiting == 0)
     .map(piece => after.stock.items.key_at(piece.product))
+}
+
+// Takes word on what's unconfirmed of a pass, or of one product in it. Returns the pieces that it
+// covered, with their new fates.
+pub fn Queue.settle(edit self, pass: Size, product: Int?) -> List<Piece> {
+  (first, end) = @ledger.find(pass, product)
+  var covered = List<Piece>()
+  for at in first..end {
+    if @ledger.pieces[at].fate != :unconfirmed { continue }
+    @receive(at)
+    covered.push(@ledger.pieces[at])
+  }
+
+  covered
+}
+
+fn Queue.receive(edit self, at: Size) {
+  piece = @ledger.pieces[at]
+  is_whole = @stock.receive(piece.product, piece.bytes)
+  @ledger.settle(at, if is_whole { :freed } else { :received })
 }
 
 // How it stands between passes, as the summary of one in which it sent nothing.

@@ -38,6 +38,8 @@ fn explain(refusal: station.Refusal) -> Text {
   match refusal {
     :unknown_queue => "there's no such queue"
     :unknown_pass => "there's no such pass"
+    :unknown_product => "there's no such product"
+    :nothing_unconfirmed => "that covers no unconfirmed bytes"
     :duplicate_pass => "there's already a pass of that name"
     :pass_has_begun => "that pass has begun"
     :pass_has_ended => "that pass has ended"
@@ -76,6 +78,10 @@ fn apply(edit state: Station, change: Change) -> Text {
       state.set_guarantee(count)
       "ok guarantee {count}\n"
     }
+    :received(subject) => {
+      covered = state.receive(subject)
+      "ok received {subject.pass}: {describe_word(state.queues, covered)}"
+    }
   }
 }
 
@@ -84,7 +90,13 @@ fn answer(state: Station, question: Question) -> Text {
     :plan => if state.plan() is some(plan) { describe_plan(plan) } else { "plan: no passes\n" }
     :status => describe_status(state)
     :list(name) => describe_products(state.queues[state.find_queue(name)])
-    :report(pass) => describe_report(state.report(pass))
+    :report(pass) => {
+      number = state.find_ended(pass)
+      describe_report(
+        state.reports.value_at(number),
+        state.queues.map(queue => describe_heard(queue, number)),
+      )
+    }
     :unconfirmed => describe_unconfirmed(state)
   }
 }
@@ -137,6 +149,30 @@ fn describe_products(queue: Queue) -> Text {
   text
 }
 
+// The total of each queue's `covered` pieces, and a row for each that was lost or freed its
+// product.
+fn describe_word(all: [Queue], covered: [List<Piece>]) -> Text {
+  var total = 0, rows = ""
+  for at, pieces in covered {
+    for piece in pieces {
+      total += piece.bytes
+      if piece.fate == :freed { rows.add("  free {describe_product(all[at], piece)}\n") }
+    }
+  }
+
+  "{format(total)}\n{rows}"
+}
+
+// A report's lines on what word of that pass has done to a queue.
+fn describe_heard(queue: Queue, pass: Size) -> Text {
+  var text = ""
+  for piece in queue.ledger.pieces_of(pass) {
+    if piece.fate == :freed { text.add("    free {queue.stock.name_of(piece.product)}\n") }
+  }
+
+  text
+}
+
 fn describe_unconfirmed(state: Station) -> Text {
   var pieces = List<(Int, Piece)>()
   for at, queue in state.queues {
@@ -161,7 +197,8 @@ fn describe_product(queue: Queue, piece: Piece) -> Text {
   "{queue.name} {queue.stock.name_of(piece.product)}"
 }
 
-pub fn describe_report(report: Report) -> Text {
+// `heard` has more lines for each queue. There are none yet as a pass ends.
+pub fn describe_report(report: Report, heard: [Text] = []) -> Text {
   var usage = "sent {format(report.sent())} of {format(report.pass.capacity)}"
   if report.shortfall() > 0 { usage.add(", {format(report.shortfall())} lapsed") }
   var text = match report.outcome {
@@ -170,11 +207,12 @@ pub fn describe_report(report: Report) -> Text {
     :missed => "report {report.pass.name}: missed, {usage}\n"
   }
 
-  for summary in report.queues {
+  for i, summary in report.queues {
     text.add("  {summary.queue}: sent {format(summary.sent)}, ")
     text.add("{describe_holding(summary.held, summary.products_held)}, ")
     text.add("carryover {format(summary.carryover)}\n")
     for product in summary.downlinked { text.add("    downlinked {product}\n") }
+    if heard.get(i) is some(lines) { text.add(lines) }
   }
 
   text

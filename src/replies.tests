@@ -152,3 +152,55 @@ test "more bytes can be unconfirmed than an Int can count" {
   state.send_all(["queue last 1 1B", "add last a 1B", "pass last 1kB now 0s"])
   expect state.send("unconfirmed").starts_with("unconfirmed: 10000000.000000000001TB\n")
 }
+
+// Pass p carried all of a and c, and q carried the rest of b.
+fn after_two_passes() -> Station {
+  var state = prepared()
+  _ = state.send("pass q 100MB +10s 0s")
+  state.run_for(10s)
+  state
+}
+
+test "a product is freed by whichever word completes it, and that pass's report shows it" {
+  var state = after_two_passes()
+  (first, second) = each(("p", "q"), ("q", "p"))
+  expect not state.send("received {first} camera b").contains("free")
+  expect state.send("received {second} camera b").ends_with("MB\n  free camera b\n")
+  expect not state.send("report {first}").contains("free")
+  expect state.send("report {second}").contains("    free b\n  radar:")
+}
+
+test "word on a whole pass covers just what's still unconfirmed of it" {
+  var state = after_two_passes()
+  expect state.send("received p radar c") == "ok received p: 1.5MB\n  free radar c\n"
+  expect state.send("received p") == "ok received p: 98.5MB\n  free camera a\n"
+  expect state.send("received p") == "ok received p: 0B\n"
+  expect state.send("unconfirmed") == "unconfirmed: 11.5MB\n  q camera b: 11.5MB\n"
+}
+
+test "a product isn't freed while the pass under way has some of it" {
+  var state = prepared()
+  _ = state.send("pass q 100MB +10s 2s")
+  state.run_for(11s)
+  expect state.send("list camera") == "list camera: holds nothing\n"
+  expect state.send("received p camera b") == "ok received p: 38.5MB\n"
+}
+
+test "word that's refused says why, and changes nothing" {
+  var state = after_two_passes()
+  state.send_all(["received p camera a", "queue sonar 1 1B", "add sonar d 1MB"])
+  state.send_all(["pass r 1MB +10s 10s", "pass s 1MB +1h 1m"])
+  state.run_for(11s)
+  before = copy state
+  (operands, reason) = each(
+    ("z", "there's no such pass"),
+    ("r", "that pass hasn't ended"),
+    ("s", "that pass hasn't ended"),
+    ("p lidar a", "there's no such queue"),
+    ("p radar a", "there's no such product"),
+    ("p camera a", "that covers no unconfirmed bytes"),
+    ("q radar c", "that covers no unconfirmed bytes"),
+    ("p sonar d", "that covers no unconfirmed bytes"),
+  )
+  expect state.send("received {operands}") == "refused: {reason}" and state == before
+}

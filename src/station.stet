@@ -2,6 +2,7 @@
 import bytes { Bytes }
 import ./accounts
 import ./allocation { Guarantee }
+import ./ledger { Piece }
 import ./passes { Outcome, Pass, Report }
 import ./queues { Queue }
 import ./sizes { Amount, ByteCount }
@@ -126,7 +127,7 @@ spec fn total_sent(all: [Queue]) -> Int { all.sum(queue => queue.sent_this_pass(
 spec fn follows(before: Queue, after: Queue) -> Bool {
   after.name == before.name
     and stock.keeps_products(before.stock, after.stock)
-    and before.ledger.pieces.is_prefix_of(after.ledger.pieces)
+    and ledger.keeps_pieces(before.ledger, after.ledger)
     and before.sent <= after.sent
     and (before.sent < after.sent or before.passes_missed <= after.passes_missed)
 }
@@ -134,6 +135,8 @@ spec fn follows(before: Queue, after: Queue) -> Bool {
 pub type Refusal =
   | unknown_queue
   | unknown_pass
+  | unknown_product
+  | nothing_unconfirmed
   | duplicate_pass
   | pass_has_begun
   | pass_has_ended
@@ -149,6 +152,12 @@ pub type Event = began(Pass) | sent(ByteCount) | ended(Report)
 // How much of a pass each queue will have had by its end, if nothing else changes.
 pub data Plan { pass: Pass, allocations: List<Allocation> }
 pub data Allocation { queue: Text, bytes: Int, already_sent: ByteCount }
+
+// What word from the ground is about: a pass, or else just one queue's product in it.
+pub data Subject { pass: Text, only: (Text, Text)? = none }
+
+// The same, by their numbers.
+data Scope { pass: Size, queue: Int? = none, product: Int? = none }
 
 pub fn Station.new() -> Station {
   claim accounts.balance(result) and is_in_order(result.current, result.upcoming)
@@ -310,13 +319,41 @@ pub fn Station.cancel_pass(edit self, name: Str) {
   _ = @upcoming.remove(@find_upcoming(name))
 }
 
-pub fn Station.report(self, name: Str) -> read Report {
+// Returns the pass's place among the reports.
+pub fn Station.find_ended(self, name: Str) -> Size {
   claim if accounts.balance(self) { succeeds == @reports.has(name) }
-  claim if succeeds { @reports.get(name) == result }
+  claim if succeeds { @reports.position(name) == result }
 
   if @find_unfinished(pass => pass.name == name) is not none { fail Refusal.pass_has_not_ended }
-  @reports.get(name) else fail Refusal.unknown_pass
+  @reports.position(name) else fail Refusal.unknown_pass
 }
+
+// Takes word that bytes arrived. Returns the pieces that it covered, for each queue.
+pub fn Station.receive(edit self, subject: Subject) -> List<List<Piece>> {
+  covered = settle_all(edit @queues, @find_scope(subject))
+  if subject.only is not none and is_nothing(covered) { fail Refusal.nothing_unconfirmed }
+  covered
+}
+
+fn Station.find_scope(self, subject: Subject) -> Scope {
+  pass = @find_ended(subject.pass)
+  some((queue_name, product_name)) = subject.only else return Scope { pass }
+  queue = @find_queue(queue_name)
+  product = @queues[queue].stock.items.position(product_name) else fail Refusal.unknown_product
+  Scope { pass, queue, product }
+}
+
+fn settle_all(edit all: [Queue], scope: Scope) -> List<List<Piece>> {
+  var covered = List<List<Piece>>()
+  for i in 0..all.size {
+    is_named = scope.queue is none or scope.queue == i
+    covered.push(if is_named { all[i].settle(scope.pass, scope.product) } else { [] })
+  }
+
+  covered
+}
+
+fn is_nothing(covered: [List<Piece>]) -> Bool { covered.all(pieces => pieces.is_empty()) }
 
 fn Station.find_upcoming(self, name: Str) -> Int {
   if @reports.has(name) { fail Refusal.pass_has_ended }

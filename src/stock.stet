@@ -58,6 +58,13 @@ pub fn Stock.take_earliest(edit self, most: Amount) -> (Size, Amount) {
   (product, taken)
 }
 
+// Returns whether all of the product has now been received.
+pub fn Stock.receive(edit self, product: Size, bytes: Amount) -> Bool {
+  edit item = @items.value_at(product)
+  item = Item { ..item, received: item.received + bytes }
+  item.received == item.size
+}
+
 pub fn Stock.name_of(self, product: Int) -> Str { @items.key_at(product) }
 
 pub fn Stock.is_waiting(self, product: Int) -> Bool { @items.value_at(product).waiting > 0 }
