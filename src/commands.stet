@@ -15,6 +15,7 @@ pub type Change =
   | cancel(pass: Text)
   | guarantee(Guarantee)
   | received(Subject)
+  | lost(Subject)
 
 pub type Question = plan | status | list(queue: Text) | report(pass: Text) | unconfirmed
 
@@ -30,6 +31,7 @@ table Verb    | operands: Str {
   list        | " QUEUE"
   report      | " PASS"
   received    | " PASS [QUEUE PRODUCT]"
+  lost        | " PASS [QUEUE PRODUCT]"
   unconfirmed | ""
 }
 
@@ -66,6 +68,8 @@ fn parse_operands(verb: Verb, operands: [Str], now: Moment) -> Command {
     (:received, [pass]) => :change(:received(Subject { pass }))
     (:received, [pass, queue, product]) =>
       :change(:received(Subject { pass, only: (queue, product) }))
+    (:lost, [pass]) => :change(:lost(Subject { pass }))
+    (:lost, [pass, queue, product]) => :change(:lost(Subject { pass, only: (queue, product) }))
     (:plan, []) => :ask(:plan)
     (:status, []) => :ask(:status)
     (:list, [queue]) => :ask(:list(queue))

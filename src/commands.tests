@@ -15,6 +15,9 @@ test "each command is read" {
   expect parse("received p", noon) == :change(:received(Subject { pass: "p" }))
   expect parse("received p camera a", noon)
     == :change(:received(Subject { pass: "p", only: ("camera", "a") }))
+  expect parse("lost p", noon) == :change(:lost(Subject { pass: "p" }))
+  expect parse("lost p camera a", noon)
+    == :change(:lost(Subject { pass: "p", only: ("camera", "a") }))
   expect parse("plan", noon) == :ask(:plan) and parse("status", noon) == :ask(:status)
   expect parse("list camera", noon) == :ask(:list("camera"))
   expect parse("report p", noon) == :ask(:report("p"))

@@ -27,10 +27,14 @@ pub spec fn carried_by(pieces: [Piece], pass: Int) -> Int {
   pieces.sum(piece => if piece.pass == pass { piece.bytes } else { 0 })
 }
 
-// How much of a product the passes have carried, including the current one.
+// How much of a product the passes have carried and not lost, including the current one.
 pub spec fn Ledger.carried_of(self, product: Int) -> Int {
   @carrying.entry_list().sum(entry => if entry.key == product { entry.value } else { 0 })
-    + @pieces.sum(piece => if piece.product == product { piece.bytes } else { 0 })
+    + @pieces.sum(piece => if piece.product == product and piece.fate != :lost {
+      piece.bytes
+    } else {
+      0
+    })
 }
 
 // No piece was dropped or altered, and word that had come is final.

@@ -29,6 +29,7 @@ claim never uses files except [
 //   cancel PASS                        remove a pass that hasn't begun
 //   guarantee PASSES                   serve every waiting queue at least this often
 //   received PASS [QUEUE PRODUCT]      say that what a pass carried arrived
+//   lost PASS [QUEUE PRODUCT]          say that it didn't, so that it's sent again
 //   plan, status, list QUEUE, report PASS, unconfirmed
 // Keep a product on board until it's shown as `free`. One that's only `downlinked` may yet be lost.
 data Options {

@@ -12,6 +12,7 @@ pub type Queue {
   pub readonly stock: Stock = Stock.new(),
   pub readonly ledger: Ledger = Ledger.new(),
   pub readonly added: ByteCount = 0,
+  // The bytes that were carried, less those that were lost.
   pub readonly sent: ByteCount = 0,
   // How many of those bytes the passes that have ended sent.
   pub readonly reported_bytes: ByteCount = 0,
@@ -133,9 +134,12 @@ pub data Summary {
   passes_missed: Size,
 }
 
+// What the ground can say of some bytes.
+pub type Word = received | lost
+
 pub type Refusal = duplicate_product | too_much_data
 
-// Every byte is waiting, or was carried by exactly one pass.
+// Every byte is waiting, or was carried by exactly one pass that hasn't lost it.
 pub spec fn adds_up(queue: Queue) -> Bool {
   every product, item in queue.stock.items.values() {
     item.size == item.waiting + queue.ledger.carried_of(product)
@@ -236,12 +240,12 @@ pub spec fn downlinked_since(before: Queue, after: Queue) -> [Text] {
 
 // Takes word on what's unconfirmed of a pass, or of one product in it. Returns the pieces that it
 // covered, with their new fates.
-pub fn Queue.settle(edit self, pass: Size, product: Int?) -> List<Piece> {
+pub fn Queue.settle(edit self, word: Word, pass: Size, product: Int?) -> List<Piece> {
   (first, end) = @ledger.find(pass, product)
   var covered = List<Piece>()
   for at in first..end {
     if @ledger.pieces[at].fate != :unconfirmed { continue }
-    @receive(at)
+    if word == :received { @receive(at) } else { @lose(at) }
     covered.push(@ledger.pieces[at])
   }
 
@@ -252,6 +256,16 @@ fn Queue.receive(edit self, at: Size) {
   piece = @ledger.pieces[at]
   is_whole = @stock.receive(piece.product, piece.bytes)
   @ledger.settle(at, if is_whole { :freed } else { :received })
+}
+
+// A failed contact doesn't cost the queue its share, though it still counts as having served it.
+fn Queue.lose(edit self, at: Size) {
+  piece = @ledger.pieces[at]
+  @stock.put_back(piece.product, piece.bytes)
+  @ledger.settle(at, :lost)
+  @sent -= piece.bytes
+  @reported_bytes -= piece.bytes
+  @carryover = min(@carryover + piece.bytes, 2 * @share)
 }
 
 // How it stands between passes, as the summary of one in which it sent nothing.

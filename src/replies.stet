@@ -82,6 +82,10 @@ fn apply(edit state: Station, change: Change) -> Text {
       covered = state.receive(subject)
       "ok received {subject.pass}: {describe_word(state.queues, covered)}"
     }
+    :lost(subject) => {
+      covered = state.lose(subject)
+      "ok lost {subject.pass}: {describe_word(state.queues, covered)}"
+    }
   }
 }
 
@@ -157,6 +161,9 @@ fn describe_word(all: [Queue], covered: [List<Piece>]) -> Text {
     for piece in pieces {
       total += piece.bytes
       if piece.fate == :freed { rows.add("  free {describe_product(all[at], piece)}\n") }
+      if piece.fate == :lost {
+        rows.add("  lost {describe_product(all[at], piece)}: {format(piece.bytes)}\n")
+      }
     }
   }
 
@@ -165,12 +172,14 @@ fn describe_word(all: [Queue], covered: [List<Piece>]) -> Text {
 
 // A report's lines on what word of that pass has done to a queue.
 fn describe_heard(queue: Queue, pass: Size) -> Text {
-  var text = ""
+  var lost = "", freed = ""
   for piece in queue.ledger.pieces_of(pass) {
-    if piece.fate == :freed { text.add("    free {queue.stock.name_of(piece.product)}\n") }
+    name = queue.stock.name_of(piece.product)
+    if piece.fate == :lost { lost.add("    lost {name}: {format(piece.bytes)}\n") }
+    if piece.fate == :freed { freed.add("    free {name}\n") }
   }
 
-  text
+  lost + freed
 }
 
 fn describe_unconfirmed(state: Station) -> Text {

@@ -202,5 +202,57 @@ test "word that's refused says why, and changes nothing" {
     ("q radar c", "that covers no unconfirmed bytes"),
     ("p sonar d", "that covers no unconfirmed bytes"),
   )
-  expect state.send("received {operands}") == "refused: {reason}" and state == before
+  expect state.send("{each("received", "lost")} {operands}") == "refused: {reason}"
+    and state == before
+}
+
+test "word is final, and a loss has to cover some bytes" {
+  var state = after_two_passes()
+  state.send_all(["{each("received", "lost")} p"])
+  before = copy state
+  line = each("lost p", "lost p camera b", "received p camera b")
+  expect state.send(line) == "refused: that covers no unconfirmed bytes"
+  expect state.send("received p") == "ok received p: 0B\n" and state == before
+}
+
+test "lost bytes go ahead of a product that the pass under way has partly sent" {
+  var state = Station.new()
+  state.send_all(["queue x 1 1B", "add x a 10B", "add x b 30B", "add x c 30B"])
+  state.send_all(["pass p 15B now 0s", "pass q 40B now 4s"])
+  state.run_for(1s)
+  expect state.send("lost p") == "ok lost p: 15B\n  lost x a: 10B\n  lost x b: 5B\n"
+  state.run_for(2s)
+  expect state.send("list x") == "list x: holds 50B in 2 products\n  b: 30B (10B sent)\n  c: 30B\n"
+  state.run_for(4s)
+  expect state.send("unconfirmed") == "unconfirmed: 40B\n  q x a: 10B\n  q x b: 30B\n"
+  expect state.reports["q"].queues[0].downlinked == ["a", "b"]
+}
+
+test "a product isn't listed as downlinked if a loss has it waiting as the pass ends" {
+  var state = Station.new()
+  state.send_all(["queue x 1 1B", "add x a 30B", "pass p 20B now 0s", "pass q 20B now 2s"])
+  state.run_for(1s)
+  expect state.send("list x") == "list x: holds nothing\n"
+  _ = state.send("lost p")
+  state.run_for(2s)
+  expect state.send("report q")
+    == "report q: sent 20B of 20B\n  x: sent 20B, holds 10B in 1 product, carryover 0B\n"
+}
+
+test "a missed pass's report counts lost bytes as held, and it has nothing to lose" {
+  var state = after_two_passes()
+  state.send_all(["lost p camera a", "pass r 1GB +1m 1m"])
+  _ = state.abandon_ended(Moment.epoch() + 1h)
+  expect state.send("report r").contains("camera: sent 0B, holds 60MB in 1 product, carryover 80MB")
+  expect state.send("received r") == "ok received r: 0B\n"
+  expect state.send("lost r") == "refused: that covers no unconfirmed bytes"
+}
+
+test "lost bytes don't count again toward the most that a queue can take" {
+  var state = Station.new()
+  state.send_all(["queue x 1 1000000TB", "add x a 999999TB"])
+  for i in 0..12 { state.send_all(["pass {i} 1000000TB now 0s", "lost {i}"]) }
+  state.send_all(["add x b 1TB", "pass last 1000000TB now 0s"])
+  expect state.send("add x c 1B") == "refused: a queue can only ever take 1000000TB"
+  expect state.send("received last") == "ok received last: 1000000TB\n  free x a\n  free x b\n"
 }

@@ -4,7 +4,7 @@ import ./accounts
 import ./allocation { Guarantee }
 import ./ledger { Piece }
 import ./passes { Outcome, Pass, Report }
-import ./queues { Queue }
+import ./queues { Queue, Word }
 import ./sizes { Amount, ByteCount }
 import ./stock
 
@@ -69,8 +69,14 @@ pub type Station {
       and every i in 0..(old @queues).size { follows((old @queues)[i], @queues[i]) }
   }
 
-  // A carryover changes only when a pass ends, or when its share is cut to less than half of it.
-  claim every method {
+  // Only a lost byte is sent again: nothing else puts a byte back.
+  claim every method except [lose] {
+    every i, before in old @queues { puts_nothing_back(before, @queues[i]) }
+  }
+
+  // Apart from a loss, a carryover changes only when a pass ends, or when its share is cut to less
+  // than half of it.
+  claim every method except [lose] {
     if (old @current) is none or @current is not none {
       every i, before in old @queues {
         @queues[i].carryover == min(before.carryover, 2 * @queues[i].share)
@@ -104,7 +110,7 @@ pub type Station {
     @current?.name == old @current?.name
       and identical(@reports, old @reports)
       and @lapsed == old @lapsed
-      and every i, before in old @queues { @queues[i].sent == before.sent }
+      and every i, before in old @queues { @queues[i].sent_this_pass() == before.sent_this_pass() }
   }
 
 pub Station is Bytes { is_saved = true }
@@ -122,14 +128,17 @@ spec fn room_in(current: Pass?, all: [Queue], lapsed: Int) -> Int {
 
 spec fn total_sent(all: [Queue]) -> Int { all.sum(queue => queue.sent_this_pass()) }
 
-// What no change may do to a queue: drop or resize a product, go back over bytes that were sent,
+// What no change may do to a queue: drop or resize a product, go back on word from the ground,
 // or forget the passes that it has missed without giving it any bytes.
 spec fn follows(before: Queue, after: Queue) -> Bool {
   after.name == before.name
     and stock.keeps_products(before.stock, after.stock)
     and ledger.keeps_pieces(before.ledger, after.ledger)
-    and before.sent <= after.sent
     and (before.sent < after.sent or before.passes_missed <= after.passes_missed)
+}
+
+spec fn puts_nothing_back(before: Queue, after: Queue) -> Bool {
+  before.sent <= after.sent and stock.waits_no_more(before.stock, after.stock)
 }
 
 pub type Refusal =
@@ -330,9 +339,25 @@ pub fn Station.find_ended(self, name: Str) -> Size {
 
 // Takes word that bytes arrived. Returns the pieces that it covered, for each queue.
 pub fn Station.receive(edit self, subject: Subject) -> List<List<Piece>> {
-  covered = settle_all(edit @queues, @find_scope(subject))
+  covered = settle_all(edit @queues, :received, @find_scope(subject))
   if subject.only is not none and is_nothing(covered) { fail Refusal.nothing_unconfirmed }
   covered
+}
+
+// Takes word that bytes didn't arrive. Returns the pieces that it covered, for each queue.
+pub fn Station.lose(edit self, subject: Subject) -> List<List<Piece>> {
+  scope = @find_scope(subject)
+  cutoff = @cutoff()
+  stakes = stakes_of(@queues, cutoff)
+  covered = settle_all(edit @queues, :lost, scope)
+  if is_nothing(covered) { fail Refusal.nothing_unconfirmed }
+  if stakes is none or stakes_of(@queues, cutoff) != stakes { @kept_plan = none }
+  covered
+}
+
+fn stakes_of(all: [Queue], cutoff: allocation.Cutoff?) -> List<(ByteCount, ByteCount)>? {
+  found = try cutoff
+  all.map(queue => found.stake(queue))
 }
 
 fn Station.find_scope(self, subject: Subject) -> Scope {
@@ -343,11 +368,11 @@ fn Station.find_scope(self, subject: Subject) -> Scope {
   Scope { pass, queue, product }
 }
 
-fn settle_all(edit all: [Queue], scope: Scope) -> List<List<Piece>> {
+fn settle_all(edit all: [Queue], word: Word, scope: Scope) -> List<List<Piece>> {
   var covered = List<List<Piece>>()
   for i in 0..all.size {
     is_named = scope.queue is none or scope.queue == i
-    covered.push(if is_named { all[i].settle(scope.pass, scope.product) } else { [] })
+    covered.push(if is_named { all[i].settle(word, scope.pass, scope.product) } else { [] })
   }
 
   covered

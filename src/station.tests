@@ -490,3 +490,22 @@ test "a change during a pass makes a new plan for equal queues, and a restart ke
   restarted = bytes.try_decode<Station>(bytes.encode(station))
   expect restarted == station and station.finish_by(10) == [40, 60]
 }
+
+test "a loss makes a new plan only if it bears on the pass under way" {
+  var station = Station.new()
+  station.set_queue("low", 1, 10)
+  station.add_product("low", "early", 10)
+  _ = station.run_pass(10)
+  for name in ["a", "b"] {
+    station.set_queue(name, 2, 1000)
+    station.add_product(name, "first", 120)
+  }
+
+  (priority, planned) = each((1, [0, 50, 50]), (3, [10, 45, 45]))
+  station.set_queue("low", priority, 10)
+  station.add_pass(pass("p", 100, 0, 10))
+  station.run_until(4)
+  _ = station.lose(Subject { pass: "p0" })
+  expect (station.kept_plan is none) == (priority == 3)
+  expect station.planned_totals() == planned and station.finish_by(10) == planned
+}

@@ -1,6 +1,7 @@
 // One queue's products, and how much of each is waiting. A product's number is its place in the
 // order in which they were added.
 import bytes { Bytes }
+import sorted { SortedMap }
 import ./sizes { Amount, ByteCount }
 
 // The rest of its bytes were carried, and there's no word of them yet.
@@ -11,15 +12,28 @@ pub type Stock {
   pub readonly items: Map<Text, Item> = Map(),
   // The earliest product that has never been wholly sent.
   next: Size = 0,
+  // The products before that one which wait again, since some of their bytes were lost.
+  returned: SortedMap<Size, ()> = SortedMap.new(),
 }
   claim @next <= @items.size
   claim every i in @next..@items.size { @items.value_at(i).waiting > 0 }
-  claim every i in 0..@next { @items.value_at(i).waiting == 0 }
+  claim every method {
+    if (old self).is_indexed() { @is_indexed() }
+  }
 
 pub Stock is Bytes
 
 // What `list` shows of a product.
 pub data Product { name: Text, size: Int, sent: Int }
+
+// `next` and `returned` lead to just the products that wait. This isn't a claim on the type, since
+// a reader can't test that a SortedMap is valid.
+pub spec fn Stock.is_indexed(self) -> Bool {
+  @returned.is_valid()
+    and (every entry in @returned.entries() { entry.key < @next })
+    and (every i in 0..@next { @returned.has(i) == (@items.value_at(i).waiting > 0) })
+    and @returned.size + @items.size - @next == @items.values().count(item => item.waiting > 0)
+}
 
 // No product was dropped, moved or resized, and none of its bytes stopped being received.
 pub spec fn keeps_products(before: Stock, after: Stock) -> Bool {
@@ -27,6 +41,12 @@ pub spec fn keeps_products(before: Stock, after: Stock) -> Bool {
     after.items.key_at(i) == before.items.key_at(i)
       and after.items.value_at(i).size == before.items.value_at(i).size
       and after.items.value_at(i).received >= before.items.value_at(i).received
+  }
+}
+
+pub spec fn waits_no_more(before: Stock, after: Stock) -> Bool {
+  before.items.size <= after.items.size and every i in 0..before.items.size {
+    after.items.value_at(i).waiting <= before.items.value_at(i).waiting
   }
 }
 
@@ -50,12 +70,21 @@ pub fn Stock.add(edit self, name: Str, size: Amount) {
 
 // Takes up to `most` bytes of the earliest product that waits. Returns its number, and how many.
 pub fn Stock.take_earliest(edit self, most: Amount) -> (Size, Amount) {
-  product = @next
+  product = @returned.first()?.key else @next
   edit item = @items.value_at(product)
   taken = min(most, item.waiting)
   item.waiting -= taken
-  if item.waiting == 0 { @next += 1 }
+  if item.waiting == 0 {
+    if product == @next { @next += 1 } else { _ = @returned.remove(product) }
+  }
+
   (product, taken)
+}
+
+pub fn Stock.put_back(edit self, product: Size, bytes: Amount) {
+  edit item = @items.value_at(product)
+  item = Item { ..item, waiting: item.waiting + bytes }
+  if product < @next { _ = @returned.put(product, ()) }
 }
 
 // Returns whether all of the product has now been received.
@@ -70,15 +99,16 @@ pub fn Stock.name_of(self, product: Int) -> Str { @items.key_at(product) }
 pub fn Stock.is_waiting(self, product: Int) -> Bool { @items.value_at(product).waiting > 0 }
 
 pub fn Stock.count_waiting(self) -> Size {
-  claim result == @items.values().count(item => item.waiting > 0)
+  claim if @is_indexed() { result == @items.values().count(item => item.waiting > 0) }
 
-  @items.size - @next
+  @returned.size + @items.size - @next
 }
 
 // The products that have bytes waiting, in order.
 pub fn Stock.waiting(self) -> List<Product> {
-  List.filled_by(@items.size - @next, i => {
-    item = @items.value_at(@next + i)
-    Product { name: @name_of(@next + i), size: item.size, sent: item.size - item.waiting }
+  numbers = @returned.keys() + List<Size>.filled_by(@items.size - @next, i => @next + i)
+  numbers.map(product => {
+    item = @items.value_at(product)
+    Product { name: @name_of(product), size: item.size, sent: item.size - item.waiting }
   })
 }
