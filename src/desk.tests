@@ -152,7 +152,7 @@ fn fits(edit plain: Model, call: Call<Request, Answer>) -> Bool {
     :whole_pass(bytes) => {
       plain.begin_pass(bytes + 2)
       plain.send(bytes + 2 - plain.sent())
-      call.result == :report(plain.end_pass())
+      call.result == :report(plain.end_pass("{plain.ended.size}"))
     }
   }
 }

@@ -10,13 +10,21 @@ pub data Queue {
   // The name of the product that each waiting byte belongs to.
   bytes: List<Text> = [],
   seen: List<Text> = [],
-  sent: Int = 0,
-  downlinked: List<Text> = [],
+  // The same for each byte that the current pass has carried.
+  carried: List<Text> = [],
+  // The pass and the product of each byte that's unconfirmed.
+  unconfirmed: List<(Text, Text)> = [],
   held_data_at_start: Bool = false,
   passes_missed: Int = 0,
 }
 
-pub data Model { guarantee: Int = 4, queues: List<Queue> = [], lapsed: Int = 0 }
+pub data Model {
+  guarantee: Int = 4,
+  queues: List<Queue> = [],
+  lapsed: Int = 0,
+  // The names of the passes that have ended, in order.
+  ended: List<Text> = [],
+}
 
 // A queue's name, bytes sent, products downlinked, bytes held and carryover.
 pub type Row = (Text, Int, List<Text>, Int, Int)
@@ -57,8 +65,8 @@ pub fn Model.begin_pass(edit self, capacity: Int, late: Int = 0) {
   for edit queue in @queues {
     if not queue.would_starve(guarantee) { continue }
     queue.send_byte()
-    while (queue.sent + 1) * starving * 10 <= room
-        and queue.sent < queue.share
+    while (queue.carried.size + 1) * starving * 10 <= room
+        and queue.carried.size < queue.share
         and not queue.bytes.is_empty() {
       queue.send_byte()
     }
@@ -69,14 +77,18 @@ fn Queue.would_starve(self, guarantee: Int) -> Bool {
   @held_data_at_start and @passes_missed + 1 >= guarantee
 }
 
-pub fn Model.sent(self) -> Int { @queues.sum(queue => queue.sent) }
+pub fn Model.sent(self) -> Int { @queues.sum(queue => queue.carried.size) }
 
 pub fn Model.room(self, capacity: Int) -> Int { max(capacity - @sent() - @lapsed, 0) }
 
 pub fn Model.send(edit self, bytes: Int) {
   for _ in 0..bytes {
     best = @queues.find_max_by(queue => {
-      (not queue.bytes.is_empty(), queue.sent < queue.share + queue.carryover, queue.priority)
+      (
+        not queue.bytes.is_empty(),
+        queue.carried.size < queue.share + queue.carryover,
+        queue.priority,
+      )
     })
 
     if best is some(at) and not @queues[at].bytes.is_empty() {
@@ -87,23 +99,74 @@ pub fn Model.send(edit self, bytes: Int) {
   }
 }
 
-fn Queue.send_byte(edit self) {
-  product = @bytes.remove(0)
-  @sent += 1
-  if not @bytes.has(product) { @downlinked.push(product) }
-}
+fn Queue.send_byte(edit self) { @carried.push(@bytes.remove(0)) }
 
-pub fn Model.end_pass(edit self) -> List<Row> {
+pub fn Model.end_pass(edit self, pass: Str) -> List<Row> {
   @lapsed = 0
+  @ended.push(pass)
   var rows = List<Row>()
   for edit queue in @queues {
-    queue.carryover += queue.share - queue.sent
+    sent = queue.carried.size
+    queue.carryover += queue.share - sent
     if queue.carryover < 0 { queue.carryover = 0 }
     if queue.carryover > queue.share + queue.share { queue.carryover = queue.share + queue.share }
-    is_missed = queue.held_data_at_start and queue.sent == 0
+    is_missed = queue.held_data_at_start and sent == 0
     queue.passes_missed = if is_missed { queue.passes_missed + 1 } else { 0 }
-    rows.push((queue.name, queue.sent, queue.downlinked, queue.bytes.size, queue.carryover))
-    queue = Queue { ..queue, sent: 0, downlinked: [], held_data_at_start: false }
+    downlinked = queue.seen.filter(name => queue.carried.has(name) and not queue.bytes.has(name))
+    rows.push((queue.name, sent, downlinked, queue.bytes.size, queue.carryover))
+    for product in replace(edit queue.carried, []) { queue.unconfirmed.push((pass, product)) }
+    queue.held_data_at_start = false
+  }
+
+  rows
+}
+
+// Returns the reply to `received` or `lost`, or none if it's refused. Sizes have to be under 1kB.
+pub fn Model.hear(edit self, is_lost: Bool, pass: Text, only: (Text, Text)?) -> Text? {
+  if not @ended.has(pass) { return none }
+  var total = 0, rows = ""
+  for edit queue in @queues {
+    for product in copy queue.seen {
+      count = queue.unconfirmed.count(byte => byte.0 == pass and byte.1 == product)
+      if count == 0 or (only is some((name, one)) and (name != queue.name or one != product)) {
+        continue
+      }
+
+      total += count
+      queue.unconfirmed.retain(byte => byte.0 != pass or byte.1 != product)
+      if is_lost {
+        for _ in 0..count { queue.take_back(product) }
+        rows.add("  lost {queue.name} {product}: {count}B\n")
+      } else if not queue.has_any_of(product) {
+        rows.add("  free {queue.name} {product}\n")
+      }
+    }
+  }
+
+  if total == 0 and (is_lost or only is not none) { return none }
+  "ok {if is_lost { "lost" } else { "received" }} {pass}: {total}B\n{rows}"
+}
+
+fn Queue.take_back(edit self, product: Text) {
+  later = @seen[(@seen.find(product) else panic("it was added"))..]
+  @bytes.insert(@bytes.find_where(name => later.has(name)) else @bytes.size, product)
+  if @carryover < @share + @share { @carryover += 1 }
+}
+
+fn Queue.has_any_of(self, product: Text) -> Bool {
+  @bytes.has(product) or @carried.has(product) or @unconfirmed.any(byte => byte.1 == product)
+}
+
+// The rows of the reply to `unconfirmed`.
+pub fn Model.unconfirmed(self) -> Text {
+  var rows = ""
+  for pass in @ended {
+    for queue in @queues {
+      for product in queue.seen {
+        count = queue.unconfirmed.count(byte => byte.0 == pass and byte.1 == product)
+        if count > 0 { rows.add("  {pass} {queue.name} {product}: {count}B\n") }
+      }
+    }
   }
 
   rows

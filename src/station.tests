@@ -1,4 +1,6 @@
+import ./commands { Command }
 import ./model { Model }
+import ./replies
 
 fn at(seconds: Int) -> Moment { Moment.epoch() + 1s * seconds }
 
@@ -237,6 +239,7 @@ type Step =
   | wait(seconds: Few)
   | stop(seconds: Few)
   | restart
+  | word(is_lost: Bool, passes_ago: Few, piece: u8?)
 
 // Each pass takes 4 seconds, and the next is added as the one before it ends.
 test "a station agrees with a model that works a byte at a time" (steps: List<Step>) {
@@ -277,6 +280,8 @@ test "a station agrees with a model that works a byte at a time" (steps: List<St
           compare_stop(edit station, edit plain, now, skipped, capacity)
           now += skipped
         }
+        :word(is_lost, passes_ago, piece) =>
+          compare_word(edit station, edit plain, is_lost, "p{now / 4 - passes_ago}", piece)
         :restart => {
           saved = bytes.encode(station)
           station = bytes.try_decode<Station>(saved) else panic("it reads back")
@@ -315,8 +320,33 @@ fn compare_stop(edit station: Station, edit plain: Model, now: Int, seconds: Int
 fn compare(station: Station, edit plain: Model, now: Int, capacity: Int) {
   expect station.room() == plain.room(capacity)
   if now % 4 == 0 {
-    expect plain.end_pass() == model.rows_of(station.reports["p{now / 4 - 1}"])
+    name = "p{now / 4 - 1}"
+    expect plain.end_pass(name) == model.rows_of(station.reports[name])
   }
+
+  for i, queue in station.queues {
+    waiting = queue.stock.waiting()
+    expect waiting.flat_map(product => List.filled(product.size - product.sent, copy product.name))
+      == plain.queues[i].bytes
+    expect queue.stock.count_waiting() == waiting.size
+      and queue.carryover == plain.queues[i].carryover
+  }
+}
+
+// Gives word on the whole pass, or on the product that `choice` picks from those ever added.
+fn compare_word(edit station: Station, edit plain: Model, is_lost: Bool, pass: Text, choice: u8?) {
+  products = plain.queues.flat_map(queue => queue.seen.map(name => (copy queue.name, copy name)))
+  only: (Text, Text)? = if choice is some(n) and not products.is_empty() {
+    products[Int(n) % products.size]
+  } else {
+    none
+  }
+
+  subject = Subject { pass, only }
+  command: Command = :change(if is_lost { :lost(subject) } else { :received(subject) })
+  reply: Text? = some(replies.carry_out(edit station, command)) catch _ { none }
+  expect reply == plain.hear(is_lost, pass, only)
+  expect replies.carry_out(edit station, :ask(:unconfirmed)).cut('\n').1 == plain.unconfirmed()
 }
 
 // This judges only by the reports and the list of what's waiting, and its priorities often tie.
@@ -508,4 +538,55 @@ test "a loss makes a new plan only if it bears on the pass under way" {
   _ = station.lose(Subject { pass: "p0" })
   expect (station.kept_plan is none) == (priority == 3)
   expect station.planned_totals() == planned and station.finish_by(10) == planned
+}
+
+// This judges only by what the ground is told: the replies, and the list of what's unconfirmed.
+test "whatever is lost, each product is freed once, when the ground has all of it" (
+  lengths: List<Small>,
+  rounds: List<(Small, List<(u8, Bool)>)>,
+) {
+  var station = Station.new(), missing = Map<Text, Int>(), freed = List<Text>()
+  for team in 0..2 { station.set_queue("{team}", 1, 10) }
+  for i, size in lengths {
+    station.add_product("{i % 2}", "{i}", size)
+    missing["{i}"] = size
+  }
+
+  for (capacity, words) in rounds {
+    _ = station.run_pass(capacity + 1)
+    for (choice, is_lost) in words {
+      rows = station.unconfirmed_rows()
+      if rows.is_empty() { break }
+      station.confirm(rows[Int(choice) % rows.size], is_lost, edit missing, edit freed)
+    }
+  }
+
+  _ = station.run_pass(max(lengths.sum(), 2))
+  for row in station.unconfirmed_rows() { station.confirm(row, false, edit missing, edit freed) }
+  expect freed.sorted() == missing.keys().sorted() and missing.values().all(bytes => bytes == 0)
+}
+
+fn Station.ask(edit self, line: Str) -> Text {
+  replies.carry_out(edit self, commands.parse(line, at(0)) else panic("it's a command"))
+}
+
+fn Station.unconfirmed_rows(edit self) -> List<Text> {
+  @ask("unconfirmed").lines()[1..].map(row => row.replace(":", ""))
+}
+
+fn Station.confirm(
+  edit self,
+  row: Str,
+  is_lost: Bool,
+  edit missing: Map<Text, Int>,
+  edit freed: List<Text>,
+) {
+  [pass, queue, product, size] = row.words().list() else panic("it's a row")
+  reply = @ask("{if is_lost { "lost" } else { "received" }} {pass} {queue} {product}")
+  if not is_lost {
+    missing[product] -= sizes.parse(size) else panic("it's a size")
+  }
+
+  expect reply.contains("free") == (missing[product] == 0)
+  if reply.contains("free") { freed.push(product) }
 }
