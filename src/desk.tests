@@ -1,6 +1,8 @@
 import concurrency_check { Call, Timing }
 import sim
+import ./ledger { Fate }
 import ./model { Model }
+import ./queues { Queue }
 
 type Team = camera | radar | sounder
 type Small = Int where 1 <= it <= 40
@@ -128,8 +130,13 @@ test "a pass sends just what its link could carry, however it's idle, stopped or
   }
 }
 
-type Request = add(Team, product: Few, size: Small) | share(Team, Small) | whole_pass(Small)
-type Answer = accepted(Bool) | report(List<model.Row>)
+type Request =
+  | add(Team, product: Few, size: Small)
+  | share(Team, Small)
+  | whole_pass(Small)
+  | word(is_lost: Bool, caller: Few, call: Few)
+
+type Answer = accepted(Bool) | report(pass: Text, List<model.Row>) | reply(Text?)
 
 fn perform(request: Request, id: Str) -> Answer {
   match request {
@@ -137,7 +144,15 @@ fn perform(request: Request, id: Str) -> Answer {
     :share(team, share) => :accepted(send("queue {team.name} {Int(team)} {share}B"))
     :whole_pass(bytes) => {
       expect send("pass {id} {bytes + 2}B now 0s")
-      :report(model.rows_of(Desk.station_copy().reports[id]))
+      :report(id, model.rows_of(Desk.station_copy().reports[id]))
+    }
+    :word(is_lost, caller, call) => {
+      if not send("{if is_lost { "lost" } else { "received" }} {caller - 1}-{call - 1}") {
+        return :reply(none)
+      }
+
+      some(:reply(text)) = Desk.take_batch().notices.last() else panic("it was confirmed")
+      :reply(text)
     }
   }
 }
@@ -152,14 +167,16 @@ fn fits(edit plain: Model, call: Call<Request, Answer>) -> Bool {
     :whole_pass(bytes) => {
       plain.begin_pass(bytes + 2)
       plain.send(bytes + 2 - plain.sent())
-      call.result == :report(plain.end_pass("{plain.ended.size}"))
+      call.result is some(:report(name, rows)) and rows == plain.end_pass(name)
     }
+    :word(is_lost, caller, number) =>
+      call.result == :reply(plain.hear(is_lost, "{caller - 1}-{number - 1}", none))
   }
 }
 
 type Requests = List<Request> where it.size <= 8
 
-test "concurrent products and passes match some sequential order" (callers: [Requests; 3]) {
+test "concurrent products, passes and word match some sequential order" (callers: [Requests; 3]) {
   pace = Timing { gaps: [0s, 1ms, 5ms] }
   calls = concurrency_check.merge(tasks.map_index(callers.size, caller => {
     List.filled_by(callers[caller].size, i => {
@@ -173,9 +190,13 @@ test "concurrent products and passes match some sequential order" (callers: [Req
   expect concurrency_check.find_violation(plain, calls, fits) is none
 }
 
+fn bytes_with_fate(queue: Queue, fate: Fate) -> Int {
+  queue.ledger.pieces.sum(piece => if piece.fate == fate { piece.bytes } else { 0 })
+}
+
 fn keeps_its_limits() -> Bool {
   state = Desk.station_copy()
-  sent = state.queues.sum(queue => Int(queue.sent))
+  sent = state.queues.sum(queue => queue.sent + bytes_with_fate(queue, :lost))
   reported = state.reports.values().sum(report => report.queues.sum(row => Int(row.sent)))
   sent - reported <= (state.current?.capacity else 0)
     and state.reports.all(
@@ -215,5 +236,32 @@ test "no pass is overcommitted and no carryover overflows, while everyone acts a
     downlinked = state.reports.values().flat_map(report => copy report.queues[i].downlinked)
     expect downlinked + queue.stock.waiting().map(product => copy product.name)
       == List.filled_by(10, number => "{number}")
+  }
+}
+
+test "each product is freed once, while stations contradict each other and passes run" {
+  for number in 0..4 { expect send("pass p{number} 30B +{3 * number}s 3s") }
+  for team in [Team.camera, Team.radar] {
+    for number in 0..5 { expect send("add {team.name} {number} 11B") }
+  }
+
+  always(keeps_its_limits, () => simulate(only: [], () => {
+    tasks.each_index(4, station => now_and_then(_ => {
+      only = if Sim.below(3) == 0 { "" } else { "{Team.all[Sim.below(2)].name} {Sim.below(5)}" }
+      _ = send("{if station % 2 == 0 { "lost" } else { "received" }} p{Sim.below(4)} {only}")
+    }))
+  }))
+
+  _ = tasks.sleep(12s)
+  expect send("pass p4 1kB now 0s")
+  for number in 0..=4 { expect send("received p{number}") }
+  var told = ""
+  for notice in Desk.take_batch().notices {
+    if notice is :reply(text) { told.add(text) }
+  }
+
+  for queue in Desk.station_copy().queues {
+    expect bytes_with_fate(queue, :received) + bytes_with_fate(queue, :freed) == 55
+    for number in 0..5 { expect told.count("free {queue.name} {number}\n") == 1 }
   }
 }

@@ -420,6 +420,31 @@ test "what was confirmed or reported outlasts a power cut" (milliseconds: u8) wi
   })
 }
 
+test "word that was confirmed outlasts a power cut, and frees nothing twice" (milliseconds: u8)
+    with scenarios {
+  with_tool(() => {
+    adds = List.filled_by(16, n => "add camera {n} 1MB\n").join("")
+    expect run_command("state", input: "queue camera 1 1MB\n{adds}pass p 1GB now 0s\n").exit_code
+      == 0
+    process = start_command("state")
+    for number in 0..=Int(milliseconds) / 16 {
+      process.type_text("{if number % 2 == 0 { "received" } else { "lost" }} p camera {number}\n")
+      _ = tasks.sleep(7ms)
+    }
+
+    scenarios.power_loss()
+    before = process.stdout()
+    report = run_command("state", input: "report p\n").stdout
+    after = run_command("state", input: "received p\npass q 1GB now 0s\nreceived q\n").stdout
+    for number in 0..16 {
+      expect before.count("lost camera {number}:") <= report.count("lost {number}:")
+      expect report.count("lost {number}:") == after.count("downlinked {number}\n")
+      expect before.count("free camera {number}\n") <= report.count("free {number}\n")
+      expect report.count("free {number}\n") + after.count("free camera {number}\n") == 1
+    }
+  })
+}
+
 test "nothing is confirmed if it can't be saved" with scenarios {
   with_tool(() => {
     expect run_command("state setup").exit_code == 0
