@@ -1,7 +1,7 @@
 // What it means for a station's reports to agree with its queues. This is all for proofs: a new
 // station balances, and every change keeps it so. It isn't a claim on the type, since that would go
 // through all of the history each time that a station is loaded.
-import ./ledger
+import ./ledger { Piece }
 import ./passes { Pass, Report }
 import ./queues { Queue }
 import ./station { Station }
@@ -36,4 +36,22 @@ spec fn agree(reports: [Report], all: [Queue]) -> Bool {
 
 spec fn has_rows_for(report: Report, all: [Queue]) -> Bool {
   report.queues.size <= all.size and every i, row in report.queues { row.queue == all[i].name }
+}
+
+// Once a product has been freed, no byte of it is left that could still be lost or sent.
+pub proof fn a_freed_product_is_safe(state: Station, at: Int, freed: Piece) {
+  require balance(state) and 0 <= at < state.queues.size
+  require state.queues[at].ledger.pieces.has(freed) and freed.fate == :freed
+
+  spec queue = state.queues[at]
+  claim queue.stock.items.value_at(freed.product).waiting == 0
+  claim not queue.ledger.carrying.has(freed.product)
+  claim every piece in queue.ledger.pieces {
+    piece.product != freed.product or piece.fate != :unconfirmed
+  }
+
+  prove queues.adds_up(queue) and ledger.times_freed(queue.ledger.pieces, freed.product) > 0
+  prove queue.ledger.carried_of(freed.product)
+    == ledger.received_of(queue.ledger.pieces, freed.product)
+  ledger.nothing_is_left(queue.ledger, freed.product)
 }

@@ -29,12 +29,19 @@ pub spec fn carried_by(pieces: [Piece], pass: Int) -> Int {
 
 // How much of a product the passes have carried and not lost, including the current one.
 pub spec fn Ledger.carried_of(self, product: Int) -> Int {
-  @carrying.entry_list().sum(entry => if entry.key == product { entry.value } else { 0 })
-    + @pieces.sum(piece => if piece.product == product and piece.fate != :lost {
-      piece.bytes
-    } else {
-      0
-    })
+  carrying_of(@carrying, product) + not_lost_of(@pieces, product)
+}
+
+spec fn carrying_of(carrying: Map<Size, Amount>, product: Int) -> Int {
+  carrying.entry_list().sum(entry => if entry.key == product { entry.value } else { 0 })
+}
+
+spec fn not_lost_of(pieces: [Piece], product: Int) -> Int {
+  pieces.sum(piece => if piece.product == product and piece.fate != :lost {
+    piece.bytes
+  } else {
+    0
+  })
 }
 
 // No piece was dropped or altered, and word that had come is final.
@@ -45,20 +52,91 @@ pub spec fn keeps_pieces(before: Ledger, after: Ledger) -> Bool {
   }
 }
 
+// The old pieces are as they were, and any new ones are unconfirmed.
+pub spec fn hears_nothing(before: Ledger, after: Ledger) -> Bool {
+  before.pieces.is_prefix_of(after.pieces)
+    and every i in before.pieces.size..after.pieces.size { after.pieces[i].fate == :unconfirmed }
+}
+
+pub spec fn received_of(pieces: [Piece], product: Int) -> Int {
+  pieces.sum(piece => if piece.product == product and piece.fate is :received | :freed {
+    piece.bytes
+  } else {
+    0
+  })
+}
+
+pub spec fn times_freed(pieces: [Piece], product: Int) -> Int {
+  pieces.count(piece => piece.product == product and piece.fate == :freed)
+}
+
+// If all that was carried of a product was received, no pass has any that's awaiting word.
+pub proof fn nothing_is_left(ledger: Ledger, product: Int) {
+  require ledger.carried_of(product) == received_of(ledger.pieces, product)
+  claim every carried, _ in ledger.carrying { carried != product }
+  claim every piece in ledger.pieces { piece.product != product or piece.fate != :unconfirmed }
+
+  prove received_of(ledger.pieces, product) <= not_lost_of(ledger.pieces, product)
+  prove carrying_of(ledger.carrying, product) == 0
+}
+
 pub fn Ledger.new(take carrying: Map<Size, Amount> = Map()) -> Ledger { Ledger { carrying } }
 
 pub fn Ledger.carry(edit self, product: Size, bytes: Amount) {
+  claim identical(@pieces, old @pieces)
+  claim @carrying.values().sum() == (old @carrying).values().sum() + bytes
+  claim every other, _ in @carrying { other == product or (old @carrying).has(other) }
+  claim every other: Int {
+    @carried_of(other) == (old self).carried_of(other) + if other == product { bytes } else { 0 }
+  }
+
   @carrying[product] = (@carrying.get(product) else 0) + bytes
 }
 
 // Makes a piece of each product that the current pass carried.
 pub fn Ledger.end_pass(edit self, pass: Size) {
   require (@pieces.last()?.pass else -1) < pass
+  claim is_ended(old self, self, pass)
+  claim every product: Int {
+    @carried_of(product) == (old self).carried_of(product)
+      and received_of(@pieces, product) == received_of(old @pieces, product)
+      and times_freed(@pieces, product) == times_freed(old @pieces, product)
+  }
 
   var carried = @carrying.map((product, bytes) => Piece { pass, product, bytes })
+  prove is_same_load(carried, @carrying, pass)
   carried.sort_by_int(piece => piece.product)
+  prove is_same_load(carried, @carrying, pass)
   @pieces.append(carried)
   @carrying = Map()
+}
+
+spec fn is_same_load(pieces: [Piece], carrying: Map<Size, Amount>, pass: Int) -> Bool {
+  (every other: Int {
+    carried_by(pieces, other) == if other == pass { carrying.values().sum() } else { 0 }
+  })
+    and every product: Int {
+      not_lost_of(pieces, product) == carrying_of(carrying, product)
+        and received_of(pieces, product) == 0
+        and times_freed(pieces, product) == 0
+    }
+}
+
+// What the current pass was carrying is now unconfirmed, as a piece for each product.
+pub spec fn is_ended(before: Ledger, after: Ledger, pass: Int) -> Bool {
+  after.carrying.is_empty()
+    and before.pieces.is_prefix_of(after.pieces)
+    and after.pieces.size == before.pieces.size + before.carrying.size
+    and (every i in before.pieces.size..after.pieces.size {
+      after.pieces[i].pass == pass
+        and after.pieces[i].fate == :unconfirmed
+        and before.carrying.get(after.pieces[i].product) == after.pieces[i].bytes
+    })
+    and every other: Int {
+      carried_by(after.pieces, other)
+        == carried_by(before.pieces, other)
+          + if other == pass { before.carrying.values().sum() } else { 0 }
+    }
 }
 
 pub fn Ledger.unconfirmed(self) -> List<Piece> {
@@ -70,11 +148,18 @@ pub fn Ledger.find(self, pass: Int, product: Int?) -> (Size, Size) {
   claim result.0 <= result.1 <= @pieces.size
   claim every i, piece in @pieces { (result.0 <= i < result.1) == is_named(piece, pass, product) }
 
+  proof is_in_order(self)
   first = @pieces.partition_point(piece => (piece.pass, piece.product) < (pass, product else 0))
   end = @pieces.partition_point(
     piece => (piece.pass, piece.product) <= (pass, product else Int.max_value())
   )
   (first, end)
+}
+
+proof fn is_in_order(ledger: Ledger) {
+  claim every j in 0..ledger.pieces.size {
+    every i in 0..j { is_before(ledger.pieces[i], ledger.pieces[j]) }
+  }
 }
 
 pub spec fn is_named(piece: Piece, pass: Int, product: Int?) -> Bool {
@@ -87,7 +172,35 @@ pub fn Ledger.pieces_of(self, pass: Int) -> [Piece] {
 }
 
 pub fn Ledger.settle(edit self, at: Size, fate: Fate) {
-  require at < @pieces.size and @pieces[at].fate == :unconfirmed
+  require at < @pieces.size and @pieces[at].fate == :unconfirmed and fate != :unconfirmed
+  claim identical(@carrying, old @carrying)
+  claim @pieces == (old @pieces).with_item_at(at, Piece { ..old @pieces[at], fate })
+  claim is_report_of_word(old @pieces, @pieces, [@pieces[at]])
+  claim every product: Int {
+    @carried_of(product)
+      == (old self).carried_of(product)
+        - if product == @pieces[at].product and fate == :lost { @pieces[at].bytes } else { 0 }
+  }
+
+  claim every product: Int {
+    received_of(@pieces, product)
+      == received_of(old @pieces, product)
+        + if product == @pieces[at].product and fate != :lost { @pieces[at].bytes } else { 0 }
+  }
 
   @pieces[at].fate = fate
+}
+
+// `covered` tells of all the bytes that stopped being unconfirmed, and of each product that was
+// freed. What each pass carried stays as it was.
+pub spec fn is_report_of_word(before: [Piece], after: [Piece], covered: [Piece]) -> Bool {
+  unconfirmed_bytes(before) - unconfirmed_bytes(after) == covered.sum(piece => piece.bytes)
+    and (every product: Int {
+      times_freed(after, product) == times_freed(before, product) + times_freed(covered, product)
+    })
+    and every pass: Int { carried_by(after, pass) == carried_by(before, pass) }
+}
+
+spec fn unconfirmed_bytes(pieces: [Piece]) -> Int {
+  pieces.sum(piece => if piece.fate == :unconfirmed { piece.bytes } else { 0 })
 }

@@ -1,6 +1,6 @@
 // One instrument's queue: its share of the passes, its products and what each pass carried of them.
 import bytes { Bytes }
-import ./ledger { Ledger, Piece }
+import ./ledger { Fate, Ledger, Piece }
 import ./sizes { Amount, ByteCount }
 import ./stock { Item, Stock }
 
@@ -26,6 +26,9 @@ pub type Queue {
   claim @sent - @reported_bytes == @ledger.carrying.values().sum()
   claim every product, _ in @ledger.carrying { product < @stock.items.size }
   claim every piece in @ledger.pieces { piece.product < @stock.items.size }
+  claim every method {
+    if adds_up(old self) { adds_up(self) }
+  }
 
 pub Queue is Bytes {
   version = 2
@@ -77,9 +80,6 @@ fn QueueV1.items(self) -> Map<Text, Item> {
   claim result.values().sum(item => item.size) == @added
   claim result.values().sum(item => item.waiting) == @added - @sent
   claim result.values().sum(item => item.received) == @reported_bytes
-  claim every i in 0..result.size {
-    (result.value_at(i).waiting > 0) == (@ends.value_at(i) > @sent)
-  }
 
   var items = Map<Text, Item>(), start: ByteCount = 0
   for i in 0..@ends.size {
@@ -88,9 +88,6 @@ fn QueueV1.items(self) -> Map<Text, Item> {
     invariant items.values().sum(item => item.size) == start
     invariant items.values().sum(item => item.waiting) == max(start - @sent, 0)
     invariant items.values().sum(item => item.received) == min(start, @reported_bytes)
-    invariant every j in 0..i {
-      (items.value_at(j).waiting > 0) == (@ends.value_at(j) > @sent)
-    }
 
     end = @ends.value_at(i)
     items[@ends.key_at(i)] = Item {
@@ -139,14 +136,26 @@ pub type Word = received | lost
 
 pub type Refusal = duplicate_product | too_much_data
 
-// Every byte is waiting, or was carried by exactly one pass that hasn't lost it.
-pub spec fn adds_up(queue: Queue) -> Bool {
-  every product, item in queue.stock.items.values() {
-    item.size == item.waiting + queue.ledger.carried_of(product)
+// Every byte is waiting, or was carried by exactly one pass that hasn't lost it. A product has been
+// freed once if passes that were received carried all of it, and otherwise never.
+pub spec fn adds_up(queue: Queue) -> Bool { agree(queue.stock, queue.ledger) }
+
+spec fn agree(products: Stock, record: Ledger) -> Bool {
+  opaque
+  products.is_indexed() and every product in 0..products.items.size {
+    accounts_for(record, product, products.items.value_at(product))
   }
 }
 
+spec fn accounts_for(record: Ledger, product: Int, item: Item) -> Bool {
+  item.size == item.waiting + record.carried_of(product)
+    and item.received == ledger.received_of(record.pieces, product)
+    and ledger.times_freed(record.pieces, product) == if item.received == item.size { 1 } else { 0 }
+}
+
 pub fn Queue.new(name: Str, priority: Int, share: Amount) -> Queue {
+  claim adds_up(result)
+
   Queue { name, priority, share }
 }
 
@@ -197,9 +206,38 @@ pub fn Queue.begin_pass(edit self) {
 
 pub fn Queue.send(edit self, bytes: ByteCount) {
   require bytes <= @held()
+  claim identical(self, Queue {
+    ..old self,
+    stock: @stock,
+    ledger: @ledger,
+    sent: @sent,
+    passes_missed: @passes_missed,
+  })
 
+  claim @sent == old @sent + bytes and identical(@ledger.pieces, old @ledger.pieces)
+  claim @passes_missed == if bytes > 0 { 0 } else { old @passes_missed }
+  claim bytes > 0 or identical(self, old self)
+  claim stock.keeps_products(old @stock, @stock) and @stock.items.size == old @stock.items.size
+  claim stock.waits_no_more(old @stock, @stock)
+  claim if adds_up(old self) { stock.is_taken_in_order(old @stock, @stock) }
+
+  spec before = self
   var left = bytes
   while left > 0 {
+    invariant 0 <= left <= bytes
+      and (left < bytes or (identical(@stock, before.stock) and identical(@ledger, before.ledger)))
+    invariant @stock.items.size == before.stock.items.size
+      and stock.keeps_products(before.stock, @stock)
+    invariant stock.waits_no_more(before.stock, @stock)
+    invariant identical(@ledger.pieces, before.ledger.pieces)
+    invariant @stock.items.values().sum(item => item.size) == @added
+    invariant @stock.items.values().sum(item => item.waiting) == @added - @sent - (bytes - left)
+    invariant @ledger.carrying.values().sum() == @sent - @reported_bytes + (bytes - left)
+    invariant every product, _ in @ledger.carrying { product < @stock.items.size }
+    invariant if adds_up(before) {
+      agree(@stock, @ledger) and stock.is_taken_in_order(before.stock, @stock)
+    }
+
     (product, taken) = @stock.take_earliest(left)
     @ledger.carry(product, taken)
     left -= taken
@@ -215,10 +253,11 @@ pub fn Queue.end_pass(edit self, pass: Size) -> Summary {
   claim @carryover == old min(max(@carryover + @share - @sent_this_pass(), 0), 2 * @share)
   claim result.sent == old @sent_this_pass() and @sent_this_pass() == 0
   claim result.held == @held() and result.carryover == @carryover
-  claim result.downlinked == downlinked_since(old self, self)
+  claim result.downlinked == downlinked_from(self, old @ledger.pieces.size)
   claim result.products_held == @stock.count_waiting()
   claim identical(@stock, old @stock) and @sent == old @sent
   claim @passes_missed == old @passes_missed
+  claim ledger.is_ended(old @ledger, @ledger, pass)
 
   sent = @sent_this_pass()
   first = @ledger.pieces.size
@@ -230,20 +269,35 @@ pub fn Queue.end_pass(edit self, pass: Size) -> Summary {
   Summary { ..@idle_summary(), sent, downlinked }
 }
 
-// The products of the new pieces that have nothing waiting, in order.
-pub spec fn downlinked_since(before: Queue, after: Queue) -> [Text] {
-  new_pieces = after.ledger.pieces[min(before.ledger.pieces.size, after.ledger.pieces.size)..]
-  new_pieces
-    .filter(piece => after.stock.items.value_at(piece.product).waiting == 0)
-    .map(piece => after.stock.items.key_at(piece.product))
+// The products of the pieces from `first` on that have nothing waiting, in order.
+pub spec fn downlinked_from(queue: Queue, first: Int) -> [Text] {
+  opaque
+  queue.ledger.pieces[first.clamp(0, queue.ledger.pieces.size)..]
+    .filter(piece => queue.stock.items.values().get(piece.product)?.waiting == 0)
+    .map(piece => queue.stock.items.keys().get(piece.product) else "")
 }
 
 // Takes word on what's unconfirmed of a pass, or of one product in it. Returns the pieces that it
 // covered, with their new fates.
 pub fn Queue.settle(edit self, word: Word, pass: Size, product: Int?) -> List<Piece> {
+  claim is_settled(old self, self, word, pass, product, result)
+
+  spec before = self
   (first, end) = @ledger.find(pass, product)
   var covered = List<Piece>()
   for at in first..end {
+    invariant has_heard(before, self, word, covered)
+    invariant if adds_up(before) { adds_up(self) }
+    invariant covered.is_empty()
+      == every i in first..at { before.ledger.pieces[i].fate != :unconfirmed }
+    invariant every i, piece in before.ledger.pieces {
+      if first <= i < at and piece.fate == :unconfirmed {
+        says(@ledger.pieces[i].fate, word)
+      } else {
+        @ledger.pieces[i].fate == piece.fate
+      }
+    }
+
     if @ledger.pieces[at].fate != :unconfirmed { continue }
     if word == :received { @receive(at) } else { @lose(at) }
     covered.push(@ledger.pieces[at])
@@ -252,7 +306,63 @@ pub fn Queue.settle(edit self, word: Word, pass: Size, product: Int?) -> List<Pi
   covered
 }
 
+// Word has come on just the unconfirmed pieces that were named.
+pub spec fn is_settled(
+  before: Queue,
+  after: Queue,
+  word: Word,
+  pass: Int,
+  product: Int?,
+  covered: [Piece],
+) -> Bool {
+  has_heard(before, after, word, covered)
+    and covered.is_empty() == not has_unconfirmed(before, pass, product)
+    and every i, piece in before.ledger.pieces {
+      if piece.fate == :unconfirmed and ledger.is_named(piece, pass, product) {
+        says(after.ledger.pieces[i].fate, word)
+      } else {
+        after.ledger.pieces[i].fate == piece.fate
+      }
+    }
+}
+
+pub spec fn has_unconfirmed(queue: Queue, pass: Int, product: Int?) -> Bool {
+  any piece in queue.ledger.pieces {
+    piece.fate == :unconfirmed and ledger.is_named(piece, pass, product)
+  }
+}
+
+spec fn says(fate: Fate, word: Word) -> Bool {
+  fate != :unconfirmed and (fate == :lost) == (word == :lost)
+}
+
+// What word does to a queue, if `covered` are the pieces that it's on.
+pub spec fn has_heard(before: Queue, after: Queue, word: Word, covered: [Piece]) -> Bool {
+  bytes = covered.sum(piece => piece.bytes)
+  lost = if word == :lost { bytes } else { 0 }
+  after.name == before.name
+    and after.priority == before.priority
+    and after.share == before.share
+    and after.added == before.added
+    and after.passes_missed == before.passes_missed
+    and after.sent == before.sent - lost
+    and after.reported_bytes == before.reported_bytes - lost
+    and after.carryover == min(before.carryover + lost, 2 * before.share)
+    and (covered.size > 0 or identical(after, before))
+    and after.stock.items.size == before.stock.items.size
+    and stock.keeps_products(before.stock, after.stock)
+    and (word == :lost or stock.waits_the_same(before.stock, after.stock))
+    and identical(after.ledger.carrying, before.ledger.carrying)
+    and after.ledger.pieces.size == before.ledger.pieces.size
+    and ledger.keeps_pieces(before.ledger, after.ledger)
+    and ledger.is_report_of_word(before.ledger.pieces, after.ledger.pieces, covered)
+}
+
 fn Queue.receive(edit self, at: Size) {
+  claim at < @ledger.pieces.size and has_heard(old self, self, :received, [@ledger.pieces[at]])
+  claim says(@ledger.pieces[at].fate, :received)
+  claim @ledger.pieces == (old @ledger.pieces).with_item_at(at, @ledger.pieces[at])
+
   piece = @ledger.pieces[at]
   is_whole = @stock.receive(piece.product, piece.bytes)
   @ledger.settle(at, if is_whole { :freed } else { :received })
@@ -260,6 +370,10 @@ fn Queue.receive(edit self, at: Size) {
 
 // A failed contact doesn't cost the queue its share, though it still counts as having served it.
 fn Queue.lose(edit self, at: Size) {
+  claim at < @ledger.pieces.size and has_heard(old self, self, :lost, [@ledger.pieces[at]])
+  claim says(@ledger.pieces[at].fate, :lost)
+  claim @ledger.pieces == (old @ledger.pieces).with_item_at(at, @ledger.pieces[at])
+
   piece = @ledger.pieces[at]
   @stock.put_back(piece.product, piece.bytes)
   @ledger.settle(at, :lost)

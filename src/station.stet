@@ -69,9 +69,10 @@ pub type Station {
       and every i in 0..(old @queues).size { follows((old @queues)[i], @queues[i]) }
   }
 
-  // Only a lost byte is sent again: nothing else puts a byte back.
+  // Only a lost byte is sent again: nothing else puts a byte back. And a queue sends the waiting
+  // bytes of its earliest product first.
   claim every method except [lose] {
-    every i, before in old @queues { puts_nothing_back(before, @queues[i]) }
+    every i, before in old @queues { only_sends(before, @queues[i]) }
   }
 
   // Apart from a loss, a carryover changes only when a pass ends, or when its share is cut to less
@@ -105,12 +106,21 @@ pub type Station {
     }
   }
 
+  // Only the ground's word confirms a piece or loses it.
+  claim every pub method except [receive, lose] {
+    every i, before in old @queues { ledger.hears_nothing(before.ledger, @queues[i].ledger) }
+  }
+
   // Only the passing of time begins or ends a pass, sends anything or lets it lapse.
   claim every pub method except [advance, abandon_ended, skip_to, begin_late] {
     @current?.name == old @current?.name
       and identical(@reports, old @reports)
       and @lapsed == old @lapsed
       and every i, before in old @queues { @queues[i].sent_this_pass() == before.sent_this_pass() }
+  }
+
+  claim every pub method except [advance, abandon_ended, skip_to, begin_late, lose] {
+    every i, before in old @queues { @queues[i].sent == before.sent }
   }
 
 pub Station is Bytes { is_saved = true }
@@ -137,8 +147,16 @@ spec fn follows(before: Queue, after: Queue) -> Bool {
     and (before.sent < after.sent or before.passes_missed <= after.passes_missed)
 }
 
-spec fn puts_nothing_back(before: Queue, after: Queue) -> Bool {
-  before.sent <= after.sent and stock.waits_no_more(before.stock, after.stock)
+spec fn only_sends(before: Queue, after: Queue) -> Bool {
+  before.sent <= after.sent
+    and stock.waits_no_more(before.stock, after.stock)
+    and if queues.adds_up(before) { stock.is_taken_in_order(before.stock, after.stock) }
+}
+
+// The queue is as sound as it was, and what it says of the passes that have ended is the same.
+spec fn keeps_ledger(before: Queue, after: Queue) -> Bool {
+  identical(after.ledger.pieces, before.ledger.pieces)
+    and if queues.adds_up(before) { queues.adds_up(after) }
 }
 
 pub type Refusal =
@@ -339,6 +357,14 @@ pub fn Station.find_ended(self, name: Str) -> Size {
 
 // Takes word that bytes arrived. Returns the pieces that it covered, for each queue.
 pub fn Station.receive(edit self, subject: Subject) -> List<List<Piece>> {
+  claim identical(self, Station { ..old self, queues: @queues })
+  claim if (old self).find_scope(subject) returns scope {
+    succeeds == (subject.only is none or covers_any(old @queues, scope))
+      and if succeeds { are_settled(old @queues, @queues, :received, scope, result) }
+  } else {
+    fails
+  }
+
   covered = settle_all(edit @queues, :received, @find_scope(subject))
   if subject.only is not none and is_nothing(covered) { fail Refusal.nothing_unconfirmed }
   covered
@@ -346,6 +372,14 @@ pub fn Station.receive(edit self, subject: Subject) -> List<List<Piece>> {
 
 // Takes word that bytes didn't arrive. Returns the pieces that it covered, for each queue.
 pub fn Station.lose(edit self, subject: Subject) -> List<List<Piece>> {
+  claim identical(self, Station { ..old self, queues: @queues, kept_plan: @kept_plan })
+  claim if (old self).find_scope(subject) returns scope {
+    succeeds == covers_any(old @queues, scope)
+      and if succeeds { are_settled(old @queues, @queues, :lost, scope, result) }
+  } else {
+    fails
+  }
+
   scope = @find_scope(subject)
   cutoff = @cutoff()
   stakes = stakes_of(@queues, cutoff)
@@ -361,6 +395,26 @@ fn stakes_of(all: [Queue], cutoff: allocation.Cutoff?) -> List<(ByteCount, ByteC
 }
 
 fn Station.find_scope(self, subject: Subject) -> Scope {
+  claim if succeeds {
+    @reports.position(subject.pass) == result.pass
+      and if subject.only is some((queue, product)) {
+        result.queue is some(at)
+          and @queues.find_where(each => each.name == queue) == at
+          and result.product is not none
+          and result.product == @queues[at].stock.items.position(product)
+      } else {
+        result.queue is none and result.product is none
+      }
+  }
+
+  claim if accounts.balance(self) {
+    succeeds
+      == (@reports.has(subject.pass)
+        and if subject.only is some((queue, product)) {
+          any each in @queues { each.name == queue and each.stock.items.has(product) }
+        })
+  }
+
   pass = @find_ended(subject.pass)
   some((queue_name, product_name)) = subject.only else return Scope { pass }
   queue = @find_queue(queue_name)
@@ -369,6 +423,13 @@ fn Station.find_scope(self, subject: Subject) -> Scope {
 }
 
 fn settle_all(edit all: [Queue], word: Word, scope: Scope) -> List<List<Piece>> {
+  claim are_settled(old all, all, word, scope, result)
+  claim is_nothing(result) == not covers_any(old all, scope)
+  claim total_sent(all) == total_sent(old all)
+  claim every i in 0..all.size {
+    if queues.adds_up(old all[i]) { queues.adds_up(all[i]) }
+  }
+
   var covered = List<List<Piece>>()
   for i in 0..all.size {
     is_named = scope.queue is none or scope.queue == i
@@ -376,6 +437,29 @@ fn settle_all(edit all: [Queue], word: Word, scope: Scope) -> List<List<Piece>> 
   }
 
   covered
+}
+
+spec fn covers_any(all: [Queue], scope: Scope) -> Bool {
+  any i, queue in all {
+    (scope.queue is none or scope.queue == i)
+      and queues.has_unconfirmed(queue, scope.pass, scope.product)
+  }
+}
+
+spec fn are_settled(
+  before: [Queue],
+  after: [Queue],
+  word: Word,
+  scope: Scope,
+  covered: [List<Piece>],
+) -> Bool {
+  after.size == before.size and covered.size == before.size and every i in 0..before.size {
+    if scope.queue is none or scope.queue == i {
+      queues.is_settled(before[i], after[i], word, scope.pass, scope.product, covered[i])
+    } else {
+      identical(after[i], before[i]) and covered[i].is_empty()
+    }
+  }
 }
 
 fn is_nothing(covered: [List<Piece>]) -> Bool { covered.all(pieces => pieces.is_empty()) }
@@ -506,9 +590,10 @@ pub fn Station.advance(edit self, now: Moment) -> Event? {
     report.outcome == :complete
       and @reports.get(report.pass.name) == report
       and is_report_of(report, old @queues, @queues)
-      and (every i, before in old @queues {
-        @queues[i].sent == before.sent + (old @rest_of_plan())[i]
-      })
+  }
+
+  claim if result is some(:ended(report)) {
+    (every i, before in old @queues { @queues[i].sent == before.sent + (old @rest_of_plan())[i] })
       and report.queues.sum(summary => summary.sent) <= old (@sent_this_pass() + @room())
       and (report.queues.sum(summary => summary.sent) == old (@sent_this_pass() + @room())
         or @queues.all(queue => queue.sent == queue.added))
@@ -674,6 +759,8 @@ fn count_pass(edit all: [Queue]) {
   claim all.sum(queue => queue.sent_this_pass()) == (old all).sum(queue => queue.sent_this_pass())
   claim every i in 0..all.size {
     follows(old all[i], all[i])
+      and identical(all[i].stock, old all[i].stock)
+      and identical(all[i].ledger, old all[i].ledger)
       and all[i].sent == old all[i].sent
       and all[i].added == old all[i].added
       and all[i].passes_missed == old (all[i].passes_missed + min(all[i].held(), 1))
@@ -698,6 +785,13 @@ fn Station.transmit(edit self, bytes: ByteCount) {
       == old (@queues[i].sent + allocation.next_part(@queues, @rest_of_plan(), @room(), bytes)[i])
   }
 
+  claim every i, before in old @queues {
+    identical(@queues[i].ledger.pieces, before.ledger.pieces)
+      and @queues[i].reported_bytes == before.reported_bytes
+      and @queues[i].carryover == before.carryover
+      and @queues[i].share == before.share
+  }
+
   planned = @rest_of_plan()
   grants = allocation.next_part(@queues, planned, @room(), bytes)
   send_all(edit @queues, grants)
@@ -711,6 +805,8 @@ fn send_all(edit all: [Queue], grants: [ByteCount]) {
     == (old all).sum(queue => queue.sent_this_pass()) + grants.sum()
   claim every i in 0..all.size {
     follows(old all[i], all[i])
+      and only_sends(old all[i], all[i])
+      and keeps_ledger(old all[i], all[i])
       and all[i].sent == old all[i].sent + grants[i]
       and (grants[i] > 0 or identical(all[i], old all[i]))
       and all[i].passes_missed == if grants[i] > 0 { 0 } else { old all[i].passes_missed }
@@ -723,10 +819,13 @@ fn Station.end_pass(edit self, outcome: Outcome) -> Report {
   require @current is not none
   claim result.pass == old @current and @current is none
   claim result.queues.sum(summary => summary.sent) <= result.pass.capacity
+  claim result.queues.sum(summary => summary.sent) == total_sent(old @queues)
   claim result.queues.size == @queues.size
   claim every i in 0..@queues.size {
     is_summary_of(result.queues[i], old @queues[i], @queues[i])
       and @queues[i].sent == old @queues[i].sent
+      and @queues[i].added == old @queues[i].added
+      and ledger.is_ended(old @queues[i].ledger, @queues[i].ledger, old @reports.size)
   }
 
   pass = @current.take() else panic("a pass is under way")
@@ -755,7 +854,7 @@ spec fn is_summary_of(summary: queues.Summary, before: Queue, after: Queue) -> B
       == min(max(before.carryover + before.share - summary.sent, 0), 2 * after.share)
     and summary.carryover == after.carryover
     and summary.held == after.added - after.sent
-    and summary.downlinked == queues.downlinked_since(before, after)
+    and summary.downlinked == queues.downlinked_from(after, before.ledger.pieces.size)
     and summary.products_held == after.stock.count_waiting()
 }
 

@@ -16,7 +16,6 @@ pub type Stock {
   returned: SortedMap<Size, ()> = SortedMap.new(),
 }
   claim @next <= @items.size
-  claim every i in @next..@items.size { @items.value_at(i).waiting > 0 }
   claim every method {
     if (old self).is_indexed() { @is_indexed() }
   }
@@ -32,6 +31,7 @@ pub spec fn Stock.is_indexed(self) -> Bool {
   @returned.is_valid()
     and (every entry in @returned.entries() { entry.key < @next })
     and (every i in 0..@next { @returned.has(i) == (@items.value_at(i).waiting > 0) })
+    and (every i in @next..@items.size { @items.value_at(i).waiting > 0 })
     and @returned.size + @items.size - @next == @items.values().count(item => item.waiting > 0)
 }
 
@@ -50,14 +50,28 @@ pub spec fn waits_no_more(before: Stock, after: Stock) -> Bool {
   }
 }
 
-pub fn Stock.new() -> Stock { Stock {} }
+pub spec fn waits_the_same(before: Stock, after: Stock) -> Bool {
+  before.items.size == after.items.size and every i in 0..before.items.size {
+    after.items.value_at(i).waiting == before.items.value_at(i).waiting
+  }
+}
+
+// No product gave up a byte while an earlier one still has any waiting.
+pub spec fn is_taken_in_order(before: Stock, after: Stock) -> Bool {
+  before.items.size <= after.items.size and every j in 0..before.items.size {
+    after.items.value_at(j).waiting == before.items.value_at(j).waiting
+      or every i in 0..j { after.items.value_at(i).waiting == 0 }
+  }
+}
+
+pub fn Stock.new() -> Stock {
+  claim result.items.is_empty() and result.is_indexed()
+
+  Stock {}
+}
 
 // `items` were sent in order, so those that wait come last.
 pub fn Stock.of(take items: Map<Text, Item>) -> Stock {
-  proved require every i in 1..items.size {
-    items.value_at(i - 1).waiting == 0 or items.value_at(i).waiting > 0
-  }
-
   next = items.values().find_where(item => item.waiting > 0) else items.size
   Stock { items, next }
 }
@@ -70,6 +84,12 @@ pub fn Stock.add(edit self, name: Str, size: Amount) {
 
 // Takes up to `most` bytes of the earliest product that waits. Returns its number, and how many.
 pub fn Stock.take_earliest(edit self, most: Amount) -> (Size, Amount) {
+  claim changes_one(old self, self, result.0, -result.1, 0)
+  claim result.1 == min(most, (old @items).value_at(result.0).waiting)
+  claim if (old self).is_indexed() {
+    every i in 0..result.0 { @items.value_at(i).waiting == 0 }
+  }
+
   product = @returned.first()?.key else @next
   edit item = @items.value_at(product)
   taken = min(most, item.waiting)
@@ -81,7 +101,26 @@ pub fn Stock.take_earliest(edit self, most: Amount) -> (Size, Amount) {
   (product, taken)
 }
 
+// Just that product changed, and its bytes that are waiting and received went up by so much.
+pub spec fn changes_one(
+  before: Stock,
+  after: Stock,
+  product: Int,
+  waiting: Int,
+  received: Int,
+) -> Bool {
+  0 <= product < before.items.size
+    and after.items.keys() == before.items.keys()
+    and after.items.values()
+      == before.items.values().with_item_at(product, after.items.value_at(product))
+    and after.items.value_at(product).size == before.items.value_at(product).size
+    and after.items.value_at(product).waiting == before.items.value_at(product).waiting + waiting
+    and after.items.value_at(product).received == before.items.value_at(product).received + received
+}
+
 pub fn Stock.put_back(edit self, product: Size, bytes: Amount) {
+  claim changes_one(old self, self, product, bytes, 0)
+
   edit item = @items.value_at(product)
   item = Item { ..item, waiting: item.waiting + bytes }
   if product < @next { _ = @returned.put(product, ()) }
@@ -89,6 +128,9 @@ pub fn Stock.put_back(edit self, product: Size, bytes: Amount) {
 
 // Returns whether all of the product has now been received.
 pub fn Stock.receive(edit self, product: Size, bytes: Amount) -> Bool {
+  claim changes_one(old self, self, product, 0, bytes)
+  claim result == (@items.value_at(product).received == @items.value_at(product).size)
+
   edit item = @items.value_at(product)
   item = Item { ..item, received: item.received + bytes }
   item.received == item.size
@@ -106,9 +148,23 @@ pub fn Stock.count_waiting(self) -> Size {
 
 // The products that have bytes waiting, in order.
 pub fn Stock.waiting(self) -> List<Product> {
-  numbers = @returned.keys() + List<Size>.filled_by(@items.size - @next, i => @next + i)
-  numbers.map(product => {
+  claim result.size == @waiting_numbers().size and every i, product in @waiting_numbers() {
+    result[i].name == @items.key_at(product)
+      and result[i].size == @items.value_at(product).size
+      and result[i].sent == result[i].size - @items.value_at(product).waiting
+  }
+
+  @waiting_numbers().map(product => {
     item = @items.value_at(product)
     Product { name: @name_of(product), size: item.size, sent: item.size - item.waiting }
   })
+}
+
+fn Stock.waiting_numbers(self) -> List<Size> {
+  claim if @is_indexed() {
+    (every i in 1..result.size { result[i - 1] < result[i] })
+      and every i in 0..@items.size { result.has(i) == (@items.value_at(i).waiting > 0) }
+  }
+
+  @returned.keys() + List<Size>.filled_by(@items.size - @next, i => @next + i)
 }
