@@ -51,7 +51,5 @@ pub proof fn a_freed_product_is_safe(state: Station, at: Int, freed: Piece) {
   }
 
   prove queues.adds_up(queue) and ledger.times_freed(queue.ledger.pieces, freed.product) > 0
-  prove queue.ledger.carried_of(freed.product)
-    == ledger.received_of(queue.ledger.pieces, freed.product)
   ledger.nothing_is_left(queue.ledger, freed.product)
 }

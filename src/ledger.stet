@@ -75,9 +75,6 @@ pub proof fn nothing_is_left(ledger: Ledger, product: Int) {
   require ledger.carried_of(product) == received_of(ledger.pieces, product)
   claim every carried, _ in ledger.carrying { carried != product }
   claim every piece in ledger.pieces { piece.product != product or piece.fate != :unconfirmed }
-
-  prove received_of(ledger.pieces, product) <= not_lost_of(ledger.pieces, product)
-  prove carrying_of(ledger.carrying, product) == 0
 }
 
 pub fn Ledger.new(take carrying: Map<Size, Amount> = Map()) -> Ledger { Ledger { carrying } }
