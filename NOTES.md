@@ -85,5 +85,5 @@
   removed. FOLDER may be a link, but the file `station` in it may not.
 - The saved state has a checksum. If it's damaged, the program leaves it as it is and doesn't start.
   One from before there were checksums is read unchecked, and gets one at the next save.
-- Product names and reports are kept forever, and each save writes them all: about 35 MB for a million
-  downlinked products. A pass that's under way is saved each second, even if it's idle.
+- Product names, reports and word are kept forever, and each save writes them all: about 50 MB for a
+  million downlinked products. A pass that's under way is saved each second, even if it's idle.

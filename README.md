@@ -4,6 +4,9 @@
 feeds at once, runs each pass when its time comes, and then reports what each queue sent and what it
 still holds. It keeps the accounts, and doesn't move the data itself.
 
+**Teams: keep a product on board until it's shown as `free`.** One that's only `downlinked` may yet be
+lost, and have to be sent again.
+
 ## Running it
 Build it with `stet build`, which writes tmp/main. The usage is `tmp/main FOLDER [FEED...]`. FOLDER
 keeps everything between runs, and each FEED is a file, a pipe or `-` for standard input, the default.
@@ -43,13 +46,17 @@ tmp/main data <(echo 'pass troll-1 100MB now 4s') <(sleep 1; echo 'add radar sto
 | `capacity PASS CAPACITY` | Changes a pass, even one that's under way |
 | `cancel PASS` | Removes a pass that hasn't begun |
 | `guarantee PASSES` | Has every nonempty queue served at least once in this many passes. It starts at 4 |
+| `received PASS [QUEUE PRODUCT]` | Says that what a pass carried arrived, and frees the products that are now complete |
+| `lost PASS [QUEUE PRODUCT]` | Says that it didn't, and returns those bytes to their queue |
+| `unconfirmed` | Lists the bytes that there's no word of yet |
 | `plan` | Shows what each queue will get of the current pass, or the next, if nothing changes |
 | `status`, `list QUEUE`, `report PASS` | Show the queues and passes, a queue's waiting products, or a past report |
 
 Sizes need a unit: B, kB, MB, GB or TB, in powers of 1,000. A word that begins with `#` starts a comment.
 
 **Warning:** a feed's last line is carried out even if it has no newline. So a writer that dies in
-mid-line can leave a shorter command, which is carried out: `cancel p12` can arrive as `cancel p1`.
+mid-line can leave a shorter command, which is carried out: `cancel p12` can arrive as `cancel p1`, and
+`received p1 camera ridge` as `received p1`, which covers the whole pass.
 
 It runs until every feed has ended and no pass is left, or until Ctrl-C. Standard error has refused
 lines, and a log of each pass's allocations, carryovers and queues near starvation. It exits with 1
@@ -74,6 +81,26 @@ a pass runs to its end short of its capacity while data still waits, its report 
 report p: sent 100MB of 1GB, 900MB lapsed
 ```
 
+## Word from the ground
+When a pass ends, even cut short, the bytes that it carried of each product are **unconfirmed**. With no
+product, `received` and `lost` cover all of that pass's bytes that still are. Word is final. After the
+first example, `lost svalbard-1 camera ridge` and then `received svalbard-1` reply:
+
+```text
+ok lost svalbard-1: 30MB
+  lost camera ridge: 30MB
+ok received svalbard-1: 70MB
+  free camera crater
+  free radar sweep
+```
+
+A product is `free` once all of its bytes are received. Lost bytes wait again, ahead of any product that
+was added later, and raise their queue's carryover, up to twice its share.
+
+A crash can lose a reply, so `report PASS` shows what word on that pass has done. After a queue's
+`downlinked` lines come lines such as `lost ridge: 30MB`, and then `free crater`. A product is shown as
+free under the pass whose `received` freed it.
+
 ## What's proved
 For every input, in calls that return:
 - **Capacity.** The queues never send more in a pass than its capacity, however that's changed. A pass
@@ -83,13 +110,20 @@ For every input, in calls that return:
   that would starve. A part lets nothing lapse unless it empties every queue. Noticing a stop, or that
   a pass was added late, is only tested.
 - **Carryover.** It's never more than twice the queue's current share. It changes only when a pass
-  ends, to what was left unused, or when the share is cut.
+  ends, to what was left unused, when the share is cut, or by the bytes of a loss, up to that limit.
 - **Starvation.** As a pass begins, however late, each queue that holds data is given bytes, or else
   its count of missed passes goes up and stays below the guarantee. Only being given bytes lowers it.
-- **Exactly once.** A product that's accepted joins the end of its queue, with the size that was given.
-  No change drops, reorders or resizes one, or goes back over bytes that were sent. A report lists just
-  the products whose last byte its pass carried, and is never replaced or dropped. Between passes, the
-  reports and the waiting products together name each product once.
+- **Every byte.** A product that's accepted joins the end of its queue, with the size that was given,
+  and no change drops, reorders or resizes one. Each of its bytes is waiting, or was carried by exactly
+  one pass that hasn't lost it. Only `lost` makes a byte wait again. No product is sent from while an
+  earlier one in its queue waits.
+- **Freed once.** A product has been marked free once if all of its bytes are received, and otherwise
+  never. After that, none of it is waiting, being carried or unconfirmed. Printing `free` is only tested.
+- **Word.** A pass's bytes stay unconfirmed until word comes. It covers just the unconfirmed bytes that
+  it names, and is final. It's refused just if a name is unknown, the pass hasn't ended, or it covers
+  nothing and isn't `received PASS`.
+- **Reports.** One lists as downlinked just the products that its pass carried some of, and left with
+  nothing waiting. None is ever replaced or dropped.
 - **Priority.** Only a queue that would starve gets a first slice, of at most its share. In each part
   of a pass after that, no queue gets anything while a higher priority is short of its share and
   carryover, and none gets more than its own while any other is short of those or a higher priority
@@ -107,15 +141,18 @@ For every input, in calls that return:
 
 The proofs start from a new station, and are about one run. They reach across a restart only if the
 station reads back as it was saved, which is tested. Loading also checks the checksum, the capacity,
-the carryovers and the plan, but not that the reports agree with the queues.
+the carryovers, the plan and each queue's totals, but not that the reports and the products agree with
+what each pass carried.
 
 ## What's only tested
 - That room lapses for just the time that the program was stopped, or the pass hadn't been added, and
   that a product has the whole part for its own second.
 - The size of the first slices, and the split between equal priorities.
 - That a change with no bearing on a pass leaves its plan as it was, to the byte.
-- Reading commands, the printed text and the log. That includes refusing a pass that's already over,
-  what `plan` prints, and that it foresees a pass that hasn't begun.
+- That in a state from before word could be given, the passes that had ended count as received.
+- Reading commands, the printed text and the log. That includes passing on the word that a line gives,
+  the order of the rows, refusing a pass that's already over, what `plan` prints, and that it foresees a
+  pass that hasn't begun.
 - Feeds that act at once, and that a reply goes with the same save as its change.
 - That passes are run and saved while nobody reads the output or the log, and that the feeds then wait.
 - That a run saves only to the folder that it locked, and refuses a pipe that's given twice.
@@ -123,5 +160,6 @@ the carryovers and the plan, but not that the reports agree with the queues.
   file stops the program from starting.
 
 The tests compare the allocator with a plain model, and run a million products through the built
-program, which takes them in at about a million a second. It isn't proved that nothing panics: a few
-bounds on the arithmetic are checked at run time, and a failure would stop the program.
+program. It takes them in within a second or two, and a line of word on each in about three. It isn't
+proved that nothing panics: some indexes and bounds on the arithmetic are checked at run time, and a
+failure would stop the program.
