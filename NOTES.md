@@ -1,10 +1,18 @@
 # Notes
 
 ## Open questions about the spec
-- **Should word on a whole pass need its newline?** A feed's last line is carried out without one. So
-  a writer that dies in mid-line can turn `received p1 camera ridge` into `received p1`, which frees
-  products that nobody vouched for, and is final. Here it's carried out, as any such line is. The
-  alternative is to refuse a last `received` or `lost` that has no newline.
+The ticket for `resize` lists its refusals, but three more cases clash with rules 4 and 10 below. Those
+are refused too.
+- **What if more than the new size has been sent?** There aren't enough waiting bytes to take the
+  difference from, so it's refused (rule 4), and the message gives what was sent. So if passes have
+  carried 1GB of a 350MB image that was entered as 350GB, it can be cut only to 1GB. The alternative is
+  to write off the excess, which `unconfirmed` and the reports would still show.
+- **Should a resize free a product?** A cut to just the bytes that the ground has already received
+  would leave no `received` to free it, so it's refused (rule 10). One byte more is accepted, and is sent
+  and freed as usual. The alternative is to free it at once. But a crash can lose that reply, so an
+  earlier report would have to gain a `free` line, and the ticket says that those stay as they were.
+- **Can a product that's free be resized?** Its team may have deleted it, and a larger one would be
+  freed twice, so any new size is refused (rule 10). More data needs a new name.
 
 ## Rules that must always hold
 1. A pass never carries more than its capacity, even if that's changed while it's under way.
@@ -19,6 +27,8 @@
 8. While the program runs and data waits, no room lapses.
 9. No queue starves, however late a pass begins.
 10. A product is freed exactly once, when the ground has received all of its bytes, and never before.
+11. A resize changes no other product, no product's place in its queue, and no carryover.
+12. Word from the ground is never taken from a line that has no newline.
 
 ## Other rules
 - A fair share is an amount of data for each pass, and shares may add up to more than a pass holds.
@@ -29,7 +39,8 @@
 - A pass that's too small to give each queue a byte is refused, and so is the queue that would be one
   too many for it.
 - A product may be split between passes. A report lists it as downlinked if its pass carried some of
-  it, and none of it waits as that pass ends. So after a loss, a second report can list it.
+  it, and none of it waits as that pass ends. So after a loss or a larger size, a second report can list
+  it. And none does if it's cut to just what earlier passes carried, though `received` still frees it.
 - One byte counts as being served, so a queue that gets 1B of each pass has no first slice or warning.
 - A queue that fills during a pass isn't owed bytes from it, even with a guarantee of 1.
 - Queues of equal priority that don't all fit get the same fraction of what they're owed, or of what
@@ -42,13 +53,20 @@
   that's added during a pass has its whole share of that pass.
 - A pass counts toward a queue's guarantee only if the queue held data as it began. If the guarantee
   is lowered below what a queue has already waited, the next pass serves it.
-- A queue is logged as near starvation when it was passed over and the next pass has to serve it.
+- A queue is logged as near starvation when it holds data, was passed over, and the next pass has to
+  serve it.
 - A queue always sends the waiting bytes of its earliest-added product first. A product's name can be
   used only once in its queue, even after it's freed, so it's safe to repeat an `add` that got no reply.
+- `resize` adds the difference to a product's waiting bytes, or takes it from them, lost ones included.
+  A downlinked product that grows waits again, in its old place. During a pass it bears on the plan as
+  an `add` does. The size that a product already has is accepted, even once it's free.
+- A queue that a resize empties keeps its count of missed passes for when it next holds data.
 - Word from the ground is final, may come in any order, and never affects what other passes carried.
   It covers all that one pass carried of a product, even if some of that was being sent again.
 - `received` and `lost` are refused for an unknown pass, queue or product, for a pass that hasn't ended,
   or if they cover no bytes. But `received PASS` alone may cover none.
+- A feed's last line is refused for having no newline if its command is `received` or `lost`, whatever
+  follows that, even a comment or a carriage return. Any other last line is carried out.
 - Rows of bytes go by pass as they ended, then by queue as created, then by product as added.
 - Lost bytes are held again, and aren't counted as sent by `list`. The pass that lost them still counts
   as having served the queue, and its report keeps all of its lines.
@@ -73,7 +91,7 @@
   saved part counts as lapsed.
 - A pass is confirmed with `now` if its START was that word. Otherwise, and in `status`, it has the time.
 - A size is from 1B to 1000000TB, which is also the most that one queue can ever take. Lost bytes don't
-  count toward that a second time.
+  count toward that a second time, and only a product's latest size counts.
 - Lines from one feed are carried out in order, and lines from different feeds in no set order. A named
   pipe's feed ends when its last writer closes it. No pipe can be given twice, under any name.
 - A change is saved before it's confirmed or reported. A crash can lose the printing of a report, but
