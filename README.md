@@ -54,9 +54,9 @@ tmp/main data <(echo 'pass troll-1 100MB now 4s') <(sleep 1; echo 'add radar sto
 
 Sizes need a unit: B, kB, MB, GB or TB, in powers of 1,000. A word that begins with `#` starts a comment.
 
-**Warning:** a feed's last line is carried out even if it has no newline. So a writer that dies in
-mid-line can leave a shorter command, which is carried out: `cancel p12` can arrive as `cancel p1`, and
-`received p1 camera ridge` as `received p1`, which covers the whole pass.
+**Warning:** a feed's last line is carried out even if it has no newline, unless it's a `received` or a
+`lost`, which is refused. So a writer that dies in mid-line can leave a shorter command, which is carried
+out: `cancel p12` can arrive as `cancel p1`.
 
 It runs until every feed has ended and no pass is left, or until Ctrl-C. Standard error has refused
 lines, and a log of each pass's allocations, carryovers and queues near starvation. It exits with 1

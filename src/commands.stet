@@ -41,7 +41,9 @@ pub data Invalid { message: Text }
 const latest_time = Moment.from_seconds(253_402_300_799)
 
 // Returns none for a line that's blank, or only a comment.
-pub fn parse(line: [u8], now: Moment) -> Command? {
+pub fn parse(line: [u8], now: Moment, has_newline: Bool = true) -> Command? {
+  claim if succeeds and result is some(:change(:received(_) | :lost(_))) { has_newline }
+
   text = line.utf8() else fail Invalid { message: "the line isn't UTF-8" }
   var words = text.words().list()
   if words.find_where(word => word.starts_with("#")) is some(comment) { words.truncate(comment) }
@@ -52,6 +54,12 @@ pub fn parse(line: [u8], now: Moment) -> Command? {
 
   verb = Verb.from_name(words[0])
     else fail expected("one of {Verb.all.map(each => each.name).join(", ")}", words[0])
+
+  // Word is final, and if it's cut off it can cover more than was meant, or another product.
+  if verb is :received | :lost and not has_newline {
+    fail Invalid { message: "the line has no newline, so it may have been cut off" }
+  }
+
   parse_operands(verb, words[1..], now)
 }
 

@@ -48,6 +48,17 @@ test "a mistake is explained" {
   expect problem(concat(["list a", [0x1b]])) == "the line has a control character"
 }
 
+test "only word from the ground needs its newline" {
+  word = "{each("received", "lost")}{each("", " p", " p camera", " p camera a", " p # late")}"
+  expect parse(word, noon, has_newline: false) fails Invalid {
+    message: "the line has no newline, so it may have been cut off",
+  }
+
+  for other in ["add lost received 1B", "cancel p", "unconfirmed", "# lost p", ""] {
+    expect parse(other, noon, has_newline: false) == parse(other, noon)
+  }
+}
+
 test "no line makes the parser panic" (verb: Verb, words: List<Text>) {
   _ = problem("{verb.name} {words.join(" ")}")
 }

@@ -15,7 +15,7 @@ const grace = 10s
 // A path is only looked up at the start, since it may lead to another station's folder later.
 claim never uses files except [
   open_feeds,
-  io.Reader.read_line,
+  io.Reader.read_until,
   Storage.open,
   io.Folder.read,
   io.Folder.save,

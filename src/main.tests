@@ -1033,3 +1033,72 @@ test "a loss bears at once on the plan of the pass under way" with scenarios {
     )
   })
 }
+
+fn cut_off(place: Str) -> Text {
+  "downlink: {place}: the line has no newline, so it may have been cut off\n"
+}
+
+test "word on a last line that has no newline is refused" with scenarios {
+  with_tool(() => {
+    first = run_command("state", input: """
+      queue camera 1 40MB
+      add camera crater 30MB
+      add camera ridge 10MB
+      pass p1 100MB now 0s
+      received p1
+      """)
+    expect first.exit_code == 1 and first.stderr.ends_with(cut_off("standard input:5"))
+    expect first.stdout == """
+      ok queue camera: priority 1, share 40MB
+      ok add camera crater: 30MB
+      ok add camera ridge: 10MB
+      ok pass p1: 100MB now for 0s
+      report p1: sent 40MB of 100MB
+        camera: sent 40MB, holds nothing, carryover 0B
+          downlinked crater
+          downlinked ridge
+
+      """
+
+    second = "unconfirmed\nreceived p1 camera crater\nlost p1 camera ridge"
+    expect run_command("state", input: second) == CommandResult {
+      exit_code: 1,
+      stdout: """
+        unconfirmed: 40MB
+          p1 camera crater: 30MB
+          p1 camera ridge: 10MB
+        ok received p1: 30MB
+          free camera crater
+
+        """,
+      stderr: cut_off("standard input:3"),
+    }
+  })
+}
+
+test "wherever a file of word is cut off, none of its last line is taken" with scenarios {
+  with_tool(() => {
+    expect run_command("state", input: "{setup}pass p 1GB now 0s\n").exit_code == 0
+    mark = each("", "\u{feff}")
+    line = "{mark}received p camera a{each("\n", "\r\n")}"
+    for size in "{mark}received".size..line.size {
+      write_file("feed", line[..size])
+      expect run_command("state feed") == CommandResult { exit_code: 1, stderr: cut_off("feed:1") }
+    }
+
+    write_file("feed", line)
+    expect run_command("state feed")
+      == CommandResult { stdout: "ok received p: 60MB\n  free camera a\n" }
+  })
+}
+
+test "word whose newline comes later waits for it" with scenarios {
+  with_tool(() => {
+    process = start_and_type("{setup}pass p 1GB now 0s\nlost p")
+    _ = tasks.sleep(1m)
+    process.type_text(" radar b\n")
+    process.close_input()
+    expect process.wait_for_exit(1s) == 0
+    expect process.stdout().ends_with("ok lost p: 50MB\n  lost radar b: 50MB\n")
+  })
+}

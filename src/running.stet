@@ -13,6 +13,8 @@ const clock_check = 10s
 // changes share the next one.
 const min_rest = 10ms
 
+const byte_order_mark = "\u{feff}"
+
 // Runs until the feeds have ended and no pass is left, or until it's canceled. Either way, all that
 // was done is then saved and shown. Returns the number of problems with feeds.
 pub fn run(edit feeds: [io.Reader], storage: Storage) -> Int {
@@ -60,7 +62,7 @@ fn read_feeds(edit feeds: [io.Reader]) {
 fn read_feed(edit feed: io.Reader) {
   var number = 0
   loop {
-    line = feed.read_line() catch e {
+    line = read_line(edit feed) catch e {
       if not tasks.is_canceled() { Desk.post(:problem("{e.unquoted()}")) }
       return
     }
@@ -76,9 +78,30 @@ fn read_feed(edit feed: io.Reader) {
   }
 }
 
-fn submit_line(line: [u8]) {
+// Only a feed's last line can lack its newline.
+data Line { bytes: List<u8>, has_newline: Bool }
+
+// The Reader's own `read_line` doesn't say how the line ended.
+fn read_line(edit feed: io.Reader) -> Line? {
+  start = feed.position()
+  var bytes = try feed.read_until('\n')
+  has_newline = feed.position() - start > bytes.size
+  if start == 0 and bytes.starts_with(byte_order_mark) {
+    bytes.remove_range(0, byte_order_mark.size)
+  }
+
+  Line { bytes, has_newline }
+}
+
+fn submit_line(line: Line) {
+  claim before desk.submit(command, _) {
+    line.has_newline or command is not :change(:received(_) | :lost(_))
+  }
+
   now = Clock.now()
-  if commands.parse(line, now) is some(command) { desk.submit(command, now) }
+  if commands.parse(line.bytes, now, line.has_newline) is some(command) {
+    desk.submit(command, now)
+  }
 }
 
 fn transmit() {

@@ -45,6 +45,11 @@ report two: sent 2MB of 5MB
     downlinked b
 END
 
+# A pipe's writer dies in mid-line, where the rest would have named one product.
+printf 'received one\nreceived two' | expect_exit 1 "$PROGRAM" state
+expect_text err ':2: the line has no newline'
+printf 'ok received one: 1MB\n  free camera a\n' | diff - out
+
 # Two readers of one pipe would each get pieces of its lines, so it can't be named twice.
 ln -s team alias
 for feeds in 'team team' 'team operators alias' '- /dev/stdin' '/dev/fd/0 -'; do
