@@ -16,6 +16,7 @@ pub type Change =
   | guarantee(Guarantee)
   | received(Subject)
   | lost(Subject)
+  | resize(queue: Text, product: Text, size: Amount)
 
 pub type Question = plan | status | list(queue: Text) | report(pass: Text) | unconfirmed
 
@@ -33,6 +34,7 @@ table Verb    | operands: Str {
   received    | " PASS [QUEUE PRODUCT]"
   lost        | " PASS [QUEUE PRODUCT]"
   unconfirmed | ""
+  resize      | " QUEUE PRODUCT SIZE"
 }
 
 pub data Invalid { message: Text }
@@ -78,6 +80,7 @@ fn parse_operands(verb: Verb, operands: [Str], now: Moment) -> Command {
       :change(:received(Subject { pass, only: (queue, product) }))
     (:lost, [pass]) => :change(:lost(Subject { pass }))
     (:lost, [pass, queue, product]) => :change(:lost(Subject { pass, only: (queue, product) }))
+    (:resize, [queue, product, size]) => :change(:resize(queue, product, parse_size(size)))
     (:plan, []) => :ask(:plan)
     (:status, []) => :ask(:status)
     (:list, [queue]) => :ask(:list(queue))

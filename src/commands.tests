@@ -9,6 +9,7 @@ test "each command is read" {
   expect parse("queue camera -2 40MB", noon) == :change(:queue("camera", -2, 40_000_000))
   expect parse(" add\tcamera img#1 2kB  # calibration", noon)
     == :change(:add("camera", "img#1", 2000))
+  expect parse("resize camera a 2kB", noon) == :change(:resize("camera", "a", 2000))
   expect parse("capacity p 5B", noon) == :change(:capacity("p", 5))
   expect parse("cancel p", noon) == :change(:cancel("p"))
   expect parse("guarantee 3", noon) == :change(:guarantee(3))
@@ -34,6 +35,7 @@ test "a pass starts now, after a delay or at a time" {
 
 test "a mistake is explained" {
   expect problem("add camera 5MB") == "usage: add QUEUE PRODUCT SIZE"
+  expect problem("resize camera a") == "usage: resize QUEUE PRODUCT SIZE"
   expect problem("received p camera") == "usage: received PASS [QUEUE PRODUCT]"
   expect problem("send").starts_with("expected one of queue, add, pass,")
   expect problem("add a b 5") == `expected a size from 1B to 1000000TB, such as 1.5MB, but got "5"`
@@ -54,7 +56,14 @@ test "only word from the ground needs its newline" {
     message: "the line has no newline, so it may have been cut off",
   }
 
-  for other in ["add lost received 1B", "cancel p", "unconfirmed", "# lost p", ""] {
+  for other in [
+    "add lost received 1B",
+    "resize q a 1B",
+    "cancel p",
+    "unconfirmed",
+    "# lost p",
+    "",
+  ] {
     expect parse(other, noon, has_newline: false) == parse(other, noon)
   }
 }

@@ -24,6 +24,7 @@ claim never uses files except [
 // Shares each ground-station pass among instrument queues. Each FEED has a command on each line:
 //   queue NAME PRIORITY SHARE          add or change a queue. Larger priorities go first
 //   add QUEUE PRODUCT SIZE             add a product, with a size such as 1.5MB
+//   resize QUEUE PRODUCT SIZE          correct a product's size
 //   pass NAME CAPACITY START DURATION  add a pass. START is now, +10m or an RFC 3339 time
 //   capacity PASS CAPACITY             change a pass, even one that's under way
 //   cancel PASS                        remove a pass that hasn't begun

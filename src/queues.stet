@@ -134,7 +134,12 @@ pub data Summary {
 // What the ground can say of some bytes.
 pub type Word = received | lost
 
-pub type Refusal = duplicate_product | too_much_data
+pub type Refusal =
+  | duplicate_product
+  | too_much_data
+  | already_freed
+  | below_sent(bytes: Int)
+  | nothing_left_to_receive
 
 // Every byte is waiting, or was carried by exactly one pass that hasn't lost it. A product has been
 // freed once if passes that were received carried all of it, and otherwise never.
@@ -198,6 +203,45 @@ pub spec fn gains(before: Queue, after: Queue, product: Str, size: Amount) -> Bo
     and after.added == before.added + size
     and after.priority == before.priority
     and after.share == before.share
+}
+
+pub fn Queue.resize(edit self, product: Size, size: Amount) {
+  require product < @stock.items.size and size != @stock.items.value_at(product).size
+  claim succeeds == can_resize(old self, product, size)
+  claim if fails { identical(self, old self) } else { is_resized(old self, self, product, size) }
+
+  item = @stock.items.value_at(product)
+
+  // Its team may have deleted it, and it can't be freed again.
+  if item.received == item.size { fail Refusal.already_freed }
+  if size < item.sent() { fail Refusal.below_sent(item.sent()) }
+
+  // Only word frees a product, and no more would come.
+  if size == item.received { fail Refusal.nothing_left_to_receive }
+
+  @added = ByteCount.of(@added - item.size + size) else fail Refusal.too_much_data
+  @stock.resize(product, size)
+}
+
+pub spec fn can_resize(queue: Queue, product: Int, size: Int) -> Bool {
+  item = queue.stock.items.values().get(product) else return false
+  size == item.size
+    or (item.received < min(size, item.size)
+      and item.waiting + size - item.size >= 0
+      and queue.added + size - item.size <= sizes.max_bytes)
+}
+
+// That product has that size. The others, the carryover and what the passes carried are the same.
+pub spec fn is_resized(before: Queue, after: Queue, product: Int, size: Int) -> Bool {
+  stock.resizes_one(before.stock, after.stock, product, size)
+    and identical(after.ledger, before.ledger)
+    and after.name == before.name
+    and after.priority == before.priority
+    and after.share == before.share
+    and after.carryover == before.carryover
+    and after.sent == before.sent
+    and after.reported_bytes == before.reported_bytes
+    and after.passes_missed == before.passes_missed
 }
 
 pub fn Queue.begin_pass(edit self) {

@@ -18,6 +18,14 @@ pub fn carry_out(edit state: Station, command: Command) -> Text fails Invalid {
     }
   }
 
+  claim if succeeds and command is :change(:resize(queue, product, size)) {
+    any i, before in old state.queues {
+      before.name == queue
+        and before.stock.items.position(product) is some(number)
+        and queues.is_resized(before, state.queues[i], number, size)
+    }
+  }
+
   {
     match command {
       :change(change) => apply(edit state, change)
@@ -26,10 +34,7 @@ pub fn carry_out(edit state: Station, command: Command) -> Text fails Invalid {
   } catch refusal {
     fail match refusal {
       station.Refusal(reason) => Invalid { message: explain(reason) }
-      queues.Refusal(:duplicate_product) => Invalid { message: "that product was added before" }
-      queues.Refusal(:too_much_data) => Invalid {
-        message: "a queue can only ever take {format(sizes.max_bytes)}",
-      }
+      queues.Refusal(reason) => Invalid { message: explain_for_queue(reason) }
     }
   }
 }
@@ -52,6 +57,17 @@ fn explain(refusal: station.Refusal) -> Text {
   }
 }
 
+fn explain_for_queue(refusal: queues.Refusal) -> Text {
+  match refusal {
+    :duplicate_product => "that product was added before"
+    :too_much_data => "a queue can only ever take {format(sizes.max_bytes)}"
+    :already_freed => "that product has been freed"
+    :below_sent(bytes) => "{format(bytes)} of that product has already been sent"
+    :nothing_left_to_receive =>
+      "that much has already been received, so it needs at least 1B more to be freed"
+  }
+}
+
 fn apply(edit state: Station, change: Change) -> Text {
   match change {
     :queue(name, priority, share) => {
@@ -61,6 +77,10 @@ fn apply(edit state: Station, change: Change) -> Text {
     :add(queue, product, size) => {
       state.add_product(queue, product, size)
       "ok add {queue} {product}: {format(size)}\n"
+    }
+    :resize(queue, product, size) => {
+      state.resize_product(queue, product, size)
+      "ok resize {queue} {product}: {format(size)}\n"
     }
     :pass(pass, is_now) => {
       state.add_pass(pass)

@@ -256,3 +256,69 @@ test "lost bytes don't count again toward the most that a queue can take" {
   expect state.send("add x c 1B") == "refused: a queue can only ever take 1000000TB"
   expect state.send("received last") == "ok received last: 1000000TB\n  free x a\n  free x b\n"
 }
+
+// Pass p carried all of a and b, and 5B of c. Only a's bytes and c's have been received.
+fn partly_sent() -> Station {
+  var state = Station.new()
+  state.send_all(["queue x 1 1B", "add x a 10B", "add x b 10B", "add x c 10B", "add x d 10B"])
+  state.send_all(["pass p 25B now 0s", "received p x a", "received p x c"])
+  state
+}
+
+test "a resize that's refused says why, and changes nothing" {
+  var state = partly_sent()
+  before = copy state
+  (operands, reason) = each(
+    ("y a 1B", "there's no such queue"),
+    ("x z 1B", "there's no such product"),
+    ("x d 999999.999999999971TB", "a queue can only ever take 1000000TB"),
+    ("x a 11B", "that product has been freed"),
+    ("x a 9B", "that product has been freed"),
+    ("x b 9B", "10B of that product has already been sent"),
+    ("x c 4B", "5B of that product has already been sent"),
+    ("x c 5B", "that much has already been received, so it needs at least 1B more to be freed"),
+  )
+  expect state.send("resize {operands}") == "refused: {reason}" and state == before
+}
+
+test "the size that a product has is accepted and changes nothing, even if it's free" {
+  var state = partly_sent()
+  state.send_all(["pass q 100B now 100s"])
+  state.run_for(1s)
+  before = copy state
+  product = each("a", "b", "c", "d")
+  expect state.send("resize x {product} 10B") == "ok resize x {product}: 10B\n" and state == before
+}
+
+test "a downlinked product that grows waits in its old place, and isn't freed until it's whole" {
+  var state = partly_sent()
+  state.send_all(["resize x b 13B", "resize x c 6B"])
+  expect state.send("list x")
+    == "list x: holds 14B in 3 products\n  b: 13B (10B sent)\n  c: 6B (5B sent)\n  d: 10B\n"
+  expect state.send("received p") == "ok received p: 10B\n"
+  state.send_all(["pass q 4B now 0s"])
+  expect state.reports["q"].queues[0].downlinked == ["b", "c"]
+  expect state.send("received q") == "ok received q: 4B\n  free x b\n  free x c\n"
+}
+
+test "a product that's cut to what was sent stops waiting, and word frees it or brings it back" {
+  var state = Station.new()
+  state.send_all(["queue x 1 1B", "add x a 350GB", "add x b 10B", "pass p 20B now 0s"])
+  state.send_all(["resize x a 20B"])
+  expect state.send("list x") == "list x: holds 10B in 1 product\n  b: 10B\n"
+  var unlucky = copy state
+  expect state.send("received p") == "ok received p: 20B\n  free x a\n"
+  unlucky.send_all(["lost p", "resize x a 3B"])
+  expect unlucky.send("list x") == "list x: holds 13B in 2 products\n  a: 3B\n  b: 10B\n"
+}
+
+test "what the pass under way has carried of a product counts as sent" {
+  var state = Station.new()
+  state.send_all(["queue x 1 1B", "add x a 1kB", "add x b 1kB", "pass p 40B now 4s"])
+  state.run_for(1s)
+  expect state.send("resize x a 9B") == "refused: 10B of that product has already been sent"
+  expect state.send("resize x a 10B") == "ok resize x a: 10B\n"
+  state.run_for(4s)
+  expect state.reports["p"].queues[0].downlinked == ["a"]
+  expect state.send("unconfirmed") == "unconfirmed: 40B\n  p x a: 10B\n  p x b: 30B\n"
+}

@@ -64,14 +64,15 @@ pub type Station {
 
   claim every method { succeeds or identical(self, old self) }
 
-  claim every method {
+  // `resize_product` has claims of its own in place of this one and the next.
+  claim every method except [resize_product] {
     (old @queues).size <= @queues.size
       and every i in 0..(old @queues).size { follows((old @queues)[i], @queues[i]) }
   }
 
   // Only a lost byte is sent again: nothing else puts a byte back. And a queue sends the waiting
   // bytes of its earliest product first.
-  claim every method except [lose] {
+  claim every method except [lose, resize_product] {
     every i, before in old @queues { only_sends(before, @queues[i]) }
   }
 
@@ -138,8 +139,8 @@ spec fn room_in(current: Pass?, all: [Queue], lapsed: Int) -> Int {
 
 spec fn total_sent(all: [Queue]) -> Int { all.sum(queue => queue.sent_this_pass()) }
 
-// What no change may do to a queue: drop or resize a product, go back on word from the ground,
-// or forget the passes that it has missed without giving it any bytes.
+// The queue hasn't dropped or resized a product, gone back on word from the ground, or forgotten
+// the passes that it has missed without being given any bytes.
 spec fn follows(before: Queue, after: Queue) -> Bool {
   after.name == before.name
     and stock.keeps_products(before.stock, after.stock)
@@ -255,6 +256,36 @@ pub fn Station.add_product(edit self, queue: Str, product: Str, size: Amount) {
   cutoff = @cutoff()
   stake = cutoff?.stake(@queues[at])
   @queues[at].add(product, size)
+  if stake is none or cutoff?.stake(@queues[at]) != stake { @kept_plan = none }
+}
+
+pub fn Station.resize_product(edit self, queue: Str, product: Str, size: Amount) {
+  spec place = (old @queues).find_where(each => each.name == queue)
+  claim succeeds
+    == (place is some(at)
+      and old (@queues[at].stock.items.position(product) is some(number)
+        and queues.can_resize(@queues[at], number, size)))
+  claim identical(self, Station { ..old self, queues: @queues, kept_plan: @kept_plan })
+  claim @queues.size == old @queues.size and every i, before in old @queues {
+    if succeeds and place == i {
+      before.stock.items.position(product) is some(number)
+        and queues.is_resized(before, @queues[i], number, size)
+    } else {
+      identical(@queues[i], before)
+    }
+  }
+
+  // It's safe to repeat.
+  claim if place is some(at) and old @queues[at].stock.items.get(product)?.size == size {
+    succeeds and identical(self, old self)
+  }
+
+  at = @find_queue(queue)
+  number = @queues[at].stock.items.position(product) else fail Refusal.unknown_product
+  if size == @queues[at].stock.items.value_at(number).size { return }
+  cutoff = @cutoff()
+  stake = cutoff?.stake(@queues[at])
+  @queues[at].resize(number, size)
   if stake is none or cutoff?.stake(@queues[at]) != stake { @kept_plan = none }
 }
 

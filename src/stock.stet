@@ -8,11 +8,15 @@ import ./sizes { Amount, ByteCount }
 pub data Item { size: Amount, waiting: ByteCount, received: ByteCount }
   where waiting + received <= size
 
+// The bytes that were carried, less those that were lost.
+pub fn Item.sent(self) -> Int { @size - @waiting }
+
 pub type Stock {
   pub readonly items: Map<Text, Item> = Map(),
-  // The earliest product that has never been wholly sent.
+  // The earliest product that has always had bytes waiting. None of the later ones has been begun.
   next: Size = 0,
-  // The products before that one which wait again, since some of their bytes were lost.
+  // The products before that one which wait again, since they grew or some of their bytes were
+  // lost.
   returned: SortedMap<Size, ()> = SortedMap.new(),
 }
   claim @next <= @items.size
@@ -32,6 +36,9 @@ pub spec fn Stock.is_indexed(self) -> Bool {
     and (every entry in @returned.entries() { entry.key < @next })
     and (every i in 0..@next { @returned.has(i) == (@items.value_at(i).waiting > 0) })
     and (every i in @next..@items.size { @items.value_at(i).waiting > 0 })
+    and (every i in @next + 1..@items.size {
+      @items.value_at(i).waiting == @items.value_at(i).size
+    })
     and @returned.size + @items.size - @next == @items.values().count(item => item.waiting > 0)
 }
 
@@ -126,6 +133,30 @@ pub fn Stock.put_back(edit self, product: Size, bytes: Amount) {
   if product < @next { _ = @returned.put(product, ()) }
 }
 
+// Adds the difference to the product's waiting bytes, or takes it from them.
+pub fn Stock.resize(edit self, product: Size, size: Amount) {
+  claim resizes_one(old self, self, product, size)
+
+  edit item = @items.value_at(product)
+  item = Item { ..item, size, waiting: item.waiting + size - item.size }
+  if item.waiting == 0 {
+    if product == @next { @next += 1 } else { _ = @returned.remove(product) }
+  } else if product < @next {
+    _ = @returned.put(product, ())
+  }
+}
+
+// Just that product changed. It has that size, and as many of its bytes were sent and received.
+pub spec fn resizes_one(before: Stock, after: Stock, product: Int, size: Int) -> Bool {
+  0 <= product < before.items.size
+    and after.items.keys() == before.items.keys()
+    and after.items.values()
+      == before.items.values().with_item_at(product, after.items.value_at(product))
+    and after.items.value_at(product).size == size
+    and after.items.value_at(product).sent() == before.items.value_at(product).sent()
+    and after.items.value_at(product).received == before.items.value_at(product).received
+}
+
 // Returns whether all of the product has now been received.
 pub fn Stock.receive(edit self, product: Size, bytes: Amount) -> Bool {
   claim changes_one(old self, self, product, 0, bytes)
@@ -156,7 +187,7 @@ pub fn Stock.waiting(self) -> List<Product> {
 
   @waiting_numbers().map(product => {
     item = @items.value_at(product)
-    Product { name: @name_of(product), size: item.size, sent: item.size - item.waiting }
+    Product { name: @name_of(product), size: item.size, sent: item.sent() }
   })
 }
 
