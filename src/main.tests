@@ -641,6 +641,19 @@ test "the log has each pass's allocations and carryovers, and warns of starvatio
   })
 }
 
+test "a queue that a resize empties isn't near starvation, but keeps its count" with scenarios {
+  with_tool(() => {
+    queues = "guarantee 2\nqueue high 2 100B\nqueue low 1 50B\nadd high a 1kB\nadd low b 1kB\n"
+    passes = List.filled_by(3, number => "pass {number} 100B now 0s\n").join("")
+    expect run_command("state", input: "{queues}{passes}").stderr.count("near starvation") == 2
+    emptied = run_command("state", input: "resize low b 10B\npass idle 100B now 0s\n")
+    expect emptied.stdout.contains("low: sent 0B, holds nothing")
+    expect not emptied.stderr.contains("near starvation")
+    expect run_command("state", input: "resize low b 1kB\npass next 100B now 0s\n").stdout
+      .contains("low: sent 10B")
+  })
+}
+
 test "a signal stops it once all that it has done is saved and confirmed" with scenarios {
   with_tool(() => {
     process = start_command("state")

@@ -49,7 +49,8 @@ pub fn Report.shortfall(self) -> Int {
   if @outcome == :complete and is_waiting { @pass.capacity - @sent() } else { 0 }
 }
 
-// Whether that queue was passed over, and has now gone without for as long as it may.
+// Whether that queue was passed over, and has now gone without for as long as it may. One that a
+// resize has emptied keeps its count, but isn't waiting for anything.
 pub fn Report.is_near_starvation(self, summary: Summary) -> Bool {
-  summary.passes_missed >= max(@guarantee - 1, 1)
+  summary.held > 0 and summary.passes_missed >= max(@guarantee - 1, 1)
 }
