@@ -132,6 +132,7 @@ test "a pass sends just what its link could carry, however it's idle, stopped or
 
 type Request =
   | add(Team, product: Few, size: Small)
+  | resize(Team, product: Few, size: Small)
   | share(Team, Small)
   | whole_pass(Small)
   | word(is_lost: Bool, caller: Few, call: Few)
@@ -141,6 +142,7 @@ type Answer = accepted(Bool) | report(pass: Text, List<model.Row>) | reply(Text?
 fn perform(request: Request, id: Str) -> Answer {
   match request {
     :add(team, product, size) => :accepted(send("add {team.name} {product} {size}B"))
+    :resize(team, product, size) => :accepted(send("resize {team.name} {product} {size}B"))
     :share(team, share) => :accepted(send("queue {team.name} {Int(team)} {share}B"))
     :whole_pass(bytes) => {
       expect send("pass {id} {bytes + 2}B now 0s")
@@ -160,6 +162,8 @@ fn perform(request: Request, id: Str) -> Answer {
 fn fits(edit plain: Model, call: Call<Request, Answer>) -> Bool {
   match call.request {
     :add(team, product, size) => call.result == :accepted(plain.add(team.name, "{product}", size))
+    :resize(team, product, size) =>
+      call.result == :accepted(plain.resize(team.name, "{product}", size))
     :share(team, share) => {
       plain.set_queue(team.name, Int(team), share)
       call.result == :accepted(true)
@@ -176,7 +180,9 @@ fn fits(edit plain: Model, call: Call<Request, Answer>) -> Bool {
 
 type Requests = List<Request> where it.size <= 8
 
-test "concurrent products, passes and word match some sequential order" (callers: [Requests; 3]) {
+test "concurrent products, resizes, passes and word match some sequential order" (
+  callers: [Requests; 3],
+) {
   pace = Timing { gaps: [0s, 1ms, 5ms] }
   calls = concurrency_check.merge(tasks.map_index(callers.size, caller => {
     List.filled_by(callers[caller].size, i => {
@@ -239,6 +245,15 @@ test "no pass is overcommitted and no carryover overflows, while everyone acts a
   }
 }
 
+fn all_replies() -> Text {
+  var told = ""
+  for notice in Desk.take_batch().notices {
+    if notice is :reply(text) { told.add(text) }
+  }
+
+  told
+}
+
 test "each product is freed once, while stations contradict each other and passes run" {
   for number in 0..4 { expect send("pass p{number} 30B +{3 * number}s 3s") }
   for team in [Team.camera, Team.radar] {
@@ -255,13 +270,36 @@ test "each product is freed once, while stations contradict each other and passe
   _ = tasks.sleep(12s)
   expect send("pass p4 1kB now 0s")
   for number in 0..=4 { expect send("received p{number}") }
-  var told = ""
-  for notice in Desk.take_batch().notices {
-    if notice is :reply(text) { told.add(text) }
-  }
-
+  told = all_replies()
   for queue in Desk.station_copy().queues {
     expect bytes_with_fate(queue, :received) + bytes_with_fate(queue, :freed) == 55
     for number in 0..5 { expect told.count("free {queue.name} {number}\n") == 1 }
+  }
+}
+
+test "each product is freed once and at its last size, while teams resize them and passes run" {
+  for number in 0..4 { expect send("pass p{number} 30B +{3 * number}s 3s") }
+  for number in 0..5 { expect send("add camera {number} 11B") }
+  always(keeps_its_limits, () => simulate(only: [], () => {
+    _ = tasks.all(
+      () => tasks.each_index(3, _ => now_and_then(_ => {
+        _ = send("resize camera {Sim.below(5)} {10 * (1 + Sim.below(4))}B")
+      })),
+      () => now_and_then(_ => { _ = send("received p{Sim.below(4)}") }),
+      () => now_and_then(_ => { _ = send("lost p{Sim.below(4)} camera {Sim.below(5)}") }),
+    )
+  }))
+
+  _ = tasks.sleep(12s)
+  expect send("pass p4 1kB now 0s")
+  for number in 0..=4 { expect send("received p{number}") }
+  told = all_replies()
+  pieces = Desk.station_copy().queues[0].ledger.pieces.filter(piece => piece.fate != :lost)
+  for number in 0..5 {
+    arrived = pieces.filter(piece => piece.product == number).sum(piece => piece.bytes)
+    last =
+      told.lines().last_where(line => line.contains("camera {number}: ") and line.starts_with("ok"))
+    expect last is some(line) and line.ends_with(": {arrived}B")
+    expect told.count("free camera {number}\n") == 1
   }
 }

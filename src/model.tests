@@ -14,6 +14,8 @@ pub data Queue {
   carried: List<Text> = [],
   // The pass and the product of each byte that's unconfirmed.
   unconfirmed: List<(Text, Text)> = [],
+  // The product of each byte that was received.
+  received: List<Text> = [],
   held_data_at_start: Bool = false,
   passes_missed: Int = 0,
 }
@@ -52,6 +54,29 @@ pub fn Model.add(edit self, name: Str, product: Str, size: Int) -> Bool {
   queue.seen.push(product)
   for _ in 0..size { queue.bytes.push(product) }
   true
+}
+
+// Returns whether the new size was accepted.
+pub fn Model.resize(edit self, name: Str, product: Text, size: Int) -> Bool {
+  edit queue = @queues.first_where(each => each.name == name) else return false
+  if not queue.seen.has(product) { return false }
+  old_size = queue.size_of(product)
+  if size == old_size { return true }
+  var trial = copy queue
+  for _ in old_size..size { trial.put_in_place(product) }
+  for _ in size..old_size {
+    _ = trial.bytes.remove(trial.bytes.find(product) else return false)
+  }
+
+  // A resize can't undo a product's freeing, or bring it about.
+  if not queue.has_any_of(product) or not trial.has_any_of(product) { return false }
+  queue = trial
+  true
+}
+
+pub fn Queue.size_of(self, product: Text) -> Int {
+  (@bytes + @carried + @received).count(name => name == product)
+    + @unconfirmed.count(byte => byte.1 == product)
 }
 
 // `late` of the capacity falls before the pass could begin.
@@ -110,8 +135,8 @@ pub fn Model.end_pass(edit self, pass: Str) -> List<Row> {
     queue.carryover += queue.share - sent
     if queue.carryover < 0 { queue.carryover = 0 }
     if queue.carryover > queue.share + queue.share { queue.carryover = queue.share + queue.share }
-    is_missed = queue.held_data_at_start and sent == 0
-    queue.passes_missed = if is_missed { queue.passes_missed + 1 } else { 0 }
+    if queue.held_data_at_start { queue.passes_missed += 1 }
+    if sent > 0 { queue.passes_missed = 0 }
     downlinked = queue.seen.filter(name => queue.carried.has(name) and not queue.bytes.has(name))
     rows.push((queue.name, sent, downlinked, queue.bytes.size, queue.carryover))
     for product in replace(edit queue.carried, []) { queue.unconfirmed.push((pass, product)) }
@@ -137,8 +162,9 @@ pub fn Model.hear(edit self, is_lost: Bool, pass: Text, only: (Text, Text)?) -> 
       if is_lost {
         for _ in 0..count { queue.take_back(product) }
         rows.add("  lost {queue.name} {product}: {count}B\n")
-      } else if not queue.has_any_of(product) {
-        rows.add("  free {queue.name} {product}\n")
+      } else {
+        for _ in 0..count { queue.received.push(product) }
+        if not queue.has_any_of(product) { rows.add("  free {queue.name} {product}\n") }
       }
     }
   }
@@ -148,9 +174,14 @@ pub fn Model.hear(edit self, is_lost: Bool, pass: Text, only: (Text, Text)?) -> 
 }
 
 fn Queue.take_back(edit self, product: Text) {
+  @put_in_place(product)
+  if @carryover < @share + @share { @carryover += 1 }
+}
+
+// Has one more byte of the product wait, ahead of any that were added later.
+fn Queue.put_in_place(edit self, product: Text) {
   later = @seen[(@seen.find(product) else panic("it was added"))..]
   @bytes.insert(@bytes.find_where(name => later.has(name)) else @bytes.size, product)
-  if @carryover < @share + @share { @carryover += 1 }
 }
 
 fn Queue.has_any_of(self, product: Text) -> Bool {

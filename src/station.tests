@@ -231,9 +231,13 @@ type Team = camera | radar | sounder
 type Small = Int where 1 <= it <= 60
 type Few = Int where 1 <= it <= 4
 
+// A size that's drawn freely would seldom be near what has been sent.
+type NewSize = exactly(Small) | near_sent(Few)
+
 type Step =
   | queue(Team, priority: Few, share: Small)
   | add(Team, product: Few, size: Small)
+  | resize(product: u8, NewSize)
   | guarantee(Few)
   | capacity(Small)
   | wait(seconds: Few)
@@ -262,6 +266,7 @@ test "a station agrees with a model that works a byte at a time" (steps: List<St
           station.add_product(team.name, "{round}-{product}", size) catch _ { is_added = false }
           expect is_added == plain.add(team.name, "{round}-{product}", size)
         }
+        :resize(product, size) => compare_resize(edit station, edit plain, product, size)
         :guarantee(count) => {
           station.set_guarantee(count)
           plain.guarantee = count
@@ -331,6 +336,25 @@ fn compare(station: Station, edit plain: Model, now: Int, capacity: Int) {
     expect queue.stock.count_waiting() == waiting.size
       and queue.carryover == plain.queues[i].carryover
   }
+}
+
+// Resizes the product that `choice` picks from those ever added.
+fn compare_resize(edit station: Station, edit plain: Model, choice: u8, new_size: NewSize) {
+  products = plain.queues.flat_map(queue => queue.seen.map(name => {
+    sent = queue.size_of(name) - queue.bytes.count(each => each == name)
+    (copy queue.name, copy name, sent)
+  }))
+
+  if products.is_empty() { return }
+  (queue, product, sent) = products[Int(choice) % products.size]
+  size = match new_size {
+    :exactly(count) => Int(count)
+    :near_sent(offset) => max(sent + offset - 2, 1)
+  }
+
+  var is_resized = true
+  station.resize_product(queue, product, size) catch _ { is_resized = false }
+  expect is_resized == plain.resize(queue, product, size)
 }
 
 // Gives word on the whole pass, or on the product that `choice` picks from those ever added.
@@ -537,6 +561,26 @@ test "a loss makes a new plan only if it bears on the pass under way" {
   station.run_until(4)
   _ = station.lose(Subject { pass: "p0" })
   expect (station.kept_plan is none) == (priority == 3)
+  expect station.planned_totals() == planned and station.finish_by(10) == planned
+}
+
+test "a resize makes a new plan only if it bears on the pass under way" {
+  var station = Station.new()
+  for (name, priority) in [("low", 1), ("a", 2), ("b", 2)] {
+    station.set_queue(name, priority, 1000)
+    station.add_product(name, "first", 120)
+  }
+
+  station.add_pass(pass("p", 100, 0, 10))
+  station.run_until(4)
+  (queue, size, planned) = each(
+    ("low", 1, [0, 50, 50]),
+    ("low", 500, [0, 50, 50]),
+    ("b", 220, [0, 40, 60]),
+    ("b", 20, [0, 80, 20]),
+  )
+  station.resize_product(queue, "first", size)
+  expect (station.kept_plan is none) == (queue == "b")
   expect station.planned_totals() == planned and station.finish_by(10) == planned
 }
 
