@@ -42,6 +42,7 @@ tmp/main data <(echo 'pass troll-1 100MB now 4s') <(sleep 1; echo 'add radar sto
 |-|-|
 | `queue NAME PRIORITY SHARE` | Adds or changes a queue. Larger priorities go first. SHARE is its fair share of each pass |
 | `add QUEUE PRODUCT SIZE` | Adds a product to the end of a queue |
+| `resize QUEUE PRODUCT SIZE` | Corrects a product's size, even after its sending has begun |
 | `pass NAME CAPACITY START DURATION` | Adds a pass. START is `now`, a delay such as `+10m`, or a time such as `2027-03-01T12:00:00Z` |
 | `capacity PASS CAPACITY` | Changes a pass, even one that's under way |
 | `cancel PASS` | Removes a pass that hasn't begun |
@@ -101,6 +102,16 @@ A crash can lose a reply, so `report PASS` shows what word on that pass has done
 `downlinked` lines come lines such as `lost ridge: 30MB`, and then `free crater`. A product is shown as
 free under the pass whose `received` freed it.
 
+## Correcting a size
+`resize camera ridge 20MB` adds the difference to the product's waiting bytes, or takes it from them. The
+product keeps its place, and earlier reports and `unconfirmed` stay as they were. Giving it the size that
+it has changes nothing, so it's safe to repeat the line. Besides an unknown name, a bad size or a queue
+that would be too full, a new size is refused if:
+- it's less than what has been sent of the product and not lost, as `list` shows
+- the product is already `free`
+- the ground has already received just that many of its bytes, since no `received` would be left to free
+  it. One byte more will do.
+
 ## What's proved
 For every input, in calls that return:
 - **Capacity.** The queues never send more in a pass than its capacity, however that's changed. A pass
@@ -114,14 +125,18 @@ For every input, in calls that return:
 - **Starvation.** As a pass begins, however late, each queue that holds data is given bytes, or else
   its count of missed passes goes up and stays below the guarantee. Only being given bytes lowers it.
 - **Every byte.** A product that's accepted joins the end of its queue, with the size that was given,
-  and no change drops, reorders or resizes one. Each of its bytes is waiting, or was carried by exactly
-  one pass that hasn't lost it. Only `lost` makes a byte wait again. No product is sent from while an
-  earlier one in its queue waits.
+  no change drops or reorders one, and only `resize` changes its size. Each of its bytes is waiting, or
+  was carried by exactly one pass that hasn't lost it. Only `lost` makes a byte wait again. No product is
+  sent from while an earlier one in its queue waits.
+- **Resizing.** It gives the product that was named that size, by changing only its waiting bytes. It
+  changes no other product, no product's place, no carryover, no report and nothing that a pass carried.
+  It's refused just for the reasons above, and the size that a product has changes nothing at all.
 - **Freed once.** A product has been marked free once if all of its bytes are received, and otherwise
   never. After that, none of it is waiting, being carried or unconfirmed. Printing `free` is only tested.
 - **Word.** A pass's bytes stay unconfirmed until word comes. It covers just the unconfirmed bytes that
   it names, and is final. It's refused just if a name is unknown, the pass hasn't ended, or it covers
-  nothing and isn't `received PASS`.
+  nothing and isn't `received PASS`. It's never taken from a line that was read as having no newline.
+  Telling whether a line had one is only tested.
 - **Reports.** One lists as downlinked just the products that its pass carried some of, and left with
   nothing waiting. None is ever replaced or dropped.
 - **Priority.** Only a queue that would starve gets a first slice, of at most its share. In each part
@@ -160,6 +175,6 @@ what each pass carried.
   file stops the program from starting.
 
 The tests compare the allocator with a plain model, and run a million products through the built
-program. It takes them in within a second or two, and a line of word on each in about three. It isn't
-proved that nothing panics: some indexes and bounds on the arithmetic are checked at run time, and a
-failure would stop the program.
+program. It takes them in within a second or two, and a line of word or a resize for each in under five.
+It isn't proved that nothing panics: some indexes and bounds on the arithmetic are checked at run time,
+and a failure would stop the program.
