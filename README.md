@@ -113,51 +113,57 @@ that would be too full, a new size is refused if:
   it. One byte more will do.
 
 ## What's proved
-For every input, in calls that return:
+These hold for every input, within the limits that follow the list.
 - **Capacity.** The queues never send more in a pass than its capacity, however that's changed. A pass
   that runs to its end uses all the room that hadn't lapsed, or else has emptied every queue.
-- **Lapsing.** What has lapsed stays lapsed, and no pass sends in it. After a part, a stop or a late
-  beginning, the room left is that of the time left, though a late pass keeps a byte for each queue
-  that would starve. A part lets nothing lapse unless it empties every queue. Noticing a stop, or that
-  a pass was added late, is only tested.
-- **Carryover.** It's never more than twice the queue's current share. It changes only when a pass
-  ends, to what was left unused, when the share is cut, or by the bytes of a loss, up to that limit.
-- **Starvation.** As a pass begins, however late, each queue that holds data is given bytes, or else
-  its count of missed passes goes up and stays below the guarantee. Only being given bytes lowers it.
-- **Every byte.** A product that's accepted joins the end of its queue, with the size that was given,
-  no change drops or reorders one, and only `resize` changes its size. Each of its bytes is waiting, or
-  was carried by exactly one pass that hasn't lost it. Only `lost` makes a byte wait again. No product is
-  sent from while an earlier one in its queue waits.
-- **Resizing.** It gives the product that was named that size, by changing only its waiting bytes. It
-  changes no other product, no product's place, no carryover, no report and nothing that a pass carried.
-  It's refused just for the reasons above, and the size that a product has changes nothing at all.
-- **Freed once.** A product has been marked free once if all of its bytes are received, and otherwise
-  never. After that, none of it is waiting, being carried or unconfirmed. Printing `free` is only tested.
-- **Word.** A pass's bytes stay unconfirmed until word comes. It covers just the unconfirmed bytes that
-  it names, and is final. It's refused just if a name is unknown, the pass hasn't ended, or it covers
-  nothing and isn't `received PASS`. It's never taken from a line that was read as having no newline.
-  Telling whether a line had one is only tested.
-- **Reports.** One lists as downlinked just the products that its pass carried some of, and left with
-  nothing waiting. None is ever replaced or dropped.
-- **Priority.** Only a queue that would starve gets a first slice, of at most its share. In each part
-  of a pass after that, no queue gets anything while a higher priority is short of its share and
-  carryover, and none gets more than its own while any other is short of those or a higher priority
-  still holds data.
+- **Lapsing.** What has lapsed stays lapsed, and no pass sends in it. After each second's part, a stop or
+  a late beginning, a pass has just the room for the time that's left, though a late one keeps a byte for
+  each queue that would starve. A part lets nothing lapse unless it empties every queue.
+- **Carryover.** It's never more than twice the queue's current share. Only three things change it: the
+  end of a pass sets it to what was left unused, a loss adds the lost bytes, and a smaller share can cut it.
+- **Starvation.** A queue that holds data as passes begin, however late, is given bytes at least once in
+  the guaranteed number of them. A single byte counts, and so do bytes that are later lost. A pass that
+  was missed altogether isn't counted.
+- **Every byte.** A product that's accepted joins the end of its queue, with the size that was given.
+  Nothing drops or reorders one, and only `resize` changes its size. Each of its bytes is waiting, or
+  was carried by exactly one pass that hasn't lost it. Only `lost` makes a byte wait again. A queue sends
+  from its earliest waiting product first.
+- **Resizing.** It gives the named product that size, by changing only its waiting bytes. It changes no
+  other product, no product's place, no carryover, no report and nothing that a pass carried. It's refused
+  just for the reasons under "Correcting a size". Giving a product the size that it has changes nothing.
+- **Freed once.** A product is marked free exactly once, when the ground has received as many of its bytes
+  as its latest size. After that, none of it is waiting, being carried or unconfirmed.
+- **Word.** A pass's bytes stay unconfirmed until word comes. Word covers just the unconfirmed bytes that
+  it names, and is final. It's never taken from a line that was read as having no newline. Otherwise it's
+  refused just if a name is unknown, the pass hasn't ended, or it covers nothing and isn't `received PASS`.
+- **Reports.** A report lists a product as downlinked just if its pass carried some of it, and left none
+  of it waiting. No report is ever replaced or dropped.
+- **Priority.** Only a queue that would starve gets a first slice, of at most its share. After that, in
+  each second's part, no queue gets anything while a higher priority is still owed some of its share and
+  carryover. And none gets spare room while any queue is still owed, or a higher priority holds data. A
+  queue is never owed more than it holds.
 - **Plans.** If nothing changes during a pass that runs to its end with no stop, its parts add up to
   its plan, to the byte.
-- **Missed passes.** One changes no queue, and its report has a row for each, as it then stands.
+- **Missed passes.** A missed pass changes no queue, and its report has a row for each, as it then stands.
 - **Passes.** None begins early, or has to wait past its start for another to end. A new one with a
-  valid line is refused just if it's too small, shares a name or some time with another, or comes
-  before the one under way.
+  valid line is refused just if it lacks a byte for each queue, shares a name or some time with another,
+  or comes before the one under way.
 - **Commands.** A question or a refused command changes nothing itself.
 - **Saving.** Every change to a queue, a pass, a report or the guarantee is marked for the next save,
   and replies and reports are printed only after the save that goes with them has succeeded. A saved
   file with any one byte changed fails its checksum. The tasks that run passes and save never print.
 
-The proofs start from a new station, and are about one run. They reach across a restart only if the
-station reads back as it was saved, which is tested. Loading also checks the checksum, the capacity,
-the carryovers, the plan and each queue's totals, but not that the reports and the products agree with
-what each pass carried.
+The proofs have three limits:
+- **They count bytes, and don't know which bytes those are.** A smaller size can cancel lost bytes, while
+  bytes that were carried past the product's real end still count as received. So a product that was
+  both lost in part and cut can be shown as `free` though some or all of its data never arrived. Check
+  with the ground before you delete one.
+- **They're about the accounts.** Reading a line, handing it to the right rule, watching the clock and
+  printing the answer, `free` included, are only tested.
+- **They cover one run, from an empty folder.** They reach across a restart only if the state reads back
+  as it was saved, which is tested, and they don't cover a folder from before word could be given.
+  Loading checks the checksum, the capacity, the carryovers, the plan and each queue's totals, but not
+  that the reports and the products agree with what each pass carried.
 
 ## What's only tested
 - That room lapses for just the time that the program was stopped, or the pass hadn't been added, and
@@ -165,9 +171,9 @@ what each pass carried.
 - The size of the first slices, and the split between equal priorities.
 - That a change with no bearing on a pass leaves its plan as it was, to the byte.
 - That in a state from before word could be given, the passes that had ended count as received.
-- Reading commands, the printed text and the log. That includes passing on the word that a line gives,
-  the order of the rows, refusing a pass that's already over, what `plan` prints, and that it foresees a
-  pass that hasn't begun.
+- Reading commands, the printed text and the log. That includes telling whether a line had its newline,
+  passing on the word that it gives, the order of the rows, refusing a pass that's already over, what
+  `plan` prints, and that it foresees a pass that hasn't begun.
 - Feeds that act at once, and that a reply goes with the same save as its change.
 - That passes are run and saved while nobody reads the output or the log, and that the feeds then wait.
 - That a run saves only to the folder that it locked, and refuses a pipe that's given twice.
