@@ -52,9 +52,10 @@ test "it runs until the last pass has ended, and reports each one" with scenario
   })
 }
 
-fn expect_output(input: Str, output: Str, exit_code: Int = 0) {
+fn expect_output(input: Str, output: Str, exit_code: Int = 0, error_has: Str = "") {
   result = run_command("state", input: input)
   expect result.exit_code == exit_code and result.stdout == output
+  expect result.stderr.contains(error_has)
 }
 
 test "passes that start now print the same in every rehearsal" with scenarios {
@@ -1367,6 +1368,123 @@ test "a resize bears at once on the plan of the pass under way" with scenarios {
           camera: sent 25MB, holds nothing, carryover 15MB
             downlinked crater
           radar: sent 65MB, holds 135MB in 1 product, carryover 0B
+
+        """,
+    )
+  })
+}
+
+test "a mistyped loss doesn't let the next line free the product" with scenarios {
+  with_tool(() => {
+    expect_output(
+      """
+        queue camera 1 1GB
+        add camera ridge 50MB
+        add camera crater 60MB
+        pass p1 1GB now 0s
+        lost p1 camera rigde
+        received p1
+        unconfirmed
+        lost p1 camera ridge
+        received p1
+        list camera
+
+        """,
+      """
+        ok queue camera: priority 1, share 1GB
+        ok add camera ridge: 50MB
+        ok add camera crater: 60MB
+        ok pass p1: 1GB now for 0s
+        report p1: sent 110MB of 1GB
+          camera: sent 110MB, holds nothing, carryover 890MB
+            downlinked ridge
+            downlinked crater
+        unconfirmed: 110MB
+          p1 camera ridge: 50MB
+          p1 camera crater: 60MB
+        ok lost p1: 50MB
+          lost camera ridge: 50MB
+        ok received p1: 60MB
+          free camera crater
+        list camera: holds 50MB in 1 product
+          ridge: 50MB
+
+        """,
+      exit_code: 1,
+      error_has: "standard input:6: an earlier `lost p1` on this feed was refused",
+    )
+  })
+}
+
+test "refused losses hold back one word on all of their pass, and no other" with scenarios {
+  with_tool(() => {
+    expect_output(
+      """
+        queue camera 1 1GB
+        add camera a 10MB
+        add camera b 10MB
+        add camera c 10MB
+        add camera d 10MB
+        pass p1 10MB now 0s
+        pass p2 30MB now 0s
+        lost p2 camra b
+        lost p2 camera
+        lost p2 camera c
+        received p1
+        received p2 camera d
+        received p2
+        unconfirmed
+        received p2
+        lost p1 camera a
+
+        """,
+      """
+        ok queue camera: priority 1, share 1GB
+        ok add camera a: 10MB
+        ok add camera b: 10MB
+        ok add camera c: 10MB
+        ok add camera d: 10MB
+        ok pass p1: 10MB now for 0s
+        report p1: sent 10MB of 10MB
+          camera: sent 10MB, holds 30MB in 3 products, carryover 990MB
+            downlinked a
+        ok pass p2: 30MB now for 0s
+        report p2: sent 30MB of 30MB
+          camera: sent 30MB, holds nothing, carryover 1.96GB
+            downlinked b
+            downlinked c
+            downlinked d
+        ok lost p2: 10MB
+          lost camera c: 10MB
+        ok received p1: 10MB
+          free camera a
+        ok received p2: 10MB
+          free camera d
+        unconfirmed: 10MB
+          p2 camera b: 10MB
+        ok received p2: 10MB
+          free camera b
+
+        """,
+      exit_code: 1,
+    )
+
+    expect_output(
+      """
+        received p1
+        report p2
+
+        """,
+      """
+        ok received p1: 0B
+        report p2: sent 30MB of 30MB
+          camera: sent 30MB, holds nothing, carryover 1.96GB
+            downlinked b
+            downlinked c
+            downlinked d
+            lost c: 10MB
+            free b
+            free d
 
         """,
     )
