@@ -1490,3 +1490,98 @@ test "refused losses hold back one word on all of their pass, and no other" with
     )
   })
 }
+
+type Few = Int where 0 <= it <= 2
+
+// What can follow `lost PASS`. Whether the first two are refused depends on what came before.
+table Ending    | text: Str {
+  whole_pass    | ""
+  one_product   | " camera 0"
+  wrong_queue   | " camra 0"
+  wrong_product | " camera O"
+  too_short     | " camera"
+  too_long      | " camera 0 1"
+  control       | " camera \u{1b}0"
+  commented     | " camera # 0"
+}
+
+type GroundLine =
+  | lost(pass: Few, Ending, is_spaced_oddly: Bool, is_utf8: Bool)
+  | received(pass: Few, product: Few?)
+  | run(pass: Few)
+
+fn GroundLine.bytes(self) -> List<u8> {
+  match self {
+    :lost(pass, ending, is_spaced_oddly, is_utf8) => {
+      line = if is_spaced_oddly {
+        " lost\t{pass}{ending.text}\r"
+      } else {
+        "lost {pass}{ending.text}"
+      }
+
+      if is_utf8 { concat([line]) } else { concat([line, [' ', 0xff]]) }
+    }
+    :received(pass, none) => concat(["received {pass}"])
+    :received(pass, some(product)) => concat(["received {pass} camera {product}"])
+    :run(pass) => concat(["pass {pass} 2B now 0s"])
+  }
+}
+
+// This judges only by what the ground is told of each line.
+test "however a loss is refused, its feed is warned once before it can free that pass" (
+  runs: [List<GroundLine>; 2],
+) with scenarios {
+  with_tool(() => {
+    adds = List.filled_by(6, number => "add camera {number} 1B\n").join("")
+    expect run_command("state", input: "queue camera 1 1B\n{adds}pass 0 2B now 0s\n").exit_code == 0
+    var has_ended = [true, false, false]
+    for lines in runs {
+      write_file("feed", lines.flat_map(line => concat([line.bytes(), "\n"])))
+      errors = run_command("state feed").stderr.lines().map(line => copy line)
+      var is_warning_due = [false; 3]
+      for i, line in lines {
+        refusal = errors.first_where(error => error.starts_with("downlink: feed:{i + 1}: "))
+        is_warned = refusal is some(message) and message.contains("`lost ")
+        if line is :received(pass, none) {
+          expect is_warned == (has_ended[pass] and is_warning_due[pass])
+          expect (refusal is none) == (has_ended[pass] and not is_warned)
+          if is_warned { is_warning_due[pass] = false }
+        } else {
+          expect not is_warned
+        }
+
+        if line is :lost(pass, _, _, _) and refusal is not none { is_warning_due[pass] = true }
+        if line is :run(pass) { has_ended[pass] = true }
+      }
+    }
+  })
+}
+
+test "a loss that comes just before its pass ends holds back the word after that" with scenarios {
+  with_tool(() => {
+    write_file("other", "{setup}pass p 1GB now 2s\n")
+    process = start_command("state - other")
+    _ = tasks.sleep(1500ms)
+    process.type_text("lost p camera a\nreceived p\n")
+    _ = tasks.sleep(1s)
+    process.type_text("received p\n")
+    process.close_input()
+    expect process.wait_for_exit(1s) == 1 and not process.stdout().contains("free")
+    expect process.stderr().count("that pass hasn't ended") == 2
+    expect process.stderr().contains("standard input:3: an earlier `lost p`")
+  })
+}
+
+test "feeds that act at once are each warned of just their own refused losses" with scenarios {
+  with_tool(() => {
+    expect run_command("state", input: "{setup}pass p 1GB now 0s\n").exit_code == 0
+    for name in ["x", "y"] {
+      write_file(name, "lost p camera typo\nreceived p\n".repeat(5))
+    }
+
+    write_file("z", "received p\n".repeat(10))
+    result = run_command("state x y z")
+    expect result.stdout.count("ok received p") == 10 and not result.stderr.contains("downlink: z")
+    expect result.stderr.count("an earlier `lost p`") == 10
+  })
+}
