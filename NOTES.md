@@ -29,6 +29,7 @@ are refused too.
 10. A product is freed exactly once, when the ground has received all of its bytes, and never before.
 11. A resize changes no other product, no product's place in its queue, and no carryover.
 12. Word from the ground is never taken from a line that has no newline.
+13. After a refused `lost`, the same feed can't free that whole pass without first being warned.
 
 ## Other rules
 - A fair share is an amount of data for each pass, and shares may add up to more than a pass holds.
@@ -65,6 +66,8 @@ are refused too.
   It covers all that one pass carried of a product, even if some of that was being sent again.
 - `received` and `lost` are refused for an unknown pass, queue or product, for a pass that hasn't ended,
   or if they cover no bytes. But `received PASS` alone may cover none.
+- A refused line counts as a `lost PASS` if those are its first two words, even if it isn't UTF-8 or no
+  such pass exists yet. Another that's refused after the warning brings another warning.
 - A feed's last line is refused for having no newline if its command is `received` or `lost`, whatever
   follows that, even a comment or a carriage return. Any other last line is carried out.
 - Rows of bytes go by pass as they ended, then by queue as created, then by product as added.

@@ -98,6 +98,14 @@ ok received svalbard-1: 70MB
 A product is `free` once all of its bytes are received. Lost bytes wait again, ahead of any product that
 was added later, and raise their queue's carryover, up to twice its share.
 
+Once a feed's `lost PASS …` is refused, for any reason, so is that feed's next `received PASS` that names
+no product and would otherwise be accepted. That's a warning, and it comes once, even if a good `lost`
+came between. Put the `lost` right, and then repeat the line. Other passes, feeds and runs aren't affected.
+- **Read the replies to `lost` before you send `received`.** That check can't catch a mistyped pass or
+  command, such as `lost p2` or `lsot p1` for `lost p1`.
+- **Give the ground a feed of its own.** Writers that share one can run their lines together, or use up
+  each other's warnings.
+
 A crash can lose a reply, so `report PASS` shows what word on that pass has done. After a queue's
 `downlinked` lines come lines such as `lost ridge: 30MB`, and then `free crater`. A product is shown as
 free under the pass whose `received` freed it.

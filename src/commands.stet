@@ -65,6 +65,12 @@ pub fn parse(line: [u8], now: Moment, has_newline: Bool = true) -> Command? {
   parse_operands(verb, words[1..], now)
 }
 
+// The pass that a `lost` line names, however bad the rest of the line is.
+pub fn lost_pass(line: [u8]) -> Text? {
+  [verb, pass, ..] = line.words().list() else return none
+  if verb == "lost" { copy try pass.utf8() } else { none }
+}
+
 fn parse_operands(verb: Verb, operands: [Str], now: Moment) -> Command {
   match (verb, operands) {
     (:queue, [name, priority, share]) =>

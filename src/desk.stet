@@ -50,6 +50,7 @@ pub shared port Desk = State {
   skip_to,
   begin_late,
   was_stopped,
+  require_ended,
   plan,
   next_step,
   post,
@@ -100,6 +101,7 @@ fn State.mark_unsaved(edit self) {
 }
 
 fn State.was_stopped(self, now: Moment) -> Bool { @station.was_stopped(now) }
+fn State.require_ended(self, pass: Str) fails Invalid { replies.require_ended(@station, pass) }
 fn State.plan(self) -> Plan? { @station.plan() }
 fn State.next_step(self) -> Moment? { @station.next_step() }
 
@@ -183,6 +185,14 @@ pub fn submit(command: Command, now: Moment) {
     // Only a pass that was added just now can be overdue.
     if Desk.begin_late(now) { post_plan() }
     run_due_steps(now)
+  }
+}
+
+// Fails as word on all of that pass would at `now`, but gives no word.
+pub fn require_ended(pass: Str, now: Moment) {
+  atomic Desk {
+    run_due_steps(now)
+    Desk.require_ended(pass)
   }
 }
 

@@ -947,10 +947,10 @@ test "word is refused unless it covers bytes of a pass that has ended" with scen
             downlinked crater
         ok pass later: 50MB at 2090-01-01T12:00:00.000Z for 10m0s
         ok cancel later
-        ok received p1: 30MB
-          free camera crater
+        ok lost p1: 30MB
+          lost camera crater: 30MB
         status: guarantee 4
-          queue camera: priority 1, share 40MB, holds 30MB in 1 product, carryover 10MB
+          queue camera: priority 1, share 40MB, holds 60MB in 2 products, carryover 40MB
 
         """,
       exit_code: 1,

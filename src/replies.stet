@@ -39,6 +39,10 @@ pub fn carry_out(edit state: Station, command: Command) -> Text fails Invalid {
   }
 }
 
+pub fn require_ended(state: Station, pass: Str) fails Invalid {
+  _ = state.find_ended(pass) catch refusal { fail Invalid { message: explain(refusal) } }
+}
+
 fn explain(refusal: station.Refusal) -> Text {
   match refusal {
     :unknown_queue => "there's no such queue"
