@@ -95,8 +95,10 @@ are refused too.
 - A pass is confirmed with `now` if its START was that word. Otherwise, and in `status`, it has the time.
 - A size is from 1B to 1000000TB, which is also the most that one queue can ever take. Lost bytes don't
   count toward that a second time, and only a product's latest size counts.
-- Lines from one feed are carried out in order, and lines from different feeds in no set order. A named
-  pipe's feed ends when its last writer closes it. No pipe can be given twice, under any name.
+- Lines from one feed are carried out in order, and lines from different feeds in no set order. No pipe can
+  be given twice, under any name.
+- A pipe is closed as its feed ends, even if it's standard input. But any other descriptor that the program
+  inherits for it, as by `3< team`, stays open, so that pipe goes on taking lines that nobody reads.
 - A change is saved before it's confirmed or reported. A crash can lose the printing of a report, but
   `report PASS` prints it again. Only one run can use a folder at a time.
 - Passes run and are saved even while nobody reads the output or the log. Replies and reports wait

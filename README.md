@@ -38,6 +38,21 @@ Each team can have its own feed. Here, in bash, radar has a burst during the nex
 tmp/main data <(echo 'pass troll-1 100MB now 4s') <(sleep 1; echo 'add radar storm 80MB')
 ```
 
+A named pipe's feed ends when its last writer closes it. From then on a writer waits or fails, as with
+any pipe that nobody reads. To take writer after writer, hold it open, once the program has been started:
+
+```sh
+mkfifo team
+tmp/main data team &
+exec 3> team    # This writer keeps the feed going.
+echo 'add camera dune 60MB' > team
+echo 'add camera mesa 50MB' > team
+exec 3>&-       # Now the feed ends.
+```
+
+**Only an `ok` shows that a line was taken.** A write can succeed though its line is never read, if it
+comes just as the feed ends or the program stops.
+
 | Command | What it does |
 |-|-|
 | `queue NAME PRIORITY SHARE` | Adds or changes a queue. Larger priorities go first. SHARE is its fair share of each pass |
@@ -185,6 +200,7 @@ The proofs have three limits:
 - Feeds that act at once, and that a reply goes with the same save as its change.
 - That passes are run and saved while nobody reads the output or the log, and that the feeds then wait.
 - That a run saves only to the folder that it locked, and refuses a pipe that's given twice.
+- That a named pipe takes no more lines once its feed has ended.
 - That what was confirmed or reported outlasts a kill or a power cut, and that a damaged or cut-off
   file stops the program from starting.
 

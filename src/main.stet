@@ -6,6 +6,7 @@ import error
 import io
 import sockets
 import ./desk { Desk }
+import ./feeds { Feed }
 import ./running
 import ./storage { Storage }
 
@@ -40,10 +41,10 @@ data Options {
 
 Options is cli.Cli { folder as "FOLDER", feeds as "FEED" }
 
-fn open_feeds(named: [cli.FileOrDash]) -> List<io.Reader> {
-  if named.is_empty() { return [io.stdin()] }
+fn open_feeds(named: [cli.FileOrDash]) -> List<Feed> {
+  if named.is_empty() { return [Feed.open(none)] }
   refuse_shared_pipes(named)
-  named.map(feed => io.reader_or_stdin(feed.path()))
+  named.map(feed => Feed.open(feed.path()))
 }
 
 // Two readers of one pipe would each get pieces of its lines.

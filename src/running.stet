@@ -1,8 +1,8 @@
 // The tasks: one for each feed, a transmitter that keeps the passes moving, a saver and a printer.
-import io
 import tasks
 import ./commands { Invalid }
 import ./desk { Desk }
+import ./feeds { Feed, Line }
 import ./printing { Printer }
 import ./station { Subject }
 import ./storage { Storage }
@@ -14,11 +14,9 @@ const clock_check = 10s
 // changes share the next one.
 const min_rest = 10ms
 
-const byte_order_mark = "\u{feff}"
-
 // Runs until the feeds have ended and no pass is left, or until it's canceled. Either way, all that
 // was done is then saved and shown. Returns the number of problems with feeds.
-pub fn run(edit feeds: [io.Reader], storage: Storage) -> Int {
+pub fn run(edit feeds: [Feed], storage: Storage) -> Int {
   claim never uses Stdout except [Printer.show]
   claim never uses Printer.show except [print_notices]
   claim never uses Desk.release except [save_changes]
@@ -41,10 +39,10 @@ pub fn run(edit feeds: [io.Reader], storage: Storage) -> Int {
   problems
 }
 
-fn work_and_save(edit feeds: [io.Reader], storage: Storage) {
-  // A reader that has stalled can't hold up a pass or a save.
+fn work_and_save(edit feeds: [Feed], storage: Storage) {
+  // A reader that has stalled can't hold up a pass or a save. Closing a feed doesn't wait.
   claim never uses Stdout
-  claim never uses Net
+  claim never uses Net except [Net.close]
 
   _ = tasks.all(
     () => {
@@ -55,15 +53,15 @@ fn work_and_save(edit feeds: [io.Reader], storage: Storage) {
   )
 }
 
-fn read_feeds(edit feeds: [io.Reader]) {
+fn read_feeds(edit feeds: [Feed]) {
   tasks.each(edit feeds, (_, feed) => read_feed(edit feed))
   Desk.enter(:feeds_ended)
 }
 
-fn read_feed(edit feed: io.Reader) {
+fn read_feed(edit feed: Feed) {
   var number = 0, doubted = Set<Text>()
   loop {
-    line = read_line(edit feed) catch e {
+    line = feed.next_line() catch e {
       if not tasks.is_canceled() { Desk.post(:problem("{e.unquoted()}")) }
       return
     }
@@ -77,21 +75,6 @@ fn read_feed(edit feed: io.Reader) {
     if not tasks.yield_now() { return }
     if not desk.changed.wait_until(forever, () => Desk.has_room()) { return }
   }
-}
-
-// Only a feed's last line can lack its newline.
-data Line { bytes: List<u8>, has_newline: Bool }
-
-// The Reader's own `read_line` doesn't say how the line ended.
-fn read_line(edit feed: io.Reader) -> Line? {
-  start = feed.position()
-  var bytes = try feed.read_until('\n')
-  has_newline = feed.position() - start > bytes.size
-  if start == 0 and bytes.starts_with(byte_order_mark) {
-    bytes.remove_range(0, byte_order_mark.size)
-  }
-
-  Line { bytes, has_newline }
 }
 
 // `doubted` has each pass for which this feed has had a `lost` refused, and is yet to be warned.
