@@ -1585,3 +1585,90 @@ test "feeds that act at once are each warned of just their own refused losses" w
     expect result.stderr.count("an earlier `lost p`") == 10
   })
 }
+
+test "a smaller size can't cancel lost bytes while others are counted as sent" with scenarios {
+  with_tool(() => {
+    expect_output(
+      """
+        queue camera 1 1GB
+        add camera ridge 350GB
+        pass p1 350MB now 0s
+        pass p2 350MB now 0s
+        lost p1
+        resize camera ridge 350MB
+        resize camera ridge 699.999999MB
+        received p2
+        resize camera ridge 700MB
+        list camera
+        pass p3 1GB now 0s
+        received p3
+
+        """,
+      """
+        ok queue camera: priority 1, share 1GB
+        ok add camera ridge: 350GB
+        ok pass p1: 350MB now for 0s
+        report p1: sent 350MB of 350MB
+          camera: sent 350MB, holds 349.65GB in 1 product, carryover 650MB
+        ok pass p2: 350MB now for 0s
+        report p2: sent 350MB of 350MB
+          camera: sent 350MB, holds 349.3GB in 1 product, carryover 1.3GB
+        ok lost p1: 350MB
+          lost camera ridge: 350MB
+        ok received p2: 350MB
+        ok resize camera ridge: 700MB
+        list camera: holds 350MB in 1 product
+          ridge: 700MB (350MB sent)
+        ok pass p3: 1GB now for 0s
+        report p3: sent 350MB of 1GB
+          camera: sent 350MB, holds nothing, carryover 2GB
+            downlinked ridge
+        ok received p3: 350MB
+          free camera ridge
+
+        """,
+      exit_code: 1,
+      error_has: "700MB",
+    )
+  })
+}
+
+test "a product that was all lost can be cut, until it's sent again" with scenarios {
+  with_tool(() => {
+    expect_output(
+      """
+        queue camera 1 1GB
+        add camera ridge 350GB
+        pass p1 1GB now 0s
+        lost p1
+        resize camera ridge 350MB
+        pass p2 100MB now 0s
+        resize camera ridge 300MB
+        resize camera ridge 350MB
+        resize camera ridge 400MB
+        list camera
+
+        """,
+      """
+        ok queue camera: priority 1, share 1GB
+        ok add camera ridge: 350GB
+        ok pass p1: 1GB now for 0s
+        report p1: sent 1GB of 1GB
+          camera: sent 1GB, holds 349GB in 1 product, carryover 0B
+        ok lost p1: 1GB
+          lost camera ridge: 1GB
+        ok resize camera ridge: 350MB
+        ok pass p2: 100MB now for 0s
+        report p2: sent 100MB of 100MB
+          camera: sent 100MB, holds 250MB in 1 product, carryover 1.9GB
+        ok resize camera ridge: 350MB
+        ok resize camera ridge: 400MB
+        list camera: holds 300MB in 1 product
+          ridge: 400MB (100MB sent)
+
+        """,
+      exit_code: 1,
+      error_has: "1.1GB",
+    )
+  })
+}
