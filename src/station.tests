@@ -634,3 +634,71 @@ fn Station.confirm(
   expect reply.contains("free") == (missing[product] == 0)
   if reply.contains("free") { freed.push(product) }
 }
+
+type Handling =
+  | pass(Few)
+  | word(choice: u8, is_lost: Bool)
+  | resize(size: Few)
+  | begin(Few)
+  | restart
+
+// One product's bytes, by their places in it. The satellite sends the first that it has to.
+data Image { size: Int, carriers: Map<Int, Text> = Map(), arrived: Set<Int> = Set() }
+
+fn Image.carry(edit self, pass: Str, count: Int) {
+  for _ in 0..count {
+    var place = 0
+    while @carriers.has(place) { place += 1 }
+    @carriers[place] = pass
+  }
+}
+
+fn Image.hear(edit self, pass: Str, is_lost: Bool) {
+  if is_lost { @carriers.retain((_, carrier) => carrier != pass) }
+  for place, carrier in @carriers {
+    if carrier == pass { @arrived.add(place) }
+  }
+}
+
+// Unlike the station and the model, this knows which bytes each pass carried.
+test "however it's resized and lost, a product is freed only once each of its bytes has arrived" (
+  size: Few,
+  history: List<Handling>,
+) {
+  var station = Station.new(), image = Image { size: 2 * size }, now = 0
+  station.set_queue("camera", 1, 10)
+  station.add_product("camera", "image", image.size)
+  for handling in history {
+    match handling {
+      :pass(bytes) | :begin(bytes) => {
+        if station.current is none { station.add_pass(pass("{now}", 2 * bytes, now, now + 2)) }
+        name = copy (station.current?.name else "{now}")
+        sent = station.queues[0].sent
+        now += if handling is :pass(_) { 2 } else { 1 }
+        station.run_until(now)
+        image.carry(name, station.queues[0].sent - sent)
+      }
+      :word(choice, is_lost) => station.give_word(edit image, choice, is_lost)
+      :resize(bytes) => {
+        station.resize_product("camera", "image", 2 * bytes) catch _ { continue }
+        image.size = 2 * bytes
+      }
+      :restart =>
+        station = bytes.try_decode<Station>(bytes.encode(station)) else panic("it reads back")
+    }
+
+    // What if all that's unconfirmed were received now?
+    var trial = copy station, hoped = copy image
+    for _ in station.unconfirmed_rows() { trial.give_word(edit hoped, 0, false) }
+  }
+}
+
+fn Station.give_word(edit self, edit image: Image, choice: u8, is_lost: Bool) {
+  rows = @unconfirmed_rows()
+  if rows.is_empty() { return }
+  name = rows[Int(choice) % rows.size].words().first() else panic("it's a row")
+  image.hear(name, is_lost)
+  if @ask("{if is_lost { "lost" } else { "received" }} {name}").contains("free") {
+    for place in 0..image.size { expect image.arrived.has(place) }
+  }
+}
