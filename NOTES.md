@@ -1,18 +1,9 @@
 # Notes
 
 ## Open questions about the spec
-The ticket for `resize` lists its refusals, but three more cases clash with rules 4 and 10 below. Those
-are refused too.
-- **What if more than the new size has been sent?** There aren't enough waiting bytes to take the
-  difference from, so it's refused (rule 4), and the message gives what was sent. So if passes have
-  carried 1GB of a 350MB image that was entered as 350GB, it can be cut only to 1GB. The alternative is
-  to write off the excess, which `unconfirmed` and the reports would still show.
-- **Should a resize free a product?** A cut to just the bytes that the ground has already received
-  would leave no `received` to free it, so it's refused (rule 10). One byte more is accepted, and is sent
-  and freed as usual. The alternative is to free it at once. But a crash can lose that reply, so an
-  earlier report would have to gain a `free` line, and the ticket says that those stay as they were.
-- **Can a product that's free be resized?** Its team may have deleted it, and a larger one would be
-  freed twice, so any new size is refused (rule 10). More data needs a new name.
+- **What of a product that an earlier version let be cut after a loss?** A folder doesn't keep earlier
+  sizes, so it looks just like one whose lost bytes were sent again, and it's freed as usual. That can
+  break rule 14. The alternative is to send again every product that has lost bytes and isn't free yet.
 
 ## Rules that must always hold
 1. A pass never carries more than its capacity, even if that's changed while it's under way.
@@ -30,6 +21,7 @@ are refused too.
 11. A resize changes no other product, no product's place in its queue, and no carryover.
 12. Word from the ground is never taken from a line that has no newline.
 13. After a refused `lost`, the same feed can't free that whole pass without first being warned.
+14. No resize lets a product be freed while some of its data hasn't arrived.
 
 ## Other rules
 - A fair share is an amount of data for each pass, and shares may add up to more than a pass holds.

@@ -130,7 +130,9 @@ free under the pass whose `received` freed it.
 product keeps its place, and earlier reports and `unconfirmed` stay as they were. Giving it the size that
 it has changes nothing, so it's safe to repeat the line. Besides an unknown name, a bad size or a queue
 that would be too full, a new size is refused if:
-- it's less than what has been sent of the product and not lost, as `list` shows
+- it's smaller, and less than all that passes have ever carried of the product, unless every one of those
+  bytes was lost. That counts lost bytes, each resending and a pass under way, and the message gives the
+  amount. Otherwise bytes that were carried past the product's real end could stand in for lost ones.
 - the product is already `free`
 - the ground has already received just that many of its bytes, since no `received` would be left to free
   it. One byte more will do.
@@ -177,10 +179,9 @@ These hold for every input, within the limits that follow the list.
   file with any one byte changed fails its checksum. The tasks that run passes and save never print.
 
 The proofs have three limits:
-- **They count bytes, and don't know which bytes those are.** A smaller size can cancel lost bytes, while
-  bytes that were carried past the product's real end still count as received. So a product that was
-  both lost in part and cut can be shown as `free` though some or all of its data never arrived. Check
-  with the ground before you delete one.
+- **They count bytes, and don't know which bytes those are.** It's only tested that the refusals under
+  "Correcting a size" are enough for each byte of a `free` product to have arrived. An earlier version
+  let a product be cut after a loss, so check with the ground before you delete one that was.
 - **They're about the accounts.** Reading a line, handing it to the right rule, watching the clock and
   printing the answer, `free` included, are only tested.
 - **They cover one run, from an empty folder.** They reach across a restart only if the state reads back

@@ -14,10 +14,65 @@ pub type Ledger {
   pub readonly carrying: Map<Size, Amount> = Map(),
   // Those of the passes that have ended, by pass and then by product.
   pub readonly pieces: List<Piece> = [],
+  // The total of each product's lost pieces, if it has any. That can be more than an Int can count.
+  losses: Map<Size, i128> = Map(),
 }
   claim every i in 1..@pieces.size { is_before(@pieces[i - 1], @pieces[i]) }
+  claim every method {
+    if (old self).has_its_losses() { @has_its_losses() }
+  }
 
 pub Ledger is Bytes
+
+// The totals aren't saved. They're worked out again as it's read.
+pub Ledger is StandIn {
+  fn stand_in(self) -> SavedLedger { SavedLedger { carrying: @carrying, pieces: @pieces } }
+
+  fn from_stand_in(take saved: SavedLedger) -> Ledger? {
+    claim result is some(loaded)
+      and loaded.has_its_losses()
+      and identical(loaded.pieces, old saved.pieces)
+      and identical(loaded.carrying, old saved.carrying)
+
+    losses = losses_in(saved.pieces)
+    Ledger { carrying: saved.carrying, pieces: saved.pieces, losses }
+  }
+}
+
+pub type SavedLedger { carrying: Map<Size, Amount> = Map(), pieces: List<Piece> = [] }
+  claim every i in 1..@pieces.size { is_before(@pieces[i - 1], @pieces[i]) }
+
+pub SavedLedger is Bytes
+
+fn losses_in(pieces: [Piece]) -> Map<Size, i128> {
+  claim are_losses_of(result, pieces)
+
+  var losses = Map<Size, i128>()
+  for i, piece in pieces {
+    invariant are_losses_of(losses, pieces[..i])
+
+    if piece.fate == :lost {
+      losses[piece.product] = (losses.get(piece.product) else 0) + piece.bytes
+    }
+  }
+
+  losses
+}
+
+// This isn't a claim on the type, since a reader can't test it.
+pub spec fn Ledger.has_its_losses(self) -> Bool { are_losses_of(@losses, @pieces) }
+
+spec fn are_losses_of(losses: Map<Size, i128>, pieces: [Piece]) -> Bool {
+  every product: Size { (losses.get(product) else 0) == lost_of(pieces, product) }
+}
+
+pub spec fn lost_of(pieces: [Piece], product: Int) -> Int {
+  pieces.sum(piece => if piece.product == product and piece.fate == :lost {
+    piece.bytes
+  } else {
+    0
+  })
+}
 
 spec fn is_before(one: Piece, other: Piece) -> Bool {
   one.pass < other.pass or (one.pass == other.pass and one.product < other.product)
@@ -114,6 +169,7 @@ spec fn is_same_load(pieces: [Piece], carrying: Map<Size, Amount>, pass: Int) ->
   })
     and every product: Int {
       not_lost_of(pieces, product) == carrying_of(carrying, product)
+        and lost_of(pieces, product) == 0
         and received_of(pieces, product) == 0
         and times_freed(pieces, product) == 0
     }
@@ -134,6 +190,13 @@ pub spec fn is_ended(before: Ledger, after: Ledger, pass: Int) -> Bool {
         == carried_by(before.pieces, other)
           + if other == pass { before.carrying.values().sum() } else { 0 }
     }
+}
+
+// How many of a product's bytes were lost, counting each time that one was.
+pub fn Ledger.lost_bytes(self, product: Size) -> i128 {
+  claim if @has_its_losses() { result == lost_of(@pieces, product) }
+
+  @losses.get(product) else 0
 }
 
 pub fn Ledger.unconfirmed(self) -> List<Piece> {
@@ -186,6 +249,10 @@ pub fn Ledger.settle(edit self, at: Size, fate: Fate) {
   }
 
   @pieces[at].fate = fate
+  piece = @pieces[at]
+  if fate == :lost {
+    @losses[piece.product] = (@losses.get(piece.product) else 0) + piece.bytes
+  }
 }
 
 // `covered` tells of all the bytes that stopped being unconfirmed, and of each product that was

@@ -619,6 +619,41 @@ test "in such a state, the passes that had ended count as received" with scenari
   })
 }
 
+test "in such a state, what was received still counts as carried" with scenarios {
+  with_tool(() => {
+    write_state(stream_state)
+    expect run_command("state", input: "lost p2\nresize camera b 9MB\n").stderr
+      .contains(":2: 10MB of that product has already been sent")
+  })
+}
+
+// Saved when lost bytes had no bearing on a resize. Of ridge, p1 lost 350MB and p2 lost 100MB, and
+// p3 carried 250MB.
+const lossy_state = """
+  646f776e6c696e6b541dc797880d13f428bf62c87fbea046c6fbd236d8601ed1f2a39c7e6406e000a10b00008f0bd32f
+  df309941f155c35ded7785911ecdf0f2021b80b2e60e004663616d65726183f60978a55ed162457269646765831e3672
+  e8fcfa001c8079b96e511c002ca07d5160001b00ca9a3b1c002ca07d51011b009435771b80b2e60e82df30dd7ba30462
+  08754964a4b5b500c00f91001b8093dc1401c00f91001b00e1f50502c011fb001b80b2e60e60e0664270318462080881
+  bea036d884241fdf30f46191a51eb5f2a39c7e64064270311eb5f2a39c7e64061b8093dc14c048b8a107d32f674cc479
+  85910fa01ecd39e8004663616d657261011b8036be261c8098c368511b8093dc1460044270328462080881bea036d884
+  241fdf30f46191a51eccf2a39c7e64064270321eccf2a39c7e64061b00e1f505c048b8a107d32f674cc47985910fa01e
+  cd39e8004663616d657261011b00b33f711c004baa77511b00e1f50560044270338462080881bea036d884241fdf30f4
+  6191a51ed1f2a39c7e64064270331ed1f2a39c7e64061b80b2e60ec048b8a107d32f674cc47985910fa01ecd39e80046
+  63616d657261011b009435771c8079b96e511b80b2e60e600404
+  """
+
+test "losses that an earlier version saved count against a smaller size" with scenarios {
+  with_tool(() => {
+    write_state(lossy_state)
+    expect_output(
+      "resize camera ridge 699MB\nresize camera ridge 700MB\n",
+      "ok resize camera ridge: 700MB\n",
+      exit_code: 1,
+      error_has: "700MB",
+    )
+  })
+}
+
 test "the log has each pass's allocations and carryovers, and warns of starvation" with scenarios {
   with_tool(() => {
     queues = "guarantee 2\nqueue high 2 100B\nqueue low 1 50B\nadd high a 1kB\nadd low b 1kB\n"

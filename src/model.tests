@@ -16,6 +16,9 @@ pub data Queue {
   unconfirmed: List<(Text, Text)> = [],
   // The product of each byte that was received.
   received: List<Text> = [],
+  // The same for each byte that a pass has ever carried, and for each that was lost.
+  ever_carried: List<Text> = [],
+  ever_lost: List<Text> = [],
   held_data_at_start: Bool = false,
   passes_missed: Int = 0,
 }
@@ -62,6 +65,9 @@ pub fn Model.resize(edit self, name: Str, product: Text, size: Int) -> Bool {
   if not queue.seen.has(product) { return false }
   old_size = queue.size_of(product)
   if size == old_size { return true }
+  carried = queue.ever_carried.count(each => each == product)
+  is_all_lost = queue.ever_lost.count(each => each == product) == carried
+  if size < old_size and size < carried and not is_all_lost { return false }
   var trial = copy queue
   for _ in old_size..size { trial.put_in_place(product) }
   for _ in size..old_size {
@@ -124,7 +130,10 @@ pub fn Model.send(edit self, bytes: Int) {
   }
 }
 
-fn Queue.send_byte(edit self) { @carried.push(@bytes.remove(0)) }
+fn Queue.send_byte(edit self) {
+  @ever_carried.push(@bytes[0])
+  @carried.push(@bytes.remove(0))
+}
 
 pub fn Model.end_pass(edit self, pass: Str) -> List<Row> {
   @lapsed = 0
@@ -175,6 +184,7 @@ pub fn Model.hear(edit self, is_lost: Bool, pass: Text, only: (Text, Text)?) -> 
 
 fn Queue.take_back(edit self, product: Text) {
   @put_in_place(product)
+  @ever_lost.push(product)
   if @carryover < @share + @share { @carryover += 1 }
 }
 

@@ -138,7 +138,7 @@ pub type Refusal =
   | duplicate_product
   | too_much_data
   | already_freed
-  | below_sent(bytes: Int)
+  | below_carried(bytes: i128, has_lost: Bool)
   | nothing_left_to_receive
 
 // Every byte is waiting, or was carried by exactly one pass that hasn't lost it. A product has been
@@ -147,7 +147,7 @@ pub spec fn adds_up(queue: Queue) -> Bool { agree(queue.stock, queue.ledger) }
 
 spec fn agree(products: Stock, record: Ledger) -> Bool {
   opaque
-  products.is_indexed() and every product in 0..products.items.size {
+  products.is_indexed() and record.has_its_losses() and every product in 0..products.items.size {
     accounts_for(record, product, products.items.value_at(product))
   }
 }
@@ -214,7 +214,14 @@ pub fn Queue.resize(edit self, product: Size, size: Amount) {
 
   // Its team may have deleted it, and it can't be freed again.
   if item.received == item.size { fail Refusal.already_freed }
-  if size < item.sent() { fail Refusal.below_sent(item.sent()) }
+
+  // It isn't known which bytes a pass carried. Unless all were lost, some that count as sent could
+  // lie past the new end, and would then stand in for lost ones.
+  lost = @ledger.lost_bytes(product)
+  carried = lost + item.sent()
+  if size < item.size and size < carried and item.sent() > 0 {
+    fail Refusal.below_carried(carried, lost > 0)
+  }
 
   // Only word frees a product, and no more would come.
   if size == item.received { fail Refusal.nothing_left_to_receive }
@@ -223,11 +230,13 @@ pub fn Queue.resize(edit self, product: Size, size: Amount) {
   @stock.resize(product, size)
 }
 
-pub spec fn can_resize(queue: Queue, product: Int, size: Int) -> Bool {
+pub spec fn can_resize(queue: Queue, product: Size, size: Int) -> Bool {
   item = queue.stock.items.values().get(product) else return false
   size == item.size
     or (item.received < min(size, item.size)
-      and item.waiting + size - item.size >= 0
+      and (size > item.size
+        or item.waiting == item.size
+        or size >= item.size - item.waiting + queue.ledger.lost_bytes(product))
       and queue.added + size - item.size <= sizes.max_bytes)
 }
 

@@ -66,7 +66,10 @@ fn explain_for_queue(refusal: queues.Refusal) -> Text {
     :duplicate_product => "that product was added before"
     :too_much_data => "a queue can only ever take {format(sizes.max_bytes)}"
     :already_freed => "that product has been freed"
-    :below_sent(bytes) => "{format(bytes)} of that product has already been sent"
+    :below_carried(bytes, has_lost) => {
+      counting = if has_lost { ", counting lost bytes" } else { "" }
+      "{format(bytes)} of that product has already been sent{counting}"
+    }
     :nothing_left_to_receive =>
       "that much has already been received, so it needs at least 1B more to be freed"
   }

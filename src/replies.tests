@@ -1,3 +1,5 @@
+import bytes
+
 fn Station.send(edit self, line: Str) -> Text {
   command = commands.parse(line, Moment.epoch()) else panic("it's a command")
   carry_out(edit self, command) catch e { "refused: {e.message}" }
@@ -321,4 +323,24 @@ test "what the pass under way has carried of a product counts as sent" {
   state.run_for(4s)
   expect state.reports["p"].queues[0].downlinked == ["a"]
   expect state.send("unconfirmed") == "unconfirmed: 40B\n  p x a: 10B\n  p x b: 30B\n"
+}
+
+test "a smaller size has to cover each resending and the pass under way" {
+  var state = Station.new()
+  state.send_all(["queue x 1 1B", "add x a 1kB", "pass p 20B now 0s", "lost p"])
+  state.send_all(["pass q 20B now 0s", "lost q", "pass r 40B now 4s"])
+  state.run_for(1s)
+  before = copy state
+  expect state.send("resize x a {each(9, 10, 49)}B")
+    == "refused: 50B of that product has already been sent, counting lost bytes"
+  expect state == before and state.send("resize x a 50B") == "ok resize x a: 50B\n"
+}
+
+test "more of a product can have been carried than an Int can count" {
+  var state = Station.new()
+  state.send_all(["queue x 1 1B", "add x a 1000000TB"])
+  for i in 0..10 { state.send_all(["pass {i} 1000000TB now 0s", "lost {i}"]) }
+  state.send_all(["pass last 1B now 0s"])
+  state = bytes.try_decode<Station>(bytes.encode(state)) else panic("it reads back")
+  expect state.send("resize x a 1TB").starts_with("refused: 10000000.000000000001TB of")
 }
