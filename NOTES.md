@@ -22,6 +22,7 @@
 12. Word from the ground is never taken from a line that has no newline.
 13. After a refused `lost`, the same feed can't free that whole pass without first being warned.
 14. No resize lets a product be freed while some of its data hasn't arrived.
+15. Ending a pass early loses no byte and starves no queue.
 
 ## Other rules
 - A fair share is an amount of data for each pass, and shares may add up to more than a pass holds.
@@ -80,6 +81,8 @@
 - A machine that slept through a pass's start counts as stopped only if it wakes over a minute after it.
 - If a pass ends while the program is stopped, it sends no more, and is reported as cut short or as
   missed. A missed pass earns no carryover, and doesn't count toward the guarantee.
+- `end` cuts short the pass under way, after the parts that were due by then. The pass keeps its name and
+  the time up to then, or just its start if the clock has been set back before that.
 - A missed pass's report shows each queue as it stood when that was found, but its log names no queue.
   One that was saved with no rows still has none.
 - If a pass was under way in a state from before room could lapse, none of its room up to its last
