@@ -61,6 +61,7 @@ comes just as the feed ends or the program stops.
 | `pass NAME CAPACITY START DURATION` | Adds a pass. START is `now`, a delay such as `+10m`, or a time such as `2027-03-01T12:00:00Z` |
 | `capacity PASS CAPACITY` | Changes a pass, even one that's under way |
 | `cancel PASS` | Removes a pass that hasn't begun |
+| `end PASS` | Ends the pass under way at once. It's reported as cut short, and the rest of its time is free for other passes |
 | `guarantee PASSES` | Has every nonempty queue served at least once in this many passes. It starts at 4 |
 | `received PASS [QUEUE PRODUCT]` | Says that what a pass carried arrived, and frees the products that are now complete |
 | `lost PASS [QUEUE PRODUCT]` | Says that it didn't, and returns those bytes to their queue |

@@ -17,6 +17,7 @@ pub type Change =
   | received(Subject)
   | lost(Subject)
   | resize(queue: Text, product: Text, size: Amount)
+  | end(pass: Text)
 
 pub type Question = plan | status | list(queue: Text) | report(pass: Text) | unconfirmed
 
@@ -35,6 +36,7 @@ table Verb    | operands: Str {
   lost        | " PASS [QUEUE PRODUCT]"
   unconfirmed | ""
   resize      | " QUEUE PRODUCT SIZE"
+  end         | " PASS"
 }
 
 pub data Invalid { message: Text }
@@ -80,6 +82,7 @@ fn parse_operands(verb: Verb, operands: [Str], now: Moment) -> Command {
       :change(:pass(parse_pass(name, capacity, start, duration, now), start == "now"))
     (:capacity, [pass, capacity]) => :change(:capacity(pass, parse_size(capacity)))
     (:cancel, [pass]) => :change(:cancel(pass))
+    (:end, [pass]) => :change(:end(pass))
     (:guarantee, [count]) => :change(:guarantee(parse_guarantee(count)))
     (:received, [pass]) => :change(:received(Subject { pass }))
     (:received, [pass, queue, product]) =>

@@ -12,6 +12,7 @@ test "each command is read" {
   expect parse("resize camera a 2kB", noon) == :change(:resize("camera", "a", 2000))
   expect parse("capacity p 5B", noon) == :change(:capacity("p", 5))
   expect parse("cancel p", noon) == :change(:cancel("p"))
+  expect parse("end p", noon) == :change(:end("p"))
   expect parse("guarantee 3", noon) == :change(:guarantee(3))
   expect parse("received p", noon) == :change(:received(Subject { pass: "p" }))
   expect parse("received p camera a", noon)

@@ -52,6 +52,7 @@ pub shared port Desk = State {
   was_stopped,
   require_ended,
   plan,
+  report,
   next_step,
   post,
   has_room,
@@ -67,8 +68,8 @@ pub shared port Desk = State {
 
 pub fn State.new(take station: Station) -> State { State { station } }
 
-fn State.carry_out(edit self, command: Command) -> Text fails Invalid {
-  reply = replies.carry_out(edit @station, command)
+fn State.carry_out(edit self, command: Command, now: Moment) -> Text fails Invalid {
+  reply = replies.carry_out(edit @station, command, now)
   if command is :change(_) { @mark_unsaved() }
   reply
 }
@@ -103,6 +104,7 @@ fn State.mark_unsaved(edit self) {
 fn State.was_stopped(self, now: Moment) -> Bool { @station.was_stopped(now) }
 fn State.require_ended(self, pass: Str) fails Invalid { replies.require_ended(@station, pass) }
 fn State.plan(self) -> Plan? { @station.plan() }
+fn State.report(self, pass: Str) -> Report? { @station.reports.get(pass) }
 fn State.next_step(self) -> Moment? { @station.next_step() }
 
 // For tests, which look at the whole station.
@@ -180,7 +182,8 @@ fn State.enter(edit self, stage: Stage) {
 pub fn submit(command: Command, now: Moment) {
   atomic Desk {
     run_due_steps(now)
-    Desk.post(:reply(Desk.carry_out(command)))
+    Desk.post(:reply(Desk.carry_out(command, now)))
+    if command is :change(:end(pass)) { post_report(pass) }
 
     // Only a pass that was added just now can be overdue.
     if Desk.begin_late(now) { post_plan() }
@@ -210,6 +213,10 @@ pub fn resume(now: Moment) {
 
 fn post_plan() {
   Desk.post(:began(Desk.plan() else panic("a pass is under way")))
+}
+
+fn post_report(pass: Str) {
+  Desk.post(:ended(Desk.report(pass) else panic("that pass has ended")))
 }
 
 fn run_due_steps(now: Moment) {

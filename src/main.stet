@@ -29,6 +29,7 @@ claim never uses files except [
 //   pass NAME CAPACITY START DURATION  add a pass. START is now, +10m or an RFC 3339 time
 //   capacity PASS CAPACITY             change a pass, even one that's under way
 //   cancel PASS                        remove a pass that hasn't begun
+//   end PASS                           cut short the pass that's under way
 //   guarantee PASSES                   serve every waiting queue at least this often
 //   received PASS [QUEUE PRODUCT]      say that what a pass carried arrived
 //   lost PASS [QUEUE PRODUCT]          say that it didn't, so that it's sent again

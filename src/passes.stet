@@ -36,7 +36,8 @@ pub spec fn is_room_from(time: Moment, room: Int, start: Moment, whole: Int, end
   (room - 1) * length < whole * (end.micros() - time.micros()) <= room * length
 }
 
-// A pass is cut short or missed if the program wasn't running at its end, or at all.
+// A pass is cut short by `end`, or if the program wasn't running at its end. It's missed if the
+// program wasn't running in any of it.
 pub type Outcome = complete | cut_short | missed
 
 pub data Report { pass: Pass, outcome: Outcome, guarantee: Guarantee, queues: List<Summary> }

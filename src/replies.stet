@@ -8,7 +8,7 @@ import ./sizes { format }
 import ./station { Plan, Station }
 
 // Returns the reply, as whole lines.
-pub fn carry_out(edit state: Station, command: Command) -> Text fails Invalid {
+pub fn carry_out(edit state: Station, command: Command, now: Moment) -> Text fails Invalid {
   claim if fails or command is :ask(_) { identical(state, old state) }
 
   // A product that's confirmed is in the queue that was named, with the size that was given.
@@ -28,7 +28,7 @@ pub fn carry_out(edit state: Station, command: Command) -> Text fails Invalid {
 
   {
     match command {
-      :change(change) => apply(edit state, change)
+      :change(change) => apply(edit state, change, now)
       :ask(question) => answer(state, question)
     }
   } catch refusal {
@@ -51,6 +51,7 @@ fn explain(refusal: station.Refusal) -> Text {
     :nothing_unconfirmed => "that covers no unconfirmed bytes"
     :duplicate_pass => "there's already a pass of that name"
     :pass_has_begun => "that pass has begun"
+    :pass_has_not_begun => "that pass hasn't begun"
     :pass_has_ended => "that pass has ended"
     :pass_has_not_ended => "that pass hasn't ended"
     :already_sent(bytes) => "that pass has already sent {format(bytes)}"
@@ -75,7 +76,7 @@ fn explain_for_queue(refusal: queues.Refusal) -> Text {
   }
 }
 
-fn apply(edit state: Station, change: Change) -> Text {
+fn apply(edit state: Station, change: Change, now: Moment) -> Text {
   match change {
     :queue(name, priority, share) => {
       state.set_queue(name, priority, share)
@@ -100,6 +101,10 @@ fn apply(edit state: Station, change: Change) -> Text {
     :cancel(pass) => {
       state.cancel_pass(pass)
       "ok cancel {pass}\n"
+    }
+    :end(pass) => {
+      state.end_early(pass, now)
+      "ok end {pass}\n"
     }
     :guarantee(count) => {
       state.set_guarantee(count)

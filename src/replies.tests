@@ -2,7 +2,7 @@ import bytes
 
 fn Station.send(edit self, line: Str) -> Text {
   command = commands.parse(line, Moment.epoch()) else panic("it's a command")
-  carry_out(edit self, command) catch e { "refused: {e.message}" }
+  carry_out(edit self, command, Moment.epoch()) catch e { "refused: {e.message}" }
 }
 
 fn Station.run_for(edit self, elapsed: Duration) {
@@ -107,6 +107,7 @@ test "a refusal says why, and changes nothing" {
     ("pass q 1B +1h 1m", "a pass needs a byte for each queue, so at least 2B"),
     ("capacity p 9MB", "that pass has already sent 10MB"),
     ("cancel p", "that pass has begun"),
+    ("end q", "there's no such pass"),
     ("report p", "that pass hasn't ended"),
     ("report q", "there's no such pass"),
   )

@@ -112,8 +112,9 @@ pub type Station {
     every i, before in old @queues { ledger.hears_nothing(before.ledger, @queues[i].ledger) }
   }
 
-  // Only the passing of time begins or ends a pass, sends anything or lets it lapse.
-  claim every pub method except [advance, abandon_ended, skip_to, begin_late] {
+  // Apart from `end`, only the passing of time begins or ends a pass, sends anything or lets it
+  // lapse.
+  claim every pub method except [advance, abandon_ended, skip_to, begin_late, end_early] {
     @current?.name == old @current?.name
       and identical(@reports, old @reports)
       and @lapsed == old @lapsed
@@ -167,6 +168,7 @@ pub type Refusal =
   | nothing_unconfirmed
   | duplicate_pass
   | pass_has_begun
+  | pass_has_not_begun
   | pass_has_ended
   | pass_has_not_ended
   | already_sent(bytes: Int)
@@ -375,6 +377,41 @@ pub fn Station.cancel_pass(edit self, name: Str) {
   }
 
   _ = @upcoming.remove(@find_upcoming(name))
+}
+
+// Cuts short the pass under way, and gives up the rest of its time.
+pub fn Station.end_early(edit self, name: Str, now: Moment) {
+  claim succeeds == (old @current is some(pass) and pass.name == name)
+  claim @upcoming == old @upcoming
+  claim if succeeds {
+    @current is none
+      and old @current is some(pass)
+      and @reports.get(name) is some(report)
+      and report.outcome == :cut_short
+      and is_report_of(report, old @queues, @queues)
+      and report.pass == Pass { ..pass, end: report.pass.end }
+      and report.pass.end == max(pass.start, min(now, pass.end))
+  }
+
+  // No byte is lost: what waited still waits, and what the pass carried is unconfirmed. And no
+  // queue is any nearer to starving.
+  claim if succeeds {
+    every i, before in old @queues {
+      identical(@queues[i].stock, before.stock)
+        and ledger.is_ended(before.ledger, @queues[i].ledger, old @reports.size)
+        and @queues[i].passes_missed == before.passes_missed
+    }
+  }
+
+  if @current is some(pass) and pass.name == name {
+    // The clock may have been set back to before its start.
+    @current = Pass { ..pass, end: max(pass.start, min(now, pass.end)) }
+    _ = @end_pass(:cut_short)
+    return
+  }
+
+  _ = @find_upcoming(name)
+  fail Refusal.pass_has_not_begun
 }
 
 // Returns the pass's place among the reports.

@@ -368,9 +368,10 @@ fn compare_word(edit station: Station, edit plain: Model, is_lost: Bool, pass: T
 
   subject = Subject { pass, only }
   command: Command = :change(if is_lost { :lost(subject) } else { :received(subject) })
-  reply: Text? = some(replies.carry_out(edit station, command)) catch _ { none }
+  reply: Text? = some(replies.carry_out(edit station, command, at(0))) catch _ { none }
   expect reply == plain.hear(is_lost, pass, only)
-  expect replies.carry_out(edit station, :ask(:unconfirmed)).cut('\n').1 == plain.unconfirmed()
+  expect replies.carry_out(edit station, :ask(:unconfirmed), at(0)).cut('\n').1
+    == plain.unconfirmed()
 }
 
 // This judges only by the reports and the list of what's waiting, and its priorities often tie.
@@ -611,7 +612,7 @@ test "whatever is lost, each product is freed once, when the ground has all of i
 }
 
 fn Station.ask(edit self, line: Str) -> Text {
-  replies.carry_out(edit self, commands.parse(line, at(0)) else panic("it's a command"))
+  replies.carry_out(edit self, commands.parse(line, at(0)) else panic("it's a command"), at(0))
 }
 
 fn Station.unconfirmed_rows(edit self) -> List<Text> {
