@@ -162,6 +162,8 @@ These hold for every input, within the limits that follow the list.
 - **Word.** A pass's bytes stay unconfirmed until word comes. Word covers just the unconfirmed bytes that
   it names, and is final. It's never taken from a line that was read as having no newline. Otherwise it's
   refused just if a name is unknown, the pass hasn't ended, or it covers nothing and isn't `received PASS`.
+- **Warnings.** If a line is refused and was read as a `lost PASS`, its feed can't give `received` for all
+  of that pass until a line has been refused with the warning.
 - **Reports.** A report lists a product as downlinked just if its pass carried some of it, and left none
   of it waiting. No report is ever replaced or dropped.
 - **Priority.** Only a queue that would starve gets a first slice, of at most its share. After that, in
@@ -170,6 +172,9 @@ These hold for every input, within the limits that follow the list.
   queue is never owed more than it holds.
 - **Plans.** If nothing changes during a pass that runs to its end with no stop, its parts add up to
   its plan, to the byte.
+- **Ending early.** `end` is accepted just for the pass under way, and sends nothing itself. The pass is
+  reported as cut short, and keeps no time after that moment, or after its start if that's later. What it
+  carried is unconfirmed, what waited still waits, and the rules above hold for it as for any pass.
 - **Missed passes.** A missed pass changes no queue, and its report has a row for each, as it then stands.
 - **Passes.** None begins early, or has to wait past its start for another to end. A new one with a
   valid line is refused just if it lacks a byte for each queue, shares a name or some time with another,
@@ -199,6 +204,7 @@ The proofs have three limits:
 - Reading commands, the printed text and the log. That includes telling whether a line had its newline,
   passing on the word that it gives, the order of the rows, refusing a pass that's already over, what
   `plan` prints, and that it foresees a pass that hasn't begun.
+- Telling which pass a refused `lost` names, and that its warning comes just once, to just that feed.
 - Feeds that act at once, and that a reply goes with the same save as its change.
 - That passes are run and saved while nobody reads the output or the log, and that the feeds then wait.
 - That a run saves only to the folder that it locked, and refuses a pipe that's given twice.

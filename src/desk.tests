@@ -303,3 +303,24 @@ test "each product is freed once and at its last size, while teams resize them a
     expect told.count("free camera {number}\n") == 1
   }
 }
+
+test "each pass is reported once and loses no byte, while operators race to end them" {
+  for number in 0..4 { expect send("pass p{number} 30B +{3 * number}s 3s") }
+  for team in [Team.camera, Team.radar] { expect send("add {team.name} a 100B") }
+  always(keeps_its_limits, () => simulate(only: [], () => {
+    tasks.each_index(3, _ => now_and_then(_ => { _ = send("end p{Sim.below(4)}") }))
+  }))
+
+  _ = tasks.sleep(12s)
+  expect send("pass p4 1kB now 0s")
+  notices = Desk.take_batch().notices
+  for name, report in Desk.station_copy().reports {
+    expect notices.count(notice => notice == :ended(report)) == 1
+    reply = notices.find(:reply("ok end {name}\n"))
+    expect (reply is not none) == (report.outcome == :cut_short)
+    if reply is some(at) { expect notices[at + 1] == :ended(report) }
+  }
+
+  for number in 0..=4 { expect send("received p{number}") }
+  expect all_replies().count("free") == 2
+}

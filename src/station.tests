@@ -212,6 +212,27 @@ test "a pass can be canceled until it begins" {
   expect station.cancel_pass("p") fails :pass_has_begun
 }
 
+test "passes that are all ended as they begin still serve each queue in time" {
+  var station = crowded()
+  for number in 1..=8 {
+    station.add_pass(pass("p{number}", 100, 0, 1000))
+    station.run_until(0)
+    station.end_early("p{number}", at(0))
+    sent = station.reports["p{number}"].queues.map(row => Int(row.sent))
+    expect sent == if number % 4 == 0 { [5, 5] } else { [0, 0] }
+  }
+}
+
+test "a pass can be ended after the clock is set back, even to before its start" {
+  var station = crowded()
+  station.add_pass(pass("p", 100, 10, 20))
+  station.run_until(15)
+  (now, end) = each((12, 12), (5, 10))
+  station.end_early("p", at(now))
+  expect station.reports["p"].pass == pass("p", 100, 10, end)
+  station.add_pass(pass("q", 100, start: end, end: 20))
+}
+
 fn Station.planned(self) -> List<(Int, Int)>? {
   (try @plan()).allocations.map(planned => (planned.bytes, Int(planned.already_sent)))
 }
@@ -242,6 +263,7 @@ type Step =
   | capacity(Small)
   | wait(seconds: Few)
   | stop(seconds: Few)
+  | end
   | restart
   | word(is_lost: Bool, passes_ago: Few, piece: u8?)
 
@@ -285,6 +307,10 @@ test "a station agrees with a model that works a byte at a time" (steps: List<St
           compare_stop(edit station, edit plain, now, skipped, capacity)
           now += skipped
         }
+        :end => {
+          compare_end(edit station, edit plain, now, capacity)
+          now += 4 - now % 4
+        }
         :word(is_lost, passes_ago, piece) =>
           compare_word(edit station, edit plain, is_lost, "p{now / 4 - passes_ago}", piece)
         :restart => {
@@ -320,6 +346,19 @@ fn compare_stop(edit station: Station, edit plain: Model, now: Int, seconds: Int
 
   station.run_until(now + seconds)
   compare(station, edit plain, now + seconds, capacity)
+}
+
+// Ends the pass under way, or else the next as soon as it has begun.
+fn compare_end(edit station: Station, edit plain: Model, now: Int, capacity: Int) {
+  if now % 4 == 0 {
+    station.add_pass(pass("p{now / 4}", capacity, now, now + 4))
+    station.run_until(now)
+    plain.begin_pass(capacity)
+  }
+
+  station.end_early("p{now / 4}", at(now))
+  plain.lapsed += plain.room(capacity)
+  compare(station, edit plain, now + 4 - now % 4, capacity)
 }
 
 fn compare(station: Station, edit plain: Model, now: Int, capacity: Int) {
