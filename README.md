@@ -214,5 +214,6 @@ The proofs have three limits:
 
 The tests compare the allocator with a plain model, and run a million products through the built
 program. It takes them in within a second or two, and a line of word or a resize for each in under five.
+`plan` takes no longer for them.
 It isn't proved that nothing panics: some indexes and bounds on the arithmetic are checked at run time,
 and a failure would stop the program.

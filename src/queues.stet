@@ -175,6 +175,27 @@ pub fn Queue.sent_this_pass(self) -> ByteCount { @sent - @reported_bytes }
 // How much of what it holds is covered by the rest of its fair share and its carryover.
 pub fn Queue.owed(self) -> ByteCount { (@share + @carryover - @sent_this_pass()).clamp(0, @held()) }
 
+// A queue that the next pass would treat the same, but with what it holds as one product, and no
+// history.
+pub fn Queue.outline(self) -> Queue {
+  claim result.name == @name and result.priority == @priority and result.share == @share
+  claim result.carryover == @carryover and result.passes_missed == @passes_missed
+  claim result.held() == @held() and result.sent_this_pass() == 0
+  claim result.stock.items.size <= 1 and result.ledger.pieces.is_empty()
+
+  var stock = Stock.new()
+  if @held() > 0 { stock.add("", @held()) }
+  Queue {
+    name: @name,
+    priority: @priority,
+    share: @share,
+    carryover: @carryover,
+    stock,
+    added: @held(),
+    passes_missed: @passes_missed,
+  }
+}
+
 pub fn Queue.configure(edit self, priority: Int, share: Amount) {
   claim identical(self, Queue { ..old self, priority, share, carryover: @carryover })
   claim @carryover == min(old @carryover, 2 * share)

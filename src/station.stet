@@ -548,9 +548,10 @@ pub fn Station.plan(self) -> Plan? {
   if @current is some(pass) { return @plan_rest_of(pass) }
   if @upcoming.is_empty() { return none }
 
+  // The pass is begun on outlines of the queues, since a copy would have every product ever added.
   var trial = Station {
     guarantee: @guarantee,
-    queues: @queues,
+    queues: @queues.map(queue => queue.outline()),
     upcoming: [@upcoming[0]],
     lapsed: 0,
     kept_plan: none,

@@ -327,6 +327,9 @@ fn compare_one_second(edit station: Station, edit plain: Model, now: Int, capaci
   if now % 4 == 0 {
     station.add_pass(pass("p{now / 4}", capacity, now, now + 4))
     plain.begin_pass(capacity)
+    var whole = copy plain
+    whole.send(whole.room(capacity))
+    expect station.planned() == whole.queues.map(queue => (queue.carried.size, 0))
   }
 
   station.run_until(now + 1)
