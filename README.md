@@ -80,6 +80,11 @@ lines, and a log of each pass's allocations, carryovers and queues near starvati
 if a line was refused or a feed broke off, 2 if it couldn't start, and 3 if it couldn't save or write
 to standard output.
 
+- **Stop the program before restoring a backup.** A run never reads the folder again, so what it has
+  confirmed can be undone, or the backup overwritten.
+- **A clock that jumps ahead can mark passes as missed for good,** even if it's soon put right. Their names
+  and times can't be used again.
+
 ## How a pass is shared
 1. As it begins, the queues that would otherwise starve get a first slice.
 2. Each queue gets its fair share plus its carryover, highest priority first.
@@ -179,7 +184,7 @@ These hold for every input, within the limits that follow the list.
 - **Passes.** None begins early, or has to wait past its start for another to end. A new one with a
   valid line is refused just if it lacks a byte for each queue, shares a name or some time with another,
   or comes before the one under way.
-- **Commands.** A question or a refused command changes nothing itself.
+- **Commands.** A question or a refused command changes no queue, pass or report itself.
 - **Saving.** Every change to a queue, a pass, a report or the guarantee is marked for the next save,
   and replies and reports are printed only after the save that goes with them has succeeded. A saved
   file with any one byte changed fails its checksum. The tasks that run passes and save never print.
@@ -204,7 +209,7 @@ The proofs have three limits:
 - Reading commands, the printed text and the log. That includes telling whether a line had its newline,
   passing on the word that it gives, the order of the rows, refusing a pass that's already over, what
   `plan` prints, and that it foresees a pass that hasn't begun.
-- Telling which pass a refused `lost` names, and that its warning comes just once, to just that feed.
+- Telling which pass a refused `lost` names, remembering that for each feed, and warning just once.
 - Feeds that act at once, and that a reply goes with the same save as its change.
 - That passes are run and saved while nobody reads the output or the log, and that the feeds then wait.
 - That a run saves only to the folder that it locked, and refuses a pipe that's given twice.
@@ -214,6 +219,5 @@ The proofs have three limits:
 
 The tests compare the allocator with a plain model, and run a million products through the built
 program. It takes them in within a second or two, and a line of word or a resize for each in under five.
-`plan` takes no longer for them.
-It isn't proved that nothing panics: some indexes and bounds on the arithmetic are checked at run time,
-and a failure would stop the program.
+They don't slow down `plan`. It isn't proved that nothing panics: some indexes and bounds on the
+arithmetic are checked at run time, and a failure would stop the program.
