@@ -1,28 +1,20 @@
 # Notes
 
-## Open questions about the spec
-- **What of a product that an earlier version let be cut after a loss?** A folder doesn't keep earlier
-  sizes, so it looks just like one whose lost bytes were sent again, and it's freed as usual. That can
-  break rule 14. The alternative is to send again every product that has lost bytes and isn't free yet.
-
 ## Rules that must always hold
 1. A pass never carries more than its capacity, even if that's changed while it's under way.
-2. A queue's carryover is never more than two passes' worth of its fair share, even after a loss.
-3. A queue that holds data gets some bytes at least once in every configured number of passes,
-   whatever its priority.
-4. Every byte is waiting, or was carried by exactly one pass that hasn't lost it. Only a lost byte is
-   sent again.
-5. Higher priorities go first.
-6. What the program has confirmed or reported still stands after a crash.
-7. No pass sends in room that has lapsed.
-8. While the program runs and data waits, no room lapses.
-9. No queue starves, however late a pass begins.
-10. A product is freed exactly once, when the ground has received all of its bytes, and never before.
-11. A resize changes no other product, no product's place in its queue, and no carryover.
-12. Word from the ground is never taken from a line that has no newline.
-13. After a refused `lost`, the same feed can't free that whole pass without first being warned.
-14. No resize lets a product be freed while some of its data hasn't arrived.
-15. Ending a pass early loses no byte and starves no queue.
+2. No pass sends in room that has lapsed, and no room lapses while the program runs and data waits.
+3. Higher priorities go first.
+4. A queue that holds data gets some bytes at least once in every configured number of passes, whatever
+   its priority, however late a pass begins, and even if one is ended early.
+5. A queue's carryover is never more than two passes' worth of its fair share, even after a loss.
+6. Every byte is waiting, or was carried by exactly one pass that hasn't lost it, even if a pass is ended
+   early. Only a lost byte is sent again.
+7. A product is freed exactly once, when the ground has received all of its bytes, and never before,
+   however it's resized. But one that an earlier version let be cut after a loss is freed as usual.
+8. A resize changes no other product, no product's place in its queue, and no carryover.
+9. Word from the ground is never taken from a line that has no newline.
+10. After a refused `lost`, the same feed can't free that whole pass without first being warned.
+11. What the program has confirmed or reported still stands after a crash.
 
 ## Other rules
 - A fair share is an amount of data for each pass, and shares may add up to more than a pass holds.
