@@ -8,6 +8,8 @@ import ./queues { Queue, Word }
 import ./sizes { Amount, ByteCount }
 import ./stock
 
+part station/timetable, station/word
+
 const default_guarantee = 4
 
 // After a longer gap than this between two parts, the machine must have been asleep.
@@ -127,13 +129,6 @@ pub type Station {
 
 pub Station is Bytes { is_saved = true }
 
-spec fn is_in_order(current: Pass?, upcoming: [Pass]) -> Bool {
-  every i, pass in upcoming {
-    (if current is some(first) { first.end <= pass.start } else { true })
-      and every earlier in 0..i { upcoming[earlier].end <= pass.start }
-  }
-}
-
 spec fn room_in(current: Pass?, all: [Queue], lapsed: Int) -> Int {
   max((current?.capacity else 0) - all.sum(queue => queue.sent_this_pass()) - lapsed, 0)
 }
@@ -182,12 +177,6 @@ pub type Event = began(Pass) | sent(ByteCount) | ended(Report)
 // How much of a pass each queue will have had by its end, if nothing else changes.
 pub data Plan { pass: Pass, allocations: List<Allocation> }
 pub data Allocation { queue: Text, bytes: Int, already_sent: ByteCount }
-
-// What word from the ground is about: a pass, or else just one queue's product in it.
-pub data Subject { pass: Text, only: (Text, Text)? = none }
-
-// The same, by their numbers.
-data Scope { pass: Size, queue: Int? = none, product: Int? = none }
 
 pub fn Station.new() -> Station {
   claim accounts.balance(result) and is_in_order(result.current, result.upcoming)
@@ -299,248 +288,6 @@ fn Station.cutoff(self) -> allocation.Cutoff? {
 
 pub fn Station.find_queue(self, name: Str) -> Int {
   @queues.find_where(queue => queue.name == name) else fail Refusal.unknown_queue
-}
-
-pub fn Station.add_pass(edit self, pass: Pass) {
-  claim fails
-    == old (pass.capacity < @queues.size
-      or (@current is some(other) and (pass.name == other.name or pass.start < other.end))
-      or (any other in @upcoming { clash(pass, other) })
-      or @reports.has(pass.name)
-      or any _, report in @reports { share_time(pass, report.pass) })
-  claim identical(self, Station { ..old self, upcoming: @upcoming })
-  claim if succeeds { is_permutation(@upcoming, old @upcoming + [pass]) }
-
-  if @reports.has(pass.name) or @find_unfinished(other => other.name == pass.name) is not none {
-    fail Refusal.duplicate_pass
-  }
-
-  if @find_unfinished(other => other.overlaps(pass)) is some(other) {
-    fail Refusal.overlaps(other.name)
-  }
-
-  if @current is some(other) and pass.start < other.end { fail Refusal.before_current(other.name) }
-  for name, report in @reports {
-    if report.pass.overlaps(pass) { fail Refusal.overlaps(name) }
-  }
-
-  if pass.capacity < @queues.size { fail Refusal.too_small(@queues.size) }
-  at = @upcoming.partition_point(other => (other.start, other.end) <= (pass.start, pass.end))
-  @upcoming.insert(at, pass)
-}
-
-spec fn clash(one: Pass, other: Pass) -> Bool { one.name == other.name or share_time(one, other) }
-
-spec fn share_time(one: Pass, other: Pass) -> Bool {
-  not (one.end <= other.start or other.end <= one.start)
-}
-
-pub fn Station.set_capacity(edit self, name: Str, capacity: Amount) {
-  claim identical(self, Station {
-    ..old self,
-    current: @current,
-    upcoming: @upcoming,
-    kept_plan: @kept_plan,
-  })
-
-  claim if old @current is some(pass) and pass.name == name {
-    succeeds == (capacity >= @queues.sum(queue => queue.sent_this_pass()))
-      and (fails or @current == Pass { ..pass, capacity })
-      and @upcoming == old @upcoming
-  } else {
-    @current == old @current
-      and (fails or any pass in @upcoming { pass.name == name and pass.capacity == capacity })
-  }
-
-  claim @upcoming.size == old @upcoming.size and every i, pass in old @upcoming {
-    @upcoming[i] == pass or (pass.name == name and @upcoming[i] == Pass { ..pass, capacity })
-  }
-
-  if @current is some(pass) and pass.name == name {
-    sent = @sent_this_pass()
-    if capacity < sent { fail Refusal.already_sent(sent) }
-    if capacity != pass.capacity { @kept_plan = none }
-    @current = Pass { ..pass, capacity }
-    return
-  }
-
-  at = @find_upcoming(name)
-  if capacity < @queues.size { fail Refusal.too_small(@queues.size) }
-  @upcoming[at].capacity = capacity
-}
-
-pub fn Station.cancel_pass(edit self, name: Str) {
-  claim identical(self, Station { ..old self, upcoming: @upcoming })
-  claim if succeeds {
-    (old @upcoming).find_where(pass => pass.name == name) is some(at)
-      and @upcoming == (old @upcoming).without(at)
-  }
-
-  _ = @upcoming.remove(@find_upcoming(name))
-}
-
-// Cuts short the pass under way, and gives up the rest of its time.
-pub fn Station.end_early(edit self, name: Str, now: Moment) {
-  claim succeeds == (old @current is some(pass) and pass.name == name)
-  claim @upcoming == old @upcoming
-  claim if succeeds {
-    @current is none
-      and old @current is some(pass)
-      and @reports.get(name) is some(report)
-      and report.outcome == :cut_short
-      and is_report_of(report, old @queues, @queues)
-      and report.pass == Pass { ..pass, end: report.pass.end }
-      and report.pass.end == max(pass.start, min(now, pass.end))
-  }
-
-  // No byte is lost: what waited still waits, and what the pass carried is unconfirmed. And no
-  // queue is any nearer to starving.
-  claim if succeeds {
-    every i, before in old @queues {
-      identical(@queues[i].stock, before.stock)
-        and ledger.is_ended(before.ledger, @queues[i].ledger, old @reports.size)
-        and @queues[i].passes_missed == before.passes_missed
-    }
-  }
-
-  if @current is some(pass) and pass.name == name {
-    // The clock may have been set back to before its start.
-    @current = Pass { ..pass, end: max(pass.start, min(now, pass.end)) }
-    _ = @end_pass(:cut_short)
-    return
-  }
-
-  _ = @find_upcoming(name)
-  fail Refusal.pass_has_not_begun
-}
-
-// Returns the pass's place among the reports.
-pub fn Station.find_ended(self, name: Str) -> Size {
-  claim if accounts.balance(self) { succeeds == @reports.has(name) }
-  claim if succeeds { @reports.position(name) == result }
-
-  if @find_unfinished(pass => pass.name == name) is not none { fail Refusal.pass_has_not_ended }
-  @reports.position(name) else fail Refusal.unknown_pass
-}
-
-// Takes word that bytes arrived. Returns the pieces that it covered, for each queue.
-pub fn Station.receive(edit self, subject: Subject) -> List<List<Piece>> {
-  claim identical(self, Station { ..old self, queues: @queues })
-  claim if (old self).find_scope(subject) returns scope {
-    succeeds == (subject.only is none or covers_any(old @queues, scope))
-      and if succeeds { are_settled(old @queues, @queues, :received, scope, result) }
-  } else {
-    fails
-  }
-
-  covered = settle_all(edit @queues, :received, @find_scope(subject))
-  if subject.only is not none and is_nothing(covered) { fail Refusal.nothing_unconfirmed }
-  covered
-}
-
-// Takes word that bytes didn't arrive. Returns the pieces that it covered, for each queue.
-pub fn Station.lose(edit self, subject: Subject) -> List<List<Piece>> {
-  claim identical(self, Station { ..old self, queues: @queues, kept_plan: @kept_plan })
-  claim if (old self).find_scope(subject) returns scope {
-    succeeds == covers_any(old @queues, scope)
-      and if succeeds { are_settled(old @queues, @queues, :lost, scope, result) }
-  } else {
-    fails
-  }
-
-  scope = @find_scope(subject)
-  cutoff = @cutoff()
-  stakes = stakes_of(@queues, cutoff)
-  covered = settle_all(edit @queues, :lost, scope)
-  if is_nothing(covered) { fail Refusal.nothing_unconfirmed }
-  if stakes is none or stakes_of(@queues, cutoff) != stakes { @kept_plan = none }
-  covered
-}
-
-fn stakes_of(all: [Queue], cutoff: allocation.Cutoff?) -> List<(ByteCount, ByteCount)>? {
-  found = try cutoff
-  all.map(queue => found.stake(queue))
-}
-
-fn Station.find_scope(self, subject: Subject) -> Scope {
-  claim if succeeds {
-    @reports.position(subject.pass) == result.pass
-      and if subject.only is some((queue, product)) {
-        result.queue is some(at)
-          and @queues.find_where(each => each.name == queue) == at
-          and result.product is not none
-          and result.product == @queues[at].stock.items.position(product)
-      } else {
-        result.queue is none and result.product is none
-      }
-  }
-
-  claim if accounts.balance(self) {
-    succeeds
-      == (@reports.has(subject.pass)
-        and if subject.only is some((queue, product)) {
-          any each in @queues { each.name == queue and each.stock.items.has(product) }
-        })
-  }
-
-  pass = @find_ended(subject.pass)
-  some((queue_name, product_name)) = subject.only else return Scope { pass }
-  queue = @find_queue(queue_name)
-  product = @queues[queue].stock.items.position(product_name) else fail Refusal.unknown_product
-  Scope { pass, queue, product }
-}
-
-fn settle_all(edit all: [Queue], word: Word, scope: Scope) -> List<List<Piece>> {
-  claim are_settled(old all, all, word, scope, result)
-  claim is_nothing(result) == not covers_any(old all, scope)
-  claim total_sent(all) == total_sent(old all)
-  claim every i in 0..all.size {
-    if queues.adds_up(old all[i]) { queues.adds_up(all[i]) }
-  }
-
-  var covered = List<List<Piece>>()
-  for i in 0..all.size {
-    is_named = scope.queue is none or scope.queue == i
-    covered.push(if is_named { all[i].settle(word, scope.pass, scope.product) } else { [] })
-  }
-
-  covered
-}
-
-spec fn covers_any(all: [Queue], scope: Scope) -> Bool {
-  any i, queue in all {
-    (scope.queue is none or scope.queue == i)
-      and queues.has_unconfirmed(queue, scope.pass, scope.product)
-  }
-}
-
-spec fn are_settled(
-  before: [Queue],
-  after: [Queue],
-  word: Word,
-  scope: Scope,
-  covered: [List<Piece>],
-) -> Bool {
-  after.size == before.size and covered.size == before.size and every i in 0..before.size {
-    if scope.queue is none or scope.queue == i {
-      queues.is_settled(before[i], after[i], word, scope.pass, scope.product, covered[i])
-    } else {
-      identical(after[i], before[i]) and covered[i].is_empty()
-    }
-  }
-}
-
-fn is_nothing(covered: [List<Piece>]) -> Bool { covered.all(pieces => pieces.is_empty()) }
-
-fn Station.find_upcoming(self, name: Str) -> Int {
-  if @reports.has(name) { fail Refusal.pass_has_ended }
-  if @current is some(pass) and pass.name == name { fail Refusal.pass_has_begun }
-  @upcoming.find_where(other => other.name == name) else fail Refusal.unknown_pass
-}
-
-fn Station.find_unfinished(self, matches: fn(Pass) -> Bool) -> Pass? {
-  if @current is some(pass) and matches(pass) { return pass }
-  copy @upcoming.first_where(matches)
 }
 
 // The plan for the current pass, or else for the next.
