@@ -8,12 +8,9 @@ import ./queues { Queue, Word }
 import ./sizes { Amount, ByteCount }
 import ./stock
 
-part station/timetable, station/word
+part station/timetable, station/word, station/planning, station/stops
 
 const default_guarantee = 4
-
-// After a longer gap than this between two parts, the machine must have been asleep.
-const max_gap = 1m
 
 pub type Station {
   pub readonly guarantee: Guarantee = default_guarantee,
@@ -174,10 +171,6 @@ pub type Refusal =
 
 pub type Event = began(Pass) | sent(ByteCount) | ended(Report)
 
-// How much of a pass each queue will have had by its end, if nothing else changes.
-pub data Plan { pass: Pass, allocations: List<Allocation> }
-pub data Allocation { queue: Text, bytes: Int, already_sent: ByteCount }
-
 pub fn Station.new() -> Station {
   claim accounts.balance(result) and is_in_order(result.current, result.upcoming)
 
@@ -280,67 +273,13 @@ pub fn Station.resize_product(edit self, queue: Str, product: Str, size: Amount)
   if stake is none or cutoff?.stake(@queues[at]) != stake { @kept_plan = none }
 }
 
-// Where the kept plan runs out of room, if it does.
-fn Station.cutoff(self) -> allocation.Cutoff? {
-  some(planned) = @kept_plan else return none
-  if planned.sum() < @room() { none } else { allocation.cutoff(@queues, planned) }
-}
-
 pub fn Station.find_queue(self, name: Str) -> Int {
   @queues.find_where(queue => queue.name == name) else fail Refusal.unknown_queue
-}
-
-// The plan for the current pass, or else for the next.
-pub fn Station.plan(self) -> Plan? {
-  if @current is some(pass) { return @plan_rest_of(pass) }
-  if @upcoming.is_empty() { return none }
-
-  // The pass is begun on outlines of the queues, since a copy would have every product ever added.
-  var trial = Station {
-    guarantee: @guarantee,
-    queues: @queues.map(queue => queue.outline()),
-    upcoming: [@upcoming[0]],
-    lapsed: 0,
-    kept_plan: none,
-  }
-
-  next = trial.begin_pass(@upcoming[0].start)
-  var planned = trial.plan_rest_of(next)
-  for edit each in planned.allocations { each.already_sent = 0 }
-  planned
-}
-
-fn Station.plan_rest_of(self, pass: Pass) -> Plan {
-  grants = @rest_of_plan()
-  var allocations = List<Allocation>()
-  for i, queue in @queues {
-    already_sent = queue.sent_this_pass()
-    allocations.push(Allocation {
-      queue: queue.name,
-      bytes: already_sent + grants[i],
-      already_sent,
-    })
-  }
-
-  Plan { pass, allocations }
-}
-
-// What each queue will get of the room that's left, if nothing changes.
-fn Station.rest_of_plan(self) -> List<ByteCount> {
-  claim allocation.is_allocation(@queues, room_in(@current, @queues, @lapsed), result)
-
-  if @kept_plan is some(planned) { planned } else { allocation.allocate(@queues, @room()) }
 }
 
 // When `advance` next has something to do.
 pub fn Station.next_step(self) -> Moment? {
   if @current is some(pass) { pass.step_after(@last_step) } else { @upcoming.first()?.start }
-}
-
-// Whether the next part is so late that the program counts as having been stopped until `now`.
-pub fn Station.was_stopped(self, now: Moment) -> Bool {
-  since = if @current is none { @upcoming.first()?.start else return false } else { @last_step }
-  now - since > max_gap
 }
 
 // Takes the next step of the passes, if it's due. Call it until it returns none.
@@ -422,119 +361,6 @@ pub fn Station.advance(edit self, now: Moment) -> Event? {
   @transmit(pass.allowance(@room(), @last_step, due))
   @last_step = due
   if now >= pass.end { :ended(@end_pass(:complete)) } else { :sent(@sent_this_pass() - before) }
-}
-
-// Gives up on the earliest pass if it ended before `time`, since nothing sent now would reach the
-// ground. One that never began doesn't count as a pass, so it earns no carryover.
-pub fn Station.abandon_ended(edit self, time: Moment) -> Report? {
-  spec earliest = old @current else old @upcoming.first()
-  claim result?.pass == if earliest is some(pass) and pass.end < time { earliest } else { none }
-  claim every i, before in old @queues { @queues[i].sent == before.sent }
-  claim match result {
-    none => identical(self, old self)
-    some(report) => @current is none
-      and @reports.get(report.pass.name) == report
-      and if old @current is none {
-        report.outcome == :missed
-          and report.queues.size == @queues.size
-          and (every i, row in report.queues { is_idle_summary_of(row, @queues[i]) })
-          and identical(@queues, old @queues)
-          and @upcoming == (old @upcoming)[1..]
-      } else {
-        report.outcome == :cut_short
-          and is_report_of(report, old @queues, @queues)
-          and @upcoming == old @upcoming
-      }
-  }
-
-  if @current is some(pass) {
-    return if pass.end < time { @end_pass(:cut_short) } else { none }
-  }
-
-  if (try @upcoming.first()).end >= time { return none }
-  rows = @queues.map(queue => queue.idle_summary())
-  report = Report {
-    pass: @upcoming.remove(0),
-    outcome: :missed,
-    guarantee: @guarantee,
-    queues: rows,
-  }
-
-  @reports[report.pass.name] = report
-  report
-}
-
-// Lets the current pass's room lapse up to `now`, since the program was stopped. Returns whether
-// there was any time to skip.
-pub fn Station.skip_to(edit self, now: Moment) -> Bool {
-  claim result == (@current is not none and old @last_step < now)
-  claim result or identical(self, old self)
-  claim identical(self, Station {
-    ..old self,
-    last_step: @last_step,
-    lapsed: @lapsed,
-    kept_plan: @kept_plan,
-  })
-
-  claim if result and @current is some(pass) {
-    @last_step == now
-      and if now < pass.end {
-        passes.is_room_from(now, @room(), old @last_step, old @room(), pass.end)
-      } else {
-        @room() == 0
-      }
-  }
-
-  pass = copy @current else return false
-  if now <= @last_step { return false }
-  lost = pass.allowance(@room(), @last_step, now)
-  if lost > 0 { @kept_plan = none }
-  @lapsed += lost
-  @last_step = now
-  true
-}
-
-// Begins the next pass without its room before `now`, if it should have begun by then but couldn't.
-// Returns whether it did.
-pub fn Station.begin_late(edit self, now: Moment) -> Bool {
-  claim result == old (@current is none and @upcoming.first() is some(next) and next.start < now)
-  claim result or identical(self, old self)
-  claim identical(@reports, old @reports)
-  claim if result {
-    @current is some(pass)
-      and old @upcoming == [pass] + @upcoming
-      and @last_step == now
-      and is_room_of_late(pass, now, pass.capacity - @lapsed, old @queues, @guarantee)
-  }
-
-  claim if result {
-    every i, before in old @queues {
-      is_kept_from_starving(before, @queues[i], @guarantee)
-        and jumps_only_if_starving(before, @queues[i], @guarantee)
-    }
-  }
-
-  is_late = @current is none and @upcoming.first() is some(next) and next.start < now
-  if is_late { @begin_pass(now) }
-  is_late
-}
-
-// A pass that begins at `time` has the room that falls after it, or a byte for each queue that
-// would starve if that's more.
-spec fn is_room_of_late(
-  pass: Pass,
-  time: Moment,
-  room: Int,
-  all: [Queue],
-  guarantee: Guarantee,
-) -> Bool {
-  starving = all.count(queue => allocation.would_starve(queue, guarantee))
-  length = pass.end.micros() - pass.start.micros()
-  time_left = pass.end.micros() - time.micros()
-  if time_left <= 0 { return room == starving }
-  room >= starving
-    and pass.capacity * time_left <= room * length
-    and (room == starving or (room - 1) * length < pass.capacity * time_left)
 }
 
 // Begins the next pass as of `time`. The queues that would starve are served at once, so that
@@ -672,14 +498,4 @@ spec fn is_summary_of(summary: queues.Summary, before: Queue, after: Queue) -> B
     and summary.held == after.added - after.sent
     and summary.downlinked == queues.downlinked_from(after, before.ledger.pieces.size)
     and summary.products_held == after.stock.count_waiting()
-}
-
-// The row shows the queue as it stands, with nothing sent.
-spec fn is_idle_summary_of(summary: queues.Summary, queue: Queue) -> Bool {
-  summary.queue == queue.name
-    and summary.sent == 0
-    and summary.downlinked.is_empty()
-    and summary.carryover == queue.carryover
-    and summary.held == queue.added - queue.sent
-    and summary.products_held == queue.stock.count_waiting()
 }
