@@ -199,10 +199,9 @@ pub fn Station.set_queue(edit self, name: Str, priority: Int, share: Amount) {
   }
 
   if @queues.find_where(queue => queue.name == name) is some(at) {
-    cutoff = @cutoff()
-    stake = cutoff?.stake(@queues[at])
+    stakes = @stakes(only: at)
     @queues[at].configure(priority, share)
-    if stake is none or cutoff?.stake(@queues[at]) != stake { @kept_plan = none }
+    review_plan(edit @kept_plan, stakes, @queues)
     return
   }
 
@@ -230,10 +229,9 @@ pub fn Station.add_product(edit self, queue: Str, product: Str, size: Amount) {
   }
 
   at = @find_queue(queue)
-  cutoff = @cutoff()
-  stake = cutoff?.stake(@queues[at])
+  stakes = @stakes(only: at)
   @queues[at].add(product, size)
-  if stake is none or cutoff?.stake(@queues[at]) != stake { @kept_plan = none }
+  review_plan(edit @kept_plan, stakes, @queues)
 }
 
 pub fn Station.resize_product(edit self, queue: Str, product: Str, size: Amount) {
@@ -260,10 +258,9 @@ pub fn Station.resize_product(edit self, queue: Str, product: Str, size: Amount)
   at = @find_queue(queue)
   number = @queues[at].stock.items.position(product) else fail Refusal.unknown_product
   if size == @queues[at].stock.items.value_at(number).size { return }
-  cutoff = @cutoff()
-  stake = cutoff?.stake(@queues[at])
+  stakes = @stakes(only: at)
   @queues[at].resize(number, size)
-  if stake is none or cutoff?.stake(@queues[at]) != stake { @kept_plan = none }
+  review_plan(edit @kept_plan, stakes, @queues)
 }
 
 pub fn Station.find_queue(self, name: Str) -> Int {

@@ -47,8 +47,31 @@ fn Station.rest_of_plan(self) -> List<ByteCount> {
   if @kept_plan is some(planned) { planned } else { allocation.allocate(@queues, @room()) }
 }
 
-// Where the kept plan runs out of room, if it does.
-fn Station.cutoff(self) -> allocation.Cutoff? {
+// The least and the most that the kept plan could give each queue from `first` on, going by where
+// it runs out of room.
+data Stakes { cutoff: allocation.Cutoff, first: Int, bounds: List<(ByteCount, ByteCount)> }
+
+// Notes the stake of one queue, or else of all, before they're changed. There's none if the kept
+// plan has room to spare or gives nothing, or if no plan is kept.
+fn Station.stakes(self, only: Int?) -> Stakes? {
   some(planned) = @kept_plan else return none
-  if planned.sum() < @room() { none } else { allocation.cutoff(@queues, planned) }
+  if planned.sum() < @room() { return none }
+  cutoff = try allocation.cutoff(@queues, planned)
+  (first, count) = if only is some(at) { (at, 1) } else { (0, @queues.size) }
+  Stakes { cutoff, first, bounds: List.filled_by(count, i => cutoff.stake(@queues[first + i])) }
+}
+
+// A change to queues bears on the kept plan, and so drops it, unless they have just the stakes that
+// they had. This isn't a method, since the station's claims on its plan only hold once it has run.
+fn review_plan(edit kept_plan: List<ByteCount>?, before: Stakes?, all: [Queue]) {
+  if before is some(stakes) and stakes.are_still_those_of(all) { return }
+  kept_plan = none
+}
+
+fn Stakes.are_still_those_of(self, all: [Queue]) -> Bool {
+  for i, bounds in @bounds {
+    if @cutoff.stake(all[@first + i]) != bounds { return false }
+  }
+
+  true
 }

@@ -33,17 +33,11 @@ pub fn Station.lose(edit self, subject: Subject) -> List<List<Piece>> {
   }
 
   scope = @find_scope(subject)
-  cutoff = @cutoff()
-  stakes = stakes_of(@queues, cutoff)
+  stakes = @stakes(only: scope.queue)
   covered = settle_all(edit @queues, :lost, scope)
   if is_nothing(covered) { fail Refusal.nothing_unconfirmed }
-  if stakes is none or stakes_of(@queues, cutoff) != stakes { @kept_plan = none }
+  review_plan(edit @kept_plan, stakes, @queues)
   covered
-}
-
-fn stakes_of(all: [Queue], cutoff: allocation.Cutoff?) -> List<(ByteCount, ByteCount)>? {
-  found = try cutoff
-  all.map(queue => found.stake(queue))
 }
 
 fn Station.find_scope(self, subject: Subject) -> Scope {
