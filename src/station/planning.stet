@@ -21,6 +21,9 @@ pub fn Station.plan(self) -> Plan? {
 
   next = trial.begin_pass(@upcoming[0].start)
   var planned = trial.plan_rest_of(next)
+
+  // Beginning the trial sent its first slices. They're in the plan, but the real pass is yet to
+  // send them.
   for edit each in planned.allocations { each.already_sent = 0 }
   planned
 }

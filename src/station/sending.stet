@@ -97,8 +97,8 @@ fn Station.begin_pass(edit self, time: Moment) -> ignorable Pass {
   claim every i, before in old @queues { is_kept_from_starving(before, @queues[i], @guarantee) }
 
   pass = @upcoming.remove(0)
-  lost = if time > pass.start { pass.allowance(pass.capacity, pass.start, time) } else { 0 }
-  room = max(pass.capacity - lost, allocation.count_starving(@queues, @guarantee))
+  lapsing = if time > pass.start { pass.allowance(pass.capacity, pass.start, time) } else { 0 }
+  room = max(pass.capacity - lapsing, allocation.count_starving(@queues, @guarantee))
   grants = allocation.rescue(@queues, room, @guarantee)
   count_pass(edit @queues)
   send_all(edit @queues, grants)

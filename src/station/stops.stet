@@ -84,9 +84,9 @@ pub fn Station.skip_to(edit self, now: Moment) -> Bool {
 
   pass = copy @current else return false
   if now <= @last_step { return false }
-  lost = pass.allowance(@room(), @last_step, now)
-  if lost > 0 { @kept_plan = none }
-  @lapsed += lost
+  lapsing = pass.allowance(@room(), @last_step, now)
+  if lapsing > 0 { @kept_plan = none }
+  @lapsed += lapsing
   @last_step = now
   true
 }

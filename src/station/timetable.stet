@@ -110,8 +110,9 @@ pub fn Station.end_early(edit self, name: Str, now: Moment) {
     return
   }
 
-  _ = @find_upcoming(name)
-  fail Refusal.pass_has_not_begun
+  if @reports.has(name) { fail Refusal.pass_has_ended }
+  if @upcoming.any(pass => pass.name == name) { fail Refusal.pass_has_not_begun }
+  fail Refusal.unknown_pass
 }
 
 // Returns the pass's place among the reports.
