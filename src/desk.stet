@@ -5,7 +5,7 @@ import tasks
 import ./accounts
 import ./commands { Command, Invalid }
 import ./passes { Report }
-import ./replies
+import ./replies { Reply }
 import ./station { Event, Plan, Station }
 
 // The feeds wait while the unprinted notices take this many bytes, so that they can't fill memory.
@@ -52,7 +52,6 @@ pub shared port Desk = State {
   was_stopped,
   require_ended,
   plan,
-  report,
   next_step,
   post,
   has_room,
@@ -68,7 +67,7 @@ pub shared port Desk = State {
 
 pub fn State.new(take station: Station) -> State { State { station } }
 
-fn State.carry_out(edit self, command: Command, now: Moment) -> Text fails Invalid {
+fn State.carry_out(edit self, command: Command, now: Moment) -> Reply fails Invalid {
   reply = replies.carry_out(edit @station, command, now)
   if command is :change(_) { @mark_unsaved() }
   reply
@@ -104,7 +103,6 @@ fn State.mark_unsaved(edit self) {
 fn State.was_stopped(self, now: Moment) -> Bool { @station.was_stopped(now) }
 fn State.require_ended(self, pass: Str) fails Invalid { replies.require_ended(@station, pass) }
 fn State.plan(self) -> Plan? { @station.plan() }
-fn State.report(self, pass: Str) -> Report? { @station.reports.get(pass) }
 fn State.next_step(self) -> Moment? { @station.next_step() }
 
 // For tests, which look at the whole station.
@@ -182,8 +180,9 @@ fn State.enter(edit self, stage: Stage) {
 pub fn submit(command: Command, now: Moment) {
   atomic Desk {
     run_due_steps(now)
-    Desk.post(:reply(Desk.carry_out(command, now)))
-    if command is :change(:end(pass)) { post_report(pass) }
+    reply = Desk.carry_out(command, now)
+    Desk.post(:reply(reply.text))
+    if take reply.report is some(report) { Desk.post(:ended(report)) }
 
     // Only a pass that was added just now can be overdue.
     if Desk.begin_late(now) { post_plan() }
@@ -213,10 +212,6 @@ pub fn resume(now: Moment) {
 
 fn post_plan() {
   Desk.post(:began(Desk.plan() else panic("a pass is under way")))
-}
-
-fn post_report(pass: Str) {
-  Desk.post(:ended(Desk.report(pass) else panic("that pass has ended")))
 }
 
 fn run_due_steps(now: Moment) {

@@ -7,8 +7,10 @@ import ./queues { Queue }
 import ./sizes { format }
 import ./station { Plan, Station }
 
-// Returns the reply, as whole lines.
-pub fn carry_out(edit state: Station, command: Command, now: Moment) -> Text fails Invalid {
+// The text is whole lines. If the command ended a pass, that pass's report is to follow them.
+pub data Reply { text: Text, report: Report? = none }
+
+pub fn carry_out(edit state: Station, command: Command, now: Moment) -> Reply fails Invalid {
   claim if fails or command is :ask(_) { identical(state, old state) }
 
   // A product that's confirmed is in the queue that was named, with the size that was given.
@@ -29,7 +31,7 @@ pub fn carry_out(edit state: Station, command: Command, now: Moment) -> Text fai
   {
     match command {
       :change(change) => apply(edit state, change, now)
-      :ask(question) => answer(state, question)
+      :ask(question) => Reply { text: answer(state, question) }
     }
   } catch refusal {
     fail match refusal {
@@ -76,8 +78,8 @@ fn explain_for_queue(refusal: queues.Refusal) -> Text {
   }
 }
 
-fn apply(edit state: Station, change: Change, now: Moment) -> Text {
-  match change {
+fn apply(edit state: Station, change: Change, now: Moment) -> Reply {
+  text = match change {
     :queue(name, priority, share) => {
       state.set_queue(name, priority, share)
       "ok queue {name}: priority {priority}, share {format(share)}\n"
@@ -102,10 +104,7 @@ fn apply(edit state: Station, change: Change, now: Moment) -> Text {
       state.cancel_pass(pass)
       "ok cancel {pass}\n"
     }
-    :end(pass) => {
-      state.end_early(pass, now)
-      "ok end {pass}\n"
-    }
+    :end(pass) => return Reply { text: "ok end {pass}\n", report: state.end_early(pass, now) }
     :guarantee(count) => {
       state.set_guarantee(count)
       "ok guarantee {count}\n"
@@ -119,6 +118,8 @@ fn apply(edit state: Station, change: Change, now: Moment) -> Text {
       "ok lost {subject.pass}: {describe_word(state.queues, covered)}"
     }
   }
+
+  Reply { text }
 }
 
 fn answer(state: Station, question: Question) -> Text {

@@ -2,7 +2,7 @@ import bytes
 
 fn Station.send(edit self, line: Str) -> Text {
   command = commands.parse(line, Moment.epoch()) else panic("it's a command")
-  carry_out(edit self, command, Moment.epoch()) catch e { "refused: {e.message}" }
+  carry_out(edit self, command, Moment.epoch()).text catch e { "refused: {e.message}" }
 }
 
 fn Station.run_for(edit self, elapsed: Duration) {

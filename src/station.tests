@@ -217,7 +217,7 @@ test "passes that are all ended as they begin still serve each queue in time" {
   for number in 1..=8 {
     station.add_pass(pass("p{number}", 100, 0, 1000))
     station.run_until(0)
-    station.end_early("p{number}", at(0))
+    _ = station.end_early("p{number}", at(0))
     sent = station.reports["p{number}"].queues.map(row => Int(row.sent))
     expect sent == if number % 4 == 0 { [5, 5] } else { [0, 0] }
   }
@@ -228,7 +228,7 @@ test "a pass can be ended after the clock is set back, even to before its start"
   station.add_pass(pass("p", 100, 10, 20))
   station.run_until(15)
   (now, end) = each((12, 12), (5, 10))
-  station.end_early("p", at(now))
+  _ = station.end_early("p", at(now))
   expect station.reports["p"].pass == pass("p", 100, 10, end)
   station.add_pass(pass("q", 100, start: end, end: 20))
 }
@@ -359,7 +359,7 @@ fn compare_end(edit station: Station, edit plain: Model, now: Int, capacity: Int
     plain.begin_pass(capacity)
   }
 
-  station.end_early("p{now / 4}", at(now))
+  _ = station.end_early("p{now / 4}", at(now))
   plain.lapsed += plain.room(capacity)
   compare(station, edit plain, now + 4 - now % 4, capacity)
 }
@@ -410,9 +410,9 @@ fn compare_word(edit station: Station, edit plain: Model, is_lost: Bool, pass: T
 
   subject = Subject { pass, only }
   command: Command = :change(if is_lost { :lost(subject) } else { :received(subject) })
-  reply: Text? = some(replies.carry_out(edit station, command, at(0))) catch _ { none }
+  reply: Text? = some(replies.carry_out(edit station, command, at(0)).text) catch _ { none }
   expect reply == plain.hear(is_lost, pass, only)
-  expect replies.carry_out(edit station, :ask(:unconfirmed), at(0)).cut('\n').1
+  expect replies.carry_out(edit station, :ask(:unconfirmed), at(0)).text.cut('\n').1
     == plain.unconfirmed()
 }
 
@@ -654,7 +654,7 @@ test "whatever is lost, each product is freed once, when the ground has all of i
 }
 
 fn Station.ask(edit self, line: Str) -> Text {
-  replies.carry_out(edit self, commands.parse(line, at(0)) else panic("it's a command"), at(0))
+  replies.carry_out(edit self, commands.parse(line, at(0)) else panic("it's a command"), at(0)).text
 }
 
 fn Station.unconfirmed_rows(edit self) -> List<Text> {

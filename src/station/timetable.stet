@@ -80,17 +80,17 @@ pub fn Station.cancel_pass(edit self, name: Str) {
 }
 
 // Cuts short the pass under way, and gives up the rest of its time.
-pub fn Station.end_early(edit self, name: Str, now: Moment) {
+pub fn Station.end_early(edit self, name: Str, now: Moment) -> Report {
   claim succeeds == (old @current is some(pass) and pass.name == name)
   claim @upcoming == old @upcoming
   claim if succeeds {
     @current is none
       and old @current is some(pass)
-      and @reports.get(name) is some(report)
-      and report.outcome == :cut_short
-      and is_report_of(report, old @queues, @queues)
-      and report.pass == Pass { ..pass, end: report.pass.end }
-      and report.pass.end == max(pass.start, min(now, pass.end))
+      and @reports.get(name) == result
+      and result.outcome == :cut_short
+      and is_report_of(result, old @queues, @queues)
+      and result.pass == Pass { ..pass, end: result.pass.end }
+      and result.pass.end == max(pass.start, min(now, pass.end))
   }
 
   // No byte is lost: what waited still waits, and what the pass carried is unconfirmed. And no
@@ -106,8 +106,7 @@ pub fn Station.end_early(edit self, name: Str, now: Moment) {
   if @current is some(pass) and pass.name == name {
     // The clock may have been set back to before its start.
     @current = Pass { ..pass, end: max(pass.start, min(now, pass.end)) }
-    _ = @end_pass(:cut_short)
-    return
+    return @end_pass(:cut_short)
   }
 
   if @reports.has(name) { fail Refusal.pass_has_ended }
