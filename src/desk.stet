@@ -6,7 +6,7 @@ import ./accounts
 import ./commands { Command, Invalid }
 import ./passes { Report }
 import ./replies { Reply }
-import ./station { Event, Plan, Station }
+import ./station { Event, Plan, Refusal, Station }
 
 // The feeds wait while the unprinted notices take this many bytes, so that they can't fill memory.
 const max_backlog = 16_000_000
@@ -50,7 +50,7 @@ pub shared port Desk = State {
   skip_to,
   begin_late,
   was_stopped,
-  require_ended,
+  find_ended,
   plan,
   next_step,
   post,
@@ -101,7 +101,7 @@ fn State.mark_unsaved(edit self) {
 }
 
 fn State.was_stopped(self, now: Moment) -> Bool { @station.was_stopped(now) }
-fn State.require_ended(self, pass: Str) fails Invalid { replies.require_ended(@station, pass) }
+fn State.find_ended(self, pass: Str) -> Size fails Refusal { @station.find_ended(pass) }
 fn State.plan(self) -> Plan? { @station.plan() }
 fn State.next_step(self) -> Moment? { @station.next_step() }
 
@@ -187,14 +187,6 @@ pub fn submit(command: Command, now: Moment) {
     // Only a pass that was added just now can be overdue.
     if Desk.begin_late(now) { post_plan() }
     run_due_steps(now)
-  }
-}
-
-// Fails as word on all of that pass would at `now`, but gives no word.
-pub fn require_ended(pass: Str, now: Moment) {
-  atomic Desk {
-    run_due_steps(now)
-    Desk.require_ended(pass)
   }
 }
 

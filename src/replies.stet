@@ -41,11 +41,7 @@ pub fn carry_out(edit state: Station, command: Command, now: Moment) -> Reply fa
   }
 }
 
-pub fn require_ended(state: Station, pass: Str) fails Invalid {
-  _ = state.find_ended(pass) catch refusal { fail Invalid { message: explain(refusal) } }
-}
-
-fn explain(refusal: station.Refusal) -> Text {
+pub fn explain(refusal: station.Refusal) -> Text {
   match refusal {
     :unknown_queue => "there's no such queue"
     :unknown_pass => "there's no such pass"

@@ -1,11 +1,10 @@
 // The tasks: one for each feed, a transmitter that keeps the passes moving, a saver and a printer.
 import tasks
-import ./commands { Invalid }
 import ./desk { Desk }
-import ./feeds { Feed, Line }
+import ./feeds { Feed }
 import ./printing { Printer }
-import ./station { Subject }
 import ./storage { Storage }
+import ./warnings { Warnings }
 
 // The transmitter looks at the clock this often, in case it has been set.
 const clock_check = 10s
@@ -59,7 +58,7 @@ fn read_feeds(edit feeds: [Feed]) {
 }
 
 fn read_feed(edit feed: Feed) {
-  var number = 0, doubted = Set<Text>()
+  var number = 0, warnings = Warnings.new()
   loop {
     line = feed.next_line() catch e {
       if not tasks.is_canceled() { Desk.post(:problem("{e.unquoted()}")) }
@@ -67,7 +66,7 @@ fn read_feed(edit feed: Feed) {
     }
 
     number += 1
-    take_line(line else return, edit doubted) catch e {
+    warnings.take_line(line else return) catch e {
       Desk.post(:problem("{feed.name}:{number}: {e.message}"))
     }
 
@@ -75,48 +74,6 @@ fn read_feed(edit feed: Feed) {
     if not tasks.yield_now() { return }
     if not desk.changed.wait_until(forever, () => Desk.has_room()) { return }
   }
-}
-
-// `doubted` has each pass for which this feed has had a `lost` refused, and is yet to be warned.
-fn take_line(line: Line, edit doubted: Set<Text>) {
-  claim if fails and commands.lost_pass(line.bytes) is some(pass) { doubted.has(pass) }
-
-  submit_line(line, edit doubted) catch e {
-    if commands.lost_pass(line.bytes) is some(pass) { doubted.add(pass) }
-    fail e
-  }
-}
-
-fn submit_line(line: Line, edit doubted: Set<Text>) {
-  claim before desk.submit(command, _) {
-    line.has_newline or command is not :change(:received(_) | :lost(_))
-  }
-
-  // A pass that's in doubt isn't received whole, and it stays in doubt until its warning.
-  claim before desk.submit(command, _) {
-    if command is :change(:received(subject)) and subject.only is none {
-      not (old doubted).has(subject.pass)
-    }
-  }
-
-  claim every pass in old doubted {
-    doubted.has(pass) or (fails Invalid { message } and message == warning(pass))
-  }
-
-  now = Clock.now()
-  command = commands.parse(line.bytes, now, line.has_newline) else return
-  if command is :change(:received(Subject { pass, only: none })) and doubted.has(pass) {
-    // A line that's refused anyway doesn't use up the warning.
-    desk.require_ended(pass, now)
-    doubted.swap_remove(pass)
-    fail Invalid { message: warning(pass) }
-  }
-
-  desk.submit(command, now)
-}
-
-fn warning(pass: Str) -> Text {
-  "an earlier `lost {pass}` on this feed was refused, so put that right, and then repeat this line"
 }
 
 fn transmit() {
