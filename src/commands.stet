@@ -44,15 +44,28 @@ pub data Invalid { message: Text }
 // Times are printed as RFC 3339, which ends with the year 9999.
 const latest_time = Moment.from_seconds(253_402_300_799)
 
-// Returns none for a line that's blank, or only a comment.
-pub fn parse(line: [u8], now: Moment, has_newline: Bool = true) -> Command? {
-  claim if succeeds and result is some(:change(:received(_) | :lost(_))) { has_newline }
+// A line's words, up to the first that isn't UTF-8. They're there even if the line can't be parsed.
+pub data Words { list: List<Str>, is_utf8: Bool, has_newline: Bool }
 
-  text = line.utf8() else fail Invalid { message: "the line isn't UTF-8" }
-  var words = text.words().list()
-  if words.find_where(word => word.starts_with("#")) is some(comment) { words.truncate(comment) }
+pub fn split(line: [u8], has_newline: Bool) -> Words {
+  claim result.has_newline == has_newline
+
+  var list = List<Str>()
+  for word in line.words() {
+    list.push(word.utf8() else return Words { list, is_utf8: false, has_newline })
+  }
+
+  Words { list, is_utf8: true, has_newline }
+}
+
+// Returns none for a line that's blank, or only a comment.
+pub fn Words.parse(self, now: Moment) -> Command? {
+  claim if succeeds and result is some(:change(:received(_) | :lost(_))) { @has_newline }
+
+  if not @is_utf8 { fail Invalid { message: "the line isn't UTF-8" } }
+  words = @list[..@list.find_where(word => word.starts_with("#")) else @list.size]
   if words.is_empty() { return none }
-  if words.any(word => word.char_list().any(char => char.is_unsafe_to_print())) {
+  if words.any(word => word.chars.any(char => char.is_unsafe_to_print())) {
     fail Invalid { message: "the line has a control character" }
   }
 
@@ -60,17 +73,11 @@ pub fn parse(line: [u8], now: Moment, has_newline: Bool = true) -> Command? {
     else fail expected("one of {Verb.all.map(each => each.name).join(", ")}", words[0])
 
   // Word is final, and if it's cut off it can cover more than was meant, or another product.
-  if verb is :received | :lost and not has_newline {
+  if verb is :received | :lost and not @has_newline {
     fail Invalid { message: "the line has no newline, so it may have been cut off" }
   }
 
   parse_operands(verb, words[1..], now)
-}
-
-// The pass that a `lost` line names, however bad the rest of the line is.
-pub fn lost_pass(line: [u8]) -> Text? {
-  [verb, pass, ..] = line.words().list() else return none
-  if verb == "lost" { copy try pass.utf8() } else { none }
 }
 
 fn parse_operands(verb: Verb, operands: [Str], now: Moment) -> Command {

@@ -1,5 +1,10 @@
 const noon = Moment.from_seconds(1_799_323_200)  // 2027-01-07T12:00:00Z
 
+// Other modules' tests use this too.
+pub fn parse(line: [u8], now: Moment, has_newline: Bool = true) -> Command? {
+  split(line, has_newline).parse(now)
+}
+
 fn problem(line: [u8]) -> Text {
   _ = parse(line, noon) catch e { return e.message }
   "none"

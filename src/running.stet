@@ -1,5 +1,6 @@
 // The tasks: one for each feed, a transmitter that keeps the passes moving, a saver and a printer.
 import tasks
+import ./commands
 import ./desk { Desk }
 import ./feeds { Feed }
 import ./printing { Printer }
@@ -60,13 +61,14 @@ fn read_feeds(edit feeds: [Feed]) {
 fn read_feed(edit feed: Feed) {
   var number = 0, warnings = Warnings.new()
   loop {
-    line = feed.next_line() catch e {
+    next = feed.next_line() catch e {
       if not tasks.is_canceled() { Desk.post(:problem("{e.unquoted()}")) }
       return
     }
 
+    line = next else return
     number += 1
-    warnings.take_line(line else return) catch e {
+    warnings.take_line(commands.split(line.bytes, line.has_newline)) catch e {
       Desk.post(:problem("{feed.name}:{number}: {e.message}"))
     }
 

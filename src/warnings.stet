@@ -1,9 +1,8 @@
 // The warning after a refused `lost`. The ground names a pass's losses and then receives the rest,
 // so a `lost` that was refused would let the next line free the product. That feed's next
 // `received` for all of that pass is refused instead, once.
-import ./commands { Invalid }
+import ./commands { Invalid, Words }
 import ./desk { Desk }
-import ./feeds { Line }
 import ./replies
 import ./station { Subject }
 
@@ -16,16 +15,16 @@ pub type Warnings {
 pub fn Warnings.new() -> Warnings { Warnings {} }
 
 // Carries out the line, or fails with why it's refused.
-pub fn Warnings.take_line(edit self, line: Line) {
-  claim if fails and commands.lost_pass(line.bytes) is some(pass) { @due.has(pass) }
+pub fn Warnings.take_line(edit self, line: Words) {
+  claim if fails and line.list is ["lost", pass, ..] { @due.has(pass) }
 
   @submit(line) catch e {
-    if commands.lost_pass(line.bytes) is some(pass) { @due.add(pass) }
+    if line.list is ["lost", pass, ..] { @due.add(pass) }
     fail e
   }
 }
 
-fn Warnings.submit(edit self, line: Line) {
+fn Warnings.submit(edit self, line: Words) {
   claim before desk.submit(command, _) {
     line.has_newline or command is not :change(:received(_) | :lost(_))
   }
@@ -42,7 +41,7 @@ fn Warnings.submit(edit self, line: Line) {
   }
 
   now = Clock.now()
-  command = commands.parse(line.bytes, now, line.has_newline) else return
+  command = line.parse(now) else return
   if command is :change(:received(Subject { pass, only: none })) and @due.has(pass) {
     // A line that's refused anyway, since its pass hasn't ended, doesn't use up the warning.
     desk.catch_up(now)
