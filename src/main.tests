@@ -3,35 +3,13 @@ import codec
 import file_details
 import io
 import tasks
+import ./end_to_end/harness {
+  answers, camera, crater, expect_output, first_sent, setup, start_and_type, with_tool,
+}
 import ./sizes { format }
 import server/scenarios {
   CommandResult, becomes_true, check_all_or_nothing, read_file, read_file_bytes, run_command,
   start_command, write_file,
-}
-
-const setup = "queue camera 2 40MB\nqueue radar 1 30MB\nadd camera a 60MB\nadd radar b 50MB\n"
-
-fn with_tool(scene: fn()) {
-  scenarios.run(main, autostart: false, files: [("setup", setup)], scene)
-}
-
-// Leaves out the lines that confirm changes.
-fn answers(output: Str) -> Text {
-  output.lines().filter(line => not line.starts_with("ok ")).map(line => "{line}\n").join("")
-}
-
-// Types only once the program is reading, so that `now` is the time at which this returns.
-fn start_and_type(lines: Str) -> scenarios.HostProcess {
-  process = start_command("state")
-  _ = tasks.sleep(100ms)
-  process.type_text(lines)
-  process
-}
-
-// How much the first report says was sent.
-fn first_sent(output: Str) -> Int {
-  sizes.parse(answers(output).words().get(3) else panic("there's a report"))
-    else panic("it's a size")
 }
 
 test "it runs until the last pass has ended, and reports each one" with scenarios {
@@ -50,12 +28,6 @@ test "it runs until the last pass has ended, and reports each one" with scenario
 
       """
   })
-}
-
-fn expect_output(input: Str, output: Str, exit_code: Int = 0, error_has: Str = "") {
-  result = run_command("state", input: input)
-  expect result.exit_code == exit_code and result.stdout == output
-  expect result.stderr.contains(error_has)
 }
 
 test "passes that start now print the same in every rehearsal" with scenarios {
@@ -307,9 +279,6 @@ test "after a kill, a pass carries on if there's time, or else is cut short" wit
     }
   })
 }
-
-const camera = "queue camera 1 1GB\n"
-const crater = "add camera crater 900MB\n"
 
 const only_a_tenth_is_sent = """
   report p: sent 100MB of 1GB, 900MB lapsed
