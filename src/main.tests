@@ -1,206 +1,14 @@
-// These tests run the real main on a simulated machine.
+// How main reads its feeds, and how it exits. Its other tests are in end_to_end/, by subject.
 import codec
 import file_details
 import io
 import tasks
-import ./end_to_end/harness {
-  answers, camera, crater, expect_output, first_sent, setup, start_and_type, with_tool,
-}
-import ./sizes { format }
 import server/scenarios {
   CommandResult, becomes_true, check_all_or_nothing, read_file, read_file_bytes, run_command,
   start_command, write_file,
 }
-
-test "it runs until the last pass has ended, and reports each one" with scenarios {
-  with_tool(() => {
-    result = run_command("state", input: "{setup}pass two 20MB +20s 5s\npass one 100MB +2s 8s\n")
-    expect result.exit_code == 0
-    expect answers(result.stdout) == """
-      report one: sent 100MB of 100MB
-        camera: sent 60MB, holds nothing, carryover 0B
-          downlinked a
-        radar: sent 40MB, holds 10MB in 1 product, carryover 0B
-      report two: sent 10MB of 20MB
-        camera: sent 0B, holds nothing, carryover 40MB
-        radar: sent 10MB, holds nothing, carryover 20MB
-          downlinked b
-
-      """
-  })
-}
-
-test "passes that start now print the same in every rehearsal" with scenarios {
-  with_tool(() => {
-    expect_output(
-      """
-        queue camera 2 40MB
-        queue radar 1 30MB
-        add camera crater 60MB
-        add camera ridge 50MB
-        add radar sweep 10MB
-        pass svalbard-1 100MB now 0s
-        """,
-      """
-        ok queue camera: priority 2, share 40MB
-        ok queue radar: priority 1, share 30MB
-        ok add camera crater: 60MB
-        ok add camera ridge: 50MB
-        ok add radar sweep: 10MB
-        ok pass svalbard-1: 100MB now for 0s
-        report svalbard-1: sent 100MB of 100MB
-          camera: sent 90MB, holds 20MB in 1 product, carryover 0B
-            downlinked crater
-          radar: sent 10MB, holds nothing, carryover 20MB
-            downlinked sweep
-
-        """,
-    )
-
-    expect_output(
-      """
-        add radar storm 80MB
-        pass troll-1 90MB now 3s
-        """,
-      """
-        ok add radar storm: 80MB
-        ok pass troll-1: 90MB now for 3s
-        report troll-1: sent 90MB of 90MB
-          camera: sent 20MB, holds nothing, carryover 20MB
-            downlinked ridge
-          radar: sent 70MB, holds 10MB in 1 product, carryover 0B
-
-        """,
-    )
-
-    expect_output(
-      """
-        pass troll-2 100MB now 2s
-        """,
-      """
-        ok pass troll-2: 100MB now for 2s
-        report troll-2: sent 10MB of 100MB
-          camera: sent 0B, holds nothing, carryover 60MB
-          radar: sent 10MB, holds nothing, carryover 20MB
-            downlinked storm
-
-        """,
-    )
-  })
-}
-
-test "a product that's added in a pass's first second has all of the pass" with scenarios {
-  with_tool(() => {
-    expect_output(
-      """
-        queue camera 1 1GB
-        pass p 1GB now 3s
-        add camera crater 1GB
-        """,
-      """
-        ok queue camera: priority 1, share 1GB
-        ok pass p: 1GB now for 3s
-        ok add camera crater: 1GB
-        report p: sent 1GB of 1GB
-          camera: sent 1GB, holds nothing, carryover 0B
-            downlinked crater
-
-        """,
-    )
-  })
-}
-
-test "a capacity that's cut at once is sent in full" with scenarios {
-  with_tool(() => {
-    expect_output(
-      """
-        queue camera 1 1GB
-        add camera crater 900MB
-        pass p 1GB now 2s
-        capacity p 300MB
-        """,
-      """
-        ok queue camera: priority 1, share 1GB
-        ok add camera crater: 900MB
-        ok pass p: 1GB now for 2s
-        ok capacity p: 300MB
-        report p: sent 300MB of 300MB
-          camera: sent 300MB, holds 600MB in 1 product, carryover 700MB
-
-        """,
-    )
-  })
-}
-
-test "a pass that begins on time takes its first slices from all of its capacity" with scenarios {
-  with_tool(() => {
-    expect_output(
-      """
-        guarantee 1
-        queue high 2 100MB
-        queue low 1 50MB
-        add high a 500MB
-        add low b 500MB
-        pass p 100MB now 2s
-        """,
-      """
-        ok guarantee 1
-        ok queue high: priority 2, share 100MB
-        ok queue low: priority 1, share 50MB
-        ok add high a: 500MB
-        ok add low b: 500MB
-        ok pass p: 100MB now for 2s
-        report p: sent 100MB of 100MB
-          high: sent 95MB, holds 405MB in 1 product, carryover 5MB
-          low: sent 5MB, holds 495MB in 1 product, carryover 45MB
-
-        """,
-    )
-  })
-}
-
-test "a pass that's yet to begin is confirmed by its time, and planned in full" with scenarios {
-  with_tool(() => {
-    expect_output(
-      """
-        queue camera 1 40MB
-        add camera crater 60MB
-        pass later 50MB 2090-01-01T12:00:00Z 10m
-        plan
-        cancel later
-        """,
-      """
-        ok queue camera: priority 1, share 40MB
-        ok add camera crater: 60MB
-        ok pass later: 50MB at 2090-01-01T12:00:00.000Z for 10m0s
-        plan later: 50MB of 50MB
-          camera: 50MB
-        ok cancel later
-
-        """,
-    )
-  })
-}
-
-test "a feed that stays open can add to a pass that's under way, and change it" with scenarios {
-  with_tool(() => {
-    write_file("operators", "{setup}pass one 100MB now 10s\n")
-    process = start_command("state - operators")
-    _ = tasks.sleep(5s)
-    process.type_text("queue flare 9 50MB\nadd flare c 15MB\ncapacity one 85MB\n")
-    expect becomes_true(10s, () => process.stdout().contains("report one"))
-    expect answers(process.stdout()) == """
-      report one: sent 85MB of 85MB
-        camera: sent 40MB, holds 20MB in 1 product, carryover 0B
-        radar: sent 30MB, holds 20MB in 1 product, carryover 0B
-        flare: sent 15MB, holds nothing, carryover 35MB
-          downlinked c
-
-      """
-    expect process.exit_code() is none
-    process.close_input()
-    expect process.wait_for_exit(1s) == 0
-  })
+import ./end_to_end/harness {
+  answers, camera, crater, expect_output, setup, start_and_type, with_tool,
 }
 
 test "of several feeds that add the same products at once, one succeeds with each" with scenarios {
@@ -252,110 +60,6 @@ test "the next run has the same queues, products, carryovers and reports" with s
     second = run_command("state", input: questions)
     expect second.stdout.contains("guarantee 2") and first.stdout.ends_with(second.stdout)
     expect run_command("state setup").stderr.count("that product was added before") == 2
-  })
-}
-
-test "after a kill, a pass carries on if there's time, or else is cut short" with scenarios {
-  with_tool(() => {
-    passes = "pass one 100MB now 10s\npass two 100MB +20s 5s\n"
-    process = start_and_type("{setup}{passes}")
-    _ = tasks.sleep(5500ms)
-    process.signal(:kill)
-    pause = each(1s, 30s)
-    _ = tasks.sleep(pause)
-    reports =
-      run_command("state").stdout.lines().filter(line => line.starts_with("report")).join("\n")
-    if pause == 1s {
-      // It sent nothing from its fifth part until it was started again, 1.5 seconds later.
-      sent = first_sent(reports)
-      expect 84_800_000 <= sent <= 85_000_000
-      expect reports == """
-        report one: sent {format(sent)} of 100MB, {format(100_000_000 - sent)} lapsed
-        report two: sent {format(110_000_000 - sent)} of 100MB
-        """
-    } else {
-      expect reports
-        == "report one: cut short, sent 50MB of 100MB\nreport two: missed, sent 0B of 100MB"
-    }
-  })
-}
-
-const only_a_tenth_is_sent = """
-  report p: sent 100MB of 1GB, 900MB lapsed
-    camera: sent 100MB, holds 800MB in 1 product, carryover 900MB
-
-  """
-
-test "a product that comes in a pass's last second gets just that second's part" with scenarios {
-  with_tool(() => {
-    process = start_command("state")
-    process.type_text("{camera}pass p 1GB now 10s\n")
-    _ = tasks.sleep(9500ms)
-    process.type_text(crater)
-    process.close_input()
-    expect process.wait_for_exit(1s) == 0 and answers(process.stdout()) == only_a_tenth_is_sent
-  })
-}
-
-// Expects crater to be still waiting, after a pass that had time for `most` bytes of it. Starting
-// the program takes a little of that time.
-fn expect_part_of_crater(output: Str, most: Int) {
-  sent = first_sent(output)
-  expect most * 97 / 100 <= sent <= most
-  rest = format(1_000_000_000 - sent)
-  expect answers(output) == """
-    report p: sent {format(sent)} of 1GB, {rest} lapsed
-      camera: sent {format(sent)}, holds {format(900_000_000 - sent)} in 1 product, carryover {rest}
-
-    """
-}
-
-test "a pass sends nothing for the time that the program was stopped" with scenarios {
-  with_tool(() => {
-    // It's killed before the pass begins, or else after its third part.
-    (killed_at, most) = each((500ms, 100_000_000), (4500ms, 400_000_000))
-    process = start_and_type("{camera}{crater}pass p 1GB +1s 10s\n")
-    _ = tasks.sleep(killed_at)
-    process.signal(:kill)
-    _ = tasks.sleep(10s - killed_at)
-    expect_part_of_crater(run_command("state").stdout, most)
-  })
-}
-
-test "what has lapsed stays lapsed after a kill, even if the capacity is then raised"
-    with scenarios {
-  with_tool(() => {
-    process = start_and_type("{camera}pass p 1GB now 10s\n")
-    _ = tasks.sleep(8100ms)
-    process.signal(:kill)
-    _ = tasks.sleep(900ms)
-    changes = "{crater}capacity p 2GB\ncapacity p 1GB\n"
-    expect_part_of_crater(run_command("state", input: changes).stdout, 100_000_000)
-  })
-}
-
-test "a pass sends nothing for the time before it was added" with scenarios {
-  with_tool(() => {
-    pass = "pass p 1GB {Clock.now() - 598s} 10m\n"
-    expect_part_of_crater(run_command("state", input: "{camera}{crater}{pass}").stdout, 3_333_334)
-  })
-}
-
-test "a missed pass's report has a row for each queue, as it stood then" with scenarios {
-  with_tool(() => {
-    process = start_and_type("queue camera 2 40MB\nadd camera crater 60MB\npass p 100MB +1s 1s\n")
-    _ = tasks.sleep(500ms)
-    process.signal(:kill)
-    _ = tasks.sleep(3s)
-    result = run_command("state", input: "queue radar 1 1MB\nadd camera ridge 1MB\nreport p\n")
-    report = """
-      report p: missed, sent 0B of 100MB
-        camera: sent 0B, holds 60MB in 1 product, carryover 0B
-
-      """
-    expect answers(result.stdout) == report + report
-    expect result.stderr
-      == "warn: pass ended pass=\"p\" outcome=\"missed\" capacity=100000000 sent=0\n"
   })
 }
 
@@ -620,29 +324,6 @@ test "losses that an earlier version saved count against a smaller size" with sc
       exit_code: 1,
       error_has: "700MB",
     )
-  })
-}
-
-test "the log has each pass's allocations and carryovers, and warns of starvation" with scenarios {
-  with_tool(() => {
-    queues = "guarantee 2\nqueue high 2 100B\nqueue low 1 50B\nadd high a 1kB\nadd low b 1kB\n"
-    result = run_command("state", input: "{queues}pass one 100B now 0s\npass two 100B now 0s\n")
-    expect result.stderr == """
-      info: pass began pass="one" capacity=100
-      info: planned pass="one" queue="high" bytes=100
-      info: planned pass="one" queue="low" bytes=0
-      info: pass ended pass="one" outcome="complete" capacity=100 sent=100
-      info: allocated pass="one" queue="high" bytes=100 carryover=0 held=900
-      info: allocated pass="one" queue="low" bytes=0 carryover=50 held=1000
-      warn: near starvation pass="one" queue="low" passes_missed=1
-      info: pass began pass="two" capacity=100
-      info: planned pass="two" queue="high" bytes=90
-      info: planned pass="two" queue="low" bytes=10
-      info: pass ended pass="two" outcome="complete" capacity=100 sent=100
-      info: allocated pass="two" queue="high" bytes=90 carryover=10 held=810
-      info: allocated pass="two" queue="low" bytes=10 carryover=90 held=990
-
-      """
   })
 }
 
