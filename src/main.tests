@@ -1,9 +1,7 @@
 // How main reads its feeds, and how it exits. Its other tests are in end_to_end/, by subject.
 import tasks
 import server/scenarios { CommandResult, becomes_true, run_command, start_command, write_file }
-import ./end_to_end/harness {
-  answers, camera, crater, expect_output, setup, start_and_type, with_tool,
-}
+import ./end_to_end/harness { answers, expect_output, setup, with_tool }
 
 test "of several feeds that add the same products at once, one succeeds with each" with scenarios {
   with_tool(() => {
@@ -331,218 +329,6 @@ test "a resize bears at once on the plan of the pass under way" with scenarios {
   })
 }
 
-test "a mistyped loss doesn't let the next line free the product" with scenarios {
-  with_tool(() => {
-    expect_output(
-      """
-        queue camera 1 1GB
-        add camera ridge 50MB
-        add camera crater 60MB
-        pass p1 1GB now 0s
-        lost p1 camera rigde
-        received p1
-        unconfirmed
-        lost p1 camera ridge
-        received p1
-        list camera
-
-        """,
-      """
-        ok queue camera: priority 1, share 1GB
-        ok add camera ridge: 50MB
-        ok add camera crater: 60MB
-        ok pass p1: 1GB now for 0s
-        report p1: sent 110MB of 1GB
-          camera: sent 110MB, holds nothing, carryover 890MB
-            downlinked ridge
-            downlinked crater
-        unconfirmed: 110MB
-          p1 camera ridge: 50MB
-          p1 camera crater: 60MB
-        ok lost p1: 50MB
-          lost camera ridge: 50MB
-        ok received p1: 60MB
-          free camera crater
-        list camera: holds 50MB in 1 product
-          ridge: 50MB
-
-        """,
-      exit_code: 1,
-      error_has: "standard input:6: an earlier `lost p1` on this feed was refused",
-    )
-  })
-}
-
-test "refused losses hold back one word on all of their pass, and no other" with scenarios {
-  with_tool(() => {
-    expect_output(
-      """
-        queue camera 1 1GB
-        add camera a 10MB
-        add camera b 10MB
-        add camera c 10MB
-        add camera d 10MB
-        pass p1 10MB now 0s
-        pass p2 30MB now 0s
-        lost p2 camra b
-        lost p2 camera
-        lost p2 camera c
-        received p1
-        received p2 camera d
-        received p2
-        unconfirmed
-        received p2
-        lost p1 camera a
-
-        """,
-      """
-        ok queue camera: priority 1, share 1GB
-        ok add camera a: 10MB
-        ok add camera b: 10MB
-        ok add camera c: 10MB
-        ok add camera d: 10MB
-        ok pass p1: 10MB now for 0s
-        report p1: sent 10MB of 10MB
-          camera: sent 10MB, holds 30MB in 3 products, carryover 990MB
-            downlinked a
-        ok pass p2: 30MB now for 0s
-        report p2: sent 30MB of 30MB
-          camera: sent 30MB, holds nothing, carryover 1.96GB
-            downlinked b
-            downlinked c
-            downlinked d
-        ok lost p2: 10MB
-          lost camera c: 10MB
-        ok received p1: 10MB
-          free camera a
-        ok received p2: 10MB
-          free camera d
-        unconfirmed: 10MB
-          p2 camera b: 10MB
-        ok received p2: 10MB
-          free camera b
-
-        """,
-      exit_code: 1,
-    )
-
-    expect_output(
-      """
-        received p1
-        report p2
-
-        """,
-      """
-        ok received p1: 0B
-        report p2: sent 30MB of 30MB
-          camera: sent 30MB, holds nothing, carryover 1.96GB
-            downlinked b
-            downlinked c
-            downlinked d
-            lost c: 10MB
-            free b
-            free d
-
-        """,
-    )
-  })
-}
-
-type Few = Int where 0 <= it <= 2
-
-// What can follow `lost PASS`. Whether the first two are refused depends on what came before.
-table Ending    | text: Str {
-  whole_pass    | ""
-  one_product   | " camera 0"
-  wrong_queue   | " camra 0"
-  wrong_product | " camera O"
-  too_short     | " camera"
-  too_long      | " camera 0 1"
-  control       | " camera \u{1b}0"
-  commented     | " camera # 0"
-}
-
-type GroundLine =
-  | lost(pass: Few, Ending, is_spaced_oddly: Bool, is_utf8: Bool)
-  | received(pass: Few, product: Few?)
-  | run(pass: Few)
-
-fn GroundLine.bytes(self) -> List<u8> {
-  match self {
-    :lost(pass, ending, is_spaced_oddly, is_utf8) => {
-      line = if is_spaced_oddly {
-        " lost\t{pass}{ending.text}\r"
-      } else {
-        "lost {pass}{ending.text}"
-      }
-
-      if is_utf8 { concat([line]) } else { concat([line, [' ', 0xff]]) }
-    }
-    :received(pass, none) => concat(["received {pass}"])
-    :received(pass, some(product)) => concat(["received {pass} camera {product}"])
-    :run(pass) => concat(["pass {pass} 2B now 0s"])
-  }
-}
-
-// This judges only by what the ground is told of each line.
-test "however a loss is refused, its feed is warned once before it can free that pass" (
-  runs: [List<GroundLine>; 2],
-) with scenarios {
-  with_tool(() => {
-    adds = List.filled_by(6, number => "add camera {number} 1B\n").join("")
-    expect run_command("state", input: "queue camera 1 1B\n{adds}pass 0 2B now 0s\n").exit_code == 0
-    var has_ended = [true, false, false]
-    for lines in runs {
-      write_file("feed", lines.flat_map(line => concat([line.bytes(), "\n"])))
-      errors = run_command("state feed").stderr.lines().map(line => copy line)
-      var is_warning_due = [false; 3]
-      for i, line in lines {
-        refusal = errors.first_where(error => error.starts_with("downlink: feed:{i + 1}: "))
-        is_warned = refusal is some(message) and message.contains("`lost ")
-        if line is :received(pass, none) {
-          expect is_warned == (has_ended[pass] and is_warning_due[pass])
-          expect (refusal is none) == (has_ended[pass] and not is_warned)
-          if is_warned { is_warning_due[pass] = false }
-        } else {
-          expect not is_warned
-        }
-
-        if line is :lost(pass, _, _, _) and refusal is not none { is_warning_due[pass] = true }
-        if line is :run(pass) { has_ended[pass] = true }
-      }
-    }
-  })
-}
-
-test "a loss that comes just before its pass ends holds back the word after that" with scenarios {
-  with_tool(() => {
-    write_file("other", "{setup}pass p 1GB now 2s\n")
-    process = start_command("state - other")
-    _ = tasks.sleep(1500ms)
-    process.type_text("lost p camera a\nreceived p\n")
-    _ = tasks.sleep(1s)
-    process.type_text("received p\n")
-    process.close_input()
-    expect process.wait_for_exit(1s) == 1 and not process.stdout().contains("free")
-    expect process.stderr().count("that pass hasn't ended") == 2
-    expect process.stderr().contains("standard input:3: an earlier `lost p`")
-  })
-}
-
-test "feeds that act at once are each warned of just their own refused losses" with scenarios {
-  with_tool(() => {
-    expect run_command("state", input: "{setup}pass p 1GB now 0s\n").exit_code == 0
-    for name in ["x", "y"] {
-      write_file(name, "lost p camera typo\nreceived p\n".repeat(5))
-    }
-
-    write_file("z", "received p\n".repeat(10))
-    result = run_command("state x y z")
-    expect result.stdout.count("ok received p") == 10 and not result.stderr.contains("downlink: z")
-    expect result.stderr.count("an earlier `lost p`") == 10
-  })
-}
-
 test "a smaller size can't cancel lost bytes while others are counted as sent" with scenarios {
   with_tool(() => {
     expect_output(
@@ -627,143 +413,5 @@ test "a product that was all lost can be cut, until it's sent again" with scenar
       exit_code: 1,
       error_has: "1.1GB",
     )
-  })
-}
-
-test "a pass that's ended at once is cut short, and leaves its time to others" with scenarios {
-  with_tool(() => {
-    expect_output(
-      """
-        queue camera 2 40MB
-        queue radar 1 30MB
-        add camera crater 60MB
-        pass p1 1GB now 10d
-        end p1
-        pass p2 100MB now 0s
-        received p1
-        received p2
-
-        """,
-      """
-        ok queue camera: priority 2, share 40MB
-        ok queue radar: priority 1, share 30MB
-        ok add camera crater: 60MB
-        ok pass p1: 1GB now for 240h0m0s
-        ok end p1
-        report p1: cut short, sent 0B of 1GB
-          camera: sent 0B, holds 60MB in 1 product, carryover 40MB
-          radar: sent 0B, holds nothing, carryover 30MB
-        ok pass p2: 100MB now for 0s
-        report p2: sent 60MB of 100MB
-          camera: sent 60MB, holds nothing, carryover 20MB
-            downlinked crater
-          radar: sent 0B, holds nothing, carryover 60MB
-        ok received p1: 0B
-        ok received p2: 60MB
-          free camera crater
-
-        """,
-    )
-  })
-}
-
-test "only the pass under way can be ended, and word on it can then be given" with scenarios {
-  with_tool(() => {
-    expect_output(
-      """
-        guarantee 1
-        queue high 2 100MB
-        queue low 1 50MB
-        add high a 500MB
-        add low b 5MB
-        pass p1 100MB now 10d
-        lost p1 low b
-        received p1
-        end p1
-        received p1
-        unconfirmed
-        lost p1 low b
-        received p1
-        status
-
-        """,
-      """
-        ok guarantee 1
-        ok queue high: priority 2, share 100MB
-        ok queue low: priority 1, share 50MB
-        ok add high a: 500MB
-        ok add low b: 5MB
-        ok pass p1: 100MB now for 240h0m0s
-        ok end p1
-        report p1: cut short, sent 10MB of 100MB
-          high: sent 5MB, holds 495MB in 1 product, carryover 95MB
-          low: sent 5MB, holds nothing, carryover 45MB
-            downlinked b
-        unconfirmed: 10MB
-          p1 high a: 5MB
-          p1 low b: 5MB
-        ok lost p1: 5MB
-          lost low b: 5MB
-        ok received p1: 5MB
-        status: guarantee 1
-          queue high: priority 2, share 100MB, holds 495MB in 1 product, carryover 95MB
-          queue low: priority 1, share 50MB, holds 5MB in 1 product, carryover 50MB
-
-        """,
-      exit_code: 1,
-    )
-
-    expect_output(
-      """
-        pass later 50MB 2090-01-01T12:00:00Z 10m
-        end later
-        cancel later
-        end nowhere
-        end p1
-        end
-        report p1
-
-        """,
-      """
-        ok pass later: 50MB at 2090-01-01T12:00:00.000Z for 10m0s
-        ok cancel later
-        report p1: cut short, sent 10MB of 100MB
-          high: sent 5MB, holds 495MB in 1 product, carryover 95MB
-          low: sent 5MB, holds nothing, carryover 45MB
-            downlinked b
-            lost b: 5MB
-
-        """,
-      exit_code: 1,
-      error_has: ":2: that pass hasn't begun",
-    )
-  })
-}
-
-test "a pass that's ended partway sends no further part, and its time is free after a restart"
-    with scenarios {
-  with_tool(() => {
-    process = start_and_type("{camera}{crater}pass p 1GB now 100s\n")
-    _ = tasks.sleep(2900ms)
-    process.type_text("end p\n")
-    process.close_input()
-    expect process.wait_for_exit(1s) == 0
-    expect process.stdout().ends_with("""
-      ok end p
-      report p: cut short, sent 20MB of 1GB
-        camera: sent 20MB, holds 880MB in 1 product, carryover 980MB
-
-      """)
-    expect process.stderr().ends_with("""
-      warn: pass ended pass="p" outcome="cut_short" capacity=1000000000 sent=20000000
-      info: allocated pass="p" queue="camera" bytes=20000000 carryover=980000000 held=880000000
-
-      """)
-
-    next =
-      run_command("state", input: "end p\npass q 1GB {Clock.now() - 2s} 5s\npass r 1GB now 5s\n")
-    expect next.stderr.contains(":1: that pass has ended")
-    expect next.stderr.contains(":2: that would overlap pass p")
-    expect next.stdout.contains("report r: sent 880MB of 1GB")
   })
 }
