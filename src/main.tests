@@ -28,6 +28,35 @@ test "a bad line is reported, and the rest still run" with scenarios {
   })
 }
 
+test "a feed may have a byte-order mark, carriage returns, tabs and comments" with scenarios {
+  with_tool(() => {
+    lines = [
+      "\u{feff}# The camera team",
+      "queue camera 1 1.5MB  # each pass",
+      "",
+      "add\tcamera img#1 0.25MB",
+      "add camera img#2 2",
+      "pass p1 1000kB now 0s",
+      "received p1",
+    ]
+
+    write_file("team", lines.map(line => "{line}\r\n").join(""))
+    result = run_command("state team")
+    expect result.exit_code == 1 and result.stderr.contains("team:5: expected a size")
+    expect result.stdout == """
+      ok queue camera: priority 1, share 1.5MB
+      ok add camera img#1: 250kB
+      ok pass p1: 1MB now for 0s
+      report p1: sent 250kB of 1MB
+        camera: sent 250kB, holds nothing, carryover 1.25MB
+          downlinked img#1
+      ok received p1: 250kB
+        free camera img#1
+
+      """
+  })
+}
+
 test "nothing runs if a feed can't be opened" with scenarios {
   with_tool(() => {
     expect run_command("state setup x")

@@ -133,6 +133,67 @@ test "a product can be resized after its sending has begun" with scenarios {
   })
 }
 
+test "a resize can't undo a product's freeing, or leave nothing to be received" with scenarios {
+  with_tool(() => {
+    expect_output(
+      """
+        queue camera 1 40MB
+        add camera a 10MB
+        add camera b 10MB
+        add camera c 10MB
+        add camera d 10MB
+        pass p1 25MB now 0s
+        received p1 camera a
+        received p1 camera c
+        resize camera a 11MB
+        resize camera a 10MB
+        resize camera c 5MB
+        resize camera c 5.000001MB
+        resize camera b 13MB
+        list camera
+        received p1
+        pass p2 4MB now 0s
+        received p2
+
+        """,
+      """
+        ok queue camera: priority 1, share 40MB
+        ok add camera a: 10MB
+        ok add camera b: 10MB
+        ok add camera c: 10MB
+        ok add camera d: 10MB
+        ok pass p1: 25MB now for 0s
+        report p1: sent 25MB of 25MB
+          camera: sent 25MB, holds 15MB in 2 products, carryover 15MB
+            downlinked a
+            downlinked b
+        ok received p1: 10MB
+          free camera a
+        ok received p1: 5MB
+        ok resize camera a: 10MB
+        ok resize camera c: 5.000001MB
+        ok resize camera b: 13MB
+        list camera: holds 13.000001MB in 3 products
+          b: 13MB (10MB sent)
+          c: 5.000001MB (5MB sent)
+          d: 10MB
+        ok received p1: 10MB
+        ok pass p2: 4MB now for 0s
+        report p2: sent 4MB of 4MB
+          camera: sent 4MB, holds 9.000001MB in 1 product, carryover 51MB
+            downlinked b
+            downlinked c
+        ok received p2: 4MB
+          free camera b
+          free camera c
+
+        """,
+      exit_code: 1,
+      error_has: ":9: that product has been freed",
+    )
+  })
+}
+
 test "a resize bears at once on the plan of the pass under way" with scenarios {
   with_tool(() => {
     expect_output(

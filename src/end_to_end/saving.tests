@@ -6,7 +6,7 @@ import server/scenarios {
   CommandResult, becomes_true, check_all_or_nothing, read_file, read_file_bytes, run_command,
   start_command, write_file,
 }
-import ./harness { setup, with_tool }
+import ./harness { expect_output, setup, with_tool }
 
 test "the next run has the same queues, products, carryovers and reports" with scenarios {
   with_tool(() => {
@@ -124,6 +124,7 @@ test "a state that's a broken link isn't taken for a new station" with scenarios
 test "a damaged state is left as it is" with scenarios {
   with_tool(() => {
     write_file("state/station", "nonsense")
+    expect_output("status\n", "", exit_code: 2, error_has: "damaged")
     expect run_command("state setup").exit_code == 2 and read_file("state/station") == "nonsense"
   })
 }

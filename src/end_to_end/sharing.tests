@@ -130,6 +130,198 @@ test "a pass that's yet to begin is confirmed by its time, and planned in full" 
   })
 }
 
+test "equal priorities split a pass by what they're owed, and a lower one catches up later"
+    with scenarios {
+  with_tool(() => {
+    expect_output(
+      """
+        queue camera 1 20MB
+        queue radar 1 60MB
+        queue sounder -1 10MB
+        add camera crater 95MB
+        add radar sweep 85MB
+        add sounder echo 50MB
+        pass p1 40MB now 0s
+        pass p2 160MB now 0s
+
+        """,
+      """
+        ok queue camera: priority 1, share 20MB
+        ok queue radar: priority 1, share 60MB
+        ok queue sounder: priority -1, share 10MB
+        ok add camera crater: 95MB
+        ok add radar sweep: 85MB
+        ok add sounder echo: 50MB
+        ok pass p1: 40MB now for 0s
+        report p1: sent 40MB of 40MB
+          camera: sent 10MB, holds 85MB in 1 product, carryover 10MB
+          radar: sent 30MB, holds 55MB in 1 product, carryover 30MB
+          sounder: sent 0B, holds 50MB in 1 product, carryover 10MB
+        ok pass p2: 160MB now for 0s
+        report p2: sent 160MB of 160MB
+          camera: sent 85MB, holds nothing, carryover 0B
+            downlinked crater
+          radar: sent 55MB, holds nothing, carryover 35MB
+            downlinked sweep
+          sounder: sent 20MB, holds 30MB in 1 product, carryover 0B
+
+        """,
+    )
+  })
+}
+
+test "a new share cuts the carryover at once, and a new priority applies to the next pass"
+    with scenarios {
+  with_tool(() => {
+    expect_output(
+      """
+        queue camera 2 40MB
+        queue radar 1 30MB
+        pass p1 10MB now 0s
+        pass p2 10MB now 0s
+        pass p3 10MB now 0s
+        queue camera 2 15MB
+        queue radar 3 30MB
+        status
+        add camera crater 200MB
+        add radar sweep 200MB
+        pass p4 100MB now 0s
+
+        """,
+      """
+        ok queue camera: priority 2, share 40MB
+        ok queue radar: priority 1, share 30MB
+        ok pass p1: 10MB now for 0s
+        report p1: sent 0B of 10MB
+          camera: sent 0B, holds nothing, carryover 40MB
+          radar: sent 0B, holds nothing, carryover 30MB
+        ok pass p2: 10MB now for 0s
+        report p2: sent 0B of 10MB
+          camera: sent 0B, holds nothing, carryover 80MB
+          radar: sent 0B, holds nothing, carryover 60MB
+        ok pass p3: 10MB now for 0s
+        report p3: sent 0B of 10MB
+          camera: sent 0B, holds nothing, carryover 80MB
+          radar: sent 0B, holds nothing, carryover 60MB
+        ok queue camera: priority 2, share 15MB
+        ok queue radar: priority 3, share 30MB
+        status: guarantee 4
+          queue camera: priority 2, share 15MB, holds nothing, carryover 30MB
+          queue radar: priority 3, share 30MB, holds nothing, carryover 60MB
+        ok add camera crater: 200MB
+        ok add radar sweep: 200MB
+        ok pass p4: 100MB now for 0s
+        report p4: sent 100MB of 100MB
+          camera: sent 10MB, holds 190MB in 1 product, carryover 30MB
+          radar: sent 90MB, holds 110MB in 1 product, carryover 0B
+
+        """,
+    )
+  })
+}
+
+test "a lower guarantee bears at once on the plan of the next pass" with scenarios {
+  with_tool(() => {
+    expect_output(
+      """
+        queue high 2 100MB
+        queue low 1 50MB
+        add high a 500MB
+        add low b 500MB
+        pass p1 100MB now 0s
+        pass later 100MB 2090-01-01T12:00:00Z 10m
+        plan
+        guarantee 2
+        plan
+        status
+        cancel later
+        pass p2 100MB now 0s
+
+        """,
+      """
+        ok queue high: priority 2, share 100MB
+        ok queue low: priority 1, share 50MB
+        ok add high a: 500MB
+        ok add low b: 500MB
+        ok pass p1: 100MB now for 0s
+        report p1: sent 100MB of 100MB
+          high: sent 100MB, holds 400MB in 1 product, carryover 0B
+          low: sent 0B, holds 500MB in 1 product, carryover 50MB
+        ok pass later: 100MB at 2090-01-01T12:00:00.000Z for 10m0s
+        plan later: 100MB of 100MB
+          high: 100MB
+          low: 0B
+        ok guarantee 2
+        plan later: 100MB of 100MB
+          high: 90MB
+          low: 10MB
+        status: guarantee 2
+          queue high: priority 2, share 100MB, holds 400MB in 1 product, carryover 0B
+          queue low: priority 1, share 50MB, holds 500MB in 1 product, carryover 50MB
+          pass later: 100MB at 2090-01-01T12:00:00.000Z for 10m0s
+        ok cancel later
+        ok pass p2: 100MB now for 0s
+        report p2: sent 100MB of 100MB
+          high: sent 90MB, holds 310MB in 1 product, carryover 10MB
+          low: sent 10MB, holds 490MB in 1 product, carryover 90MB
+
+        """,
+    )
+  })
+}
+
+test "passes go by time, can't overlap and have a byte for each queue, and a canceled name is free"
+    with scenarios {
+  with_tool(() => {
+    expect_output(
+      """
+        queue camera 2 40MB
+        queue radar 1 30MB
+        pass b 100MB 2090-01-01T12:10:00Z 10m
+        pass a 2B 2090-01-01T12:00:00Z 10m
+        pass c 100MB 2090-01-01T12:19:00Z 10m
+        pass b 100MB 2090-01-02T12:00:00Z 10m
+        capacity a 1B
+        queue sounder 1 10MB
+        capacity a 50MB
+        queue sounder 1 10MB
+        status
+        cancel a
+        cancel b
+        pass a 1MB now 0s
+        cancel a
+        plan
+
+        """,
+      """
+        ok queue camera: priority 2, share 40MB
+        ok queue radar: priority 1, share 30MB
+        ok pass b: 100MB at 2090-01-01T12:10:00.000Z for 10m0s
+        ok pass a: 2B at 2090-01-01T12:00:00.000Z for 10m0s
+        ok capacity a: 50MB
+        ok queue sounder: priority 1, share 10MB
+        status: guarantee 4
+          queue camera: priority 2, share 40MB, holds nothing, carryover 0B
+          queue radar: priority 1, share 30MB, holds nothing, carryover 0B
+          queue sounder: priority 1, share 10MB, holds nothing, carryover 0B
+          pass a: 50MB at 2090-01-01T12:00:00.000Z for 10m0s
+          pass b: 100MB at 2090-01-01T12:10:00.000Z for 10m0s
+        ok cancel a
+        ok cancel b
+        ok pass a: 1MB now for 0s
+        report a: sent 0B of 1MB
+          camera: sent 0B, holds nothing, carryover 40MB
+          radar: sent 0B, holds nothing, carryover 30MB
+          sounder: sent 0B, holds nothing, carryover 10MB
+        plan: no passes
+
+        """,
+      exit_code: 1,
+      error_has: ":5: that would overlap pass b",
+    )
+  })
+}
+
 test "a feed that stays open can add to a pass that's under way, and change it" with scenarios {
   with_tool(() => {
     write_file("operators", "{setup}pass one 100MB now 10s\n")
