@@ -8,7 +8,7 @@ import ./station { Station }
 
 pub spec fn balance(state: Station) -> Bool {
   has_unused_names(state.current, state.upcoming, state.reports.keys())
-    and agree(state.reports.values(), state.queues)
+    and reports_match_queues(state.reports.values(), state.queues)
 }
 
 // No pass that's yet to end has the name of a report, or of another such pass.
@@ -23,7 +23,7 @@ spec fn has_unused_names(current: Pass?, upcoming: [Pass], reported: [Text]) -> 
 
 // Each queue has a name of its own, and its own row in the reports. What a row says was sent is
 // what the queue's ledger has for that pass.
-spec fn agree(reports: [Report], all: [Queue]) -> Bool {
+spec fn reports_match_queues(reports: [Report], all: [Queue]) -> Bool {
   (every report in reports { has_rows_for(report, all) }) and every i, queue in all {
     (every earlier in 0..i { all[earlier].name != queue.name })
       and queues.adds_up(queue)

@@ -77,8 +77,9 @@ pub fn Stock.new() -> Stock {
   Stock {}
 }
 
-// `items` were sent in order, so those that wait come last.
-pub fn Stock.of(take items: Map<Text, Item>) -> Stock {
+// This is only for upgrading a QueueV1, whose products were sent in order. Those that wait have to
+// come last.
+pub fn Stock.for_upgrade(take items: Map<Text, Item>) -> Stock {
   next = items.values().find_where(item => item.waiting > 0) else items.size
   Stock { items, next }
 }
