@@ -102,10 +102,7 @@ pub fn Stock.take_earliest(edit self, most: Amount) -> (Size, Amount) {
   edit item = @items.value_at(product)
   taken = min(most, item.waiting)
   item.waiting -= taken
-  if item.waiting == 0 {
-    if product == @next { @next += 1 } else { _ = @returned.remove(product) }
-  }
-
+  @reindex(product)
   (product, taken)
 }
 
@@ -131,7 +128,7 @@ pub fn Stock.put_back(edit self, product: Size, bytes: Amount) {
 
   edit item = @items.value_at(product)
   item = Item { ..item, waiting: item.waiting + bytes }
-  if product < @next { _ = @returned.put(product, ()) }
+  @reindex(product)
 }
 
 // Adds the difference to the product's waiting bytes, or takes it from them.
@@ -140,11 +137,7 @@ pub fn Stock.resize(edit self, product: Size, size: Amount) {
 
   edit item = @items.value_at(product)
   item = Item { ..item, size, waiting: item.waiting + size - item.size }
-  if item.waiting == 0 {
-    if product == @next { @next += 1 } else { _ = @returned.remove(product) }
-  } else if product < @next {
-    _ = @returned.put(product, ())
-  }
+  @reindex(product)
 }
 
 // Just that product changed. It has that size, and as many of its bytes were sent and received.
@@ -166,6 +159,15 @@ pub fn Stock.receive(edit self, product: Size, bytes: Amount) -> Bool {
   edit item = @items.value_at(product)
   item = Item { ..item, received: item.received + bytes }
   item.received == item.size
+}
+
+// Brings `next` and `returned` up to date, after a change in how much of that product waits.
+fn Stock.reindex(edit self, product: Size) {
+  if not @is_waiting(product) {
+    if product == @next { @next += 1 } else { _ = @returned.remove(product) }
+  } else if product < @next {
+    _ = @returned.put(product, ())
+  }
 }
 
 pub fn Stock.name_of(self, product: Int) -> Str { @items.key_at(product) }
