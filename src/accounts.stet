@@ -44,7 +44,7 @@ pub proof fn a_freed_product_is_safe(state: Station, at: Int, freed: Piece) {
   require state.queues[at].ledger.pieces.has(freed) and freed.fate == :freed
 
   spec queue = state.queues[at]
-  claim queue.stock.items.value_at(freed.product).waiting == 0
+  claim queue.stock.products.value_at(freed.product).waiting == 0
   claim not queue.ledger.carrying.has(freed.product)
   claim every piece in queue.ledger.pieces {
     piece.product != freed.product or piece.fate != :unconfirmed

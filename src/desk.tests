@@ -126,7 +126,7 @@ test "a pass sends just what its link could carry, however it's idle, stopped or
       }
     }
 
-    expect Desk.station_copy().queues[0].sent == sent
+    expect Desk.station_copy().queues[0].net_sent == sent
   }
 }
 
@@ -202,7 +202,7 @@ fn bytes_with_fate(queue: Queue, fate: Fate) -> Int {
 
 fn keeps_its_limits() -> Bool {
   state = Desk.station_copy()
-  sent = state.queues.sum(queue => queue.sent + bytes_with_fate(queue, :lost))
+  sent = state.queues.sum(queue => queue.net_sent + bytes_with_fate(queue, :lost))
   reported = state.reports.values().sum(report => report.queues.sum(row => Int(row.sent)))
   sent - reported <= (state.current?.capacity else 0)
     and state.reports.all(

@@ -132,7 +132,10 @@ pub proof fn nothing_is_left(ledger: Ledger, product: Int) {
   claim every piece in ledger.pieces { piece.product != product or piece.fate != :unconfirmed }
 }
 
-pub fn Ledger.new(take carrying: Map<Size, Amount> = Map()) -> Ledger { Ledger { carrying } }
+pub fn Ledger.new() -> Ledger { Ledger {} }
+
+// This is only for upgrading a QueueV1, which has no pieces but may have a pass under way.
+pub fn Ledger.for_upgrade(take carrying: Map<Size, Amount>) -> Ledger { Ledger { carrying } }
 
 pub fn Ledger.carry(edit self, product: Size, bytes: Amount) {
   claim identical(@pieces, old @pieces)

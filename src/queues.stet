@@ -2,7 +2,7 @@
 import bytes { Bytes }
 import ./ledger { Fate, Ledger, Piece }
 import ./sizes { Amount, ByteCount }
-import ./stock { Item, Stock }
+import ./stock { Product, Stock }
 
 part queues/upgrade
 
@@ -15,24 +15,24 @@ pub type Queue {
   pub readonly ledger: Ledger = Ledger.new(),
   pub readonly added: ByteCount = 0,
   // The bytes that were carried, less those that were lost.
-  pub readonly sent: ByteCount = 0,
-  // How many of those bytes the passes that have ended sent.
-  pub readonly reported_bytes: ByteCount = 0,
+  pub readonly net_sent: ByteCount = 0,
+  // How many of those the passes that have ended carried. Like `net_sent`, it falls after a loss.
+  pub readonly net_sent_earlier: ByteCount = 0,
   // How many passes have begun while it held data, since it was last given any bytes.
   pub readonly passes_missed: Size = 0,
 }
   claim 0 <= @carryover <= 2 * @share
-  claim @reported_bytes <= @sent <= @added
-  claim @added == @stock.items.values().sum(item => item.size)
-  claim @added - @sent == @stock.items.values().sum(item => item.waiting)
-  claim @sent - @reported_bytes == @ledger.carrying.values().sum()
-  claim every product, _ in @ledger.carrying { product < @stock.items.size }
-  claim every piece in @ledger.pieces { piece.product < @stock.items.size }
+  claim @net_sent_earlier <= @net_sent <= @added
+  claim @added == @stock.products.values().sum(product => product.size)
+  claim @added - @net_sent == @stock.products.values().sum(product => product.waiting)
+  claim @net_sent - @net_sent_earlier == @ledger.carrying.values().sum()
+  claim every number, _ in @ledger.carrying { number < @stock.products.size }
+  claim every piece in @ledger.pieces { piece.product < @stock.products.size }
   claim every method {
     if adds_up(old self) { adds_up(self) }
   }
 
-// What a queue sent in one pass, and how it stood afterward.
+// What a queue sent in one pass, and how it stood afterward. A later loss changes none of it.
 pub data Summary {
   queue: Text,
   sent: ByteCount,
@@ -57,17 +57,18 @@ pub type Refusal =
 // freed once if passes that were received carried all of it, and otherwise never.
 pub spec fn adds_up(queue: Queue) -> Bool { stock_matches_ledger(queue.stock, queue.ledger) }
 
-spec fn stock_matches_ledger(products: Stock, record: Ledger) -> Bool {
+spec fn stock_matches_ledger(stock: Stock, record: Ledger) -> Bool {
   opaque
-  products.is_indexed() and record.has_its_losses() and every product in 0..products.items.size {
-    accounts_for(record, product, products.items.value_at(product))
+  stock.is_indexed() and record.has_its_losses() and every number in 0..stock.products.size {
+    accounts_for(record, number, stock.products.value_at(number))
   }
 }
 
-spec fn accounts_for(record: Ledger, product: Int, item: Item) -> Bool {
-  item.size == item.waiting + record.carried_of(product)
-    and item.received == ledger.received_of(record.pieces, product)
-    and ledger.times_freed(record.pieces, product) == if item.received == item.size { 1 } else { 0 }
+spec fn accounts_for(record: Ledger, number: Int, product: Product) -> Bool {
+  product.size == product.waiting + record.carried_of(number)
+    and product.received == ledger.received_of(record.pieces, number)
+    and ledger.times_freed(record.pieces, number)
+      == if product.received == product.size { 1 } else { 0 }
 }
 
 pub fn Queue.new(name: Str, priority: Int, share: Amount) -> Queue {
@@ -77,12 +78,12 @@ pub fn Queue.new(name: Str, priority: Int, share: Amount) -> Queue {
 }
 
 pub fn Queue.held(self) -> ByteCount {
-  claim result == @stock.items.values().sum(item => item.waiting)
+  claim result == @stock.products.values().sum(product => product.waiting)
 
-  @added - @sent
+  @added - @net_sent
 }
 
-pub fn Queue.sent_this_pass(self) -> ByteCount { @sent - @reported_bytes }
+pub fn Queue.sent_this_pass(self) -> ByteCount { @net_sent - @net_sent_earlier }
 
 // How much of what it holds is covered by the rest of its fair share and its carryover.
 pub fn Queue.owed(self) -> ByteCount { (@share + @carryover - @sent_this_pass()).clamp(0, @held()) }
@@ -93,7 +94,7 @@ pub fn Queue.outline(self) -> Queue {
   claim result.name == @name and result.priority == @priority and result.share == @share
   claim result.carryover == @carryover and result.passes_missed == @passes_missed
   claim result.held() == @held() and result.sent_this_pass() == 0
-  claim result.stock.items.size <= 1 and result.ledger.pieces.is_empty()
+  claim result.stock.products.size <= 1 and result.ledger.pieces.is_empty()
 
   var stock = Stock.new()
   if @held() > 0 { stock.add("", @held()) }
@@ -118,71 +119,71 @@ pub fn Queue.configure(edit self, priority: Int, share: Amount) {
 }
 
 pub fn Queue.add(edit self, product: Str, size: Amount) {
-  claim fails == old (@stock.items.has(product) or @added + size > sizes.max_bytes)
+  claim fails == old (@stock.products.has(product) or @added + size > sizes.max_bytes)
   claim if fails { identical(self, old self) }
   claim identical(self, Queue { ..old self, stock: @stock, added: @added })
   claim if succeeds { gains(old self, self, product, size) }
 
-  if @stock.items.has(product) { fail Refusal.duplicate_product }
+  if @stock.products.has(product) { fail Refusal.duplicate_product }
   @added = ByteCount.of(@added + size) else fail Refusal.too_much_data
   @stock.add(product, size)
 }
 
 // The queue has one more product at its end, of that name and size, and all of it is waiting.
 pub spec fn gains(before: Queue, after: Queue, product: Str, size: Amount) -> Bool {
-  after.stock.items.keys() == before.stock.items.keys() + [product]
-    and after.stock.items.values()
-      == before.stock.items.values() + [Item { size, waiting: size, received: 0 }]
+  after.stock.products.keys() == before.stock.products.keys() + [product]
+    and after.stock.products.values()
+      == before.stock.products.values() + [Product { size, waiting: size, received: 0 }]
     and after.added == before.added + size
     and after.priority == before.priority
     and after.share == before.share
 }
 
-pub fn Queue.resize(edit self, product: Size, size: Amount) {
-  require product < @stock.items.size and size != @stock.items.value_at(product).size
-  claim succeeds == can_resize(old self, product, size)
-  claim if fails { identical(self, old self) } else { is_resized(old self, self, product, size) }
+pub fn Queue.resize(edit self, number: Size, size: Amount) {
+  require number < @stock.products.size and size != @stock.products.value_at(number).size
+  claim succeeds == can_resize(old self, number, size)
+  claim if fails { identical(self, old self) } else { is_resized(old self, self, number, size) }
 
-  item = @stock.items.value_at(product)
+  product = @stock.products.value_at(number)
 
   // Its team may have deleted it, and it can't be freed again.
-  if item.received == item.size { fail Refusal.already_freed }
+  if product.received == product.size { fail Refusal.already_freed }
 
   // It isn't known which bytes a pass carried. Unless all were lost, some that count as sent could
   // lie past the new end, and would then stand in for lost ones.
-  lost = @ledger.lost_bytes(product)
-  carried = lost + item.sent()
-  if size < item.size and size < carried and item.sent() > 0 {
+  lost = @ledger.lost_bytes(number)
+  carried = lost + product.net_sent()
+  if size < product.size and size < carried and product.net_sent() > 0 {
     fail Refusal.below_carried(carried, lost > 0)
   }
 
   // Only word frees a product, and no more would come.
-  if size == item.received { fail Refusal.nothing_left_to_receive }
+  if size == product.received { fail Refusal.nothing_left_to_receive }
 
-  @added = ByteCount.of(@added - item.size + size) else fail Refusal.too_much_data
-  @stock.resize(product, size)
+  @added = ByteCount.of(@added - product.size + size) else fail Refusal.too_much_data
+  @stock.resize(number, size)
 }
 
-pub spec fn can_resize(queue: Queue, product: Size, size: Int) -> Bool {
-  item = queue.stock.items.values().get(product) else return false
-  size == item.size
-    or (item.received < min(size, item.size)
-      and (size > item.size
-        or item.waiting == item.size
-        or size >= item.size - item.waiting + queue.ledger.lost_bytes(product))
-      and queue.added + size - item.size <= sizes.max_bytes)
+pub spec fn can_resize(queue: Queue, number: Size, size: Int) -> Bool {
+  product = queue.stock.products.values().get(number) else return false
+  size == product.size
+    or (product.received < min(size, product.size)
+      and (size > product.size
+        or product.waiting == product.size
+        or size >= product.size - product.waiting + queue.ledger.lost_bytes(number))
+      and queue.added + size - product.size <= sizes.max_bytes)
 }
 
 // That product has that size. The others, the carryover and what the passes carried are the same.
-pub spec fn is_resized(before: Queue, after: Queue, product: Int, size: Int) -> Bool {
-  stock.resizes_one(before.stock, after.stock, product, size)
+pub spec fn is_resized(before: Queue, after: Queue, number: Int, size: Int) -> Bool {
+  stock.resizes_one(before.stock, after.stock, number, size)
     and identical(after.ledger, before.ledger)
     and after.name == before.name
     and after.priority == before.priority
     and after.share == before.share
     and after.carryover == before.carryover
-    and after.sent == before.sent
-    and after.reported_bytes == before.reported_bytes
+    and after.net_sent == before.net_sent
+    and after.net_sent_earlier == before.net_sent_earlier
     and after.passes_missed == before.passes_missed
 }
 
@@ -196,14 +197,15 @@ pub fn Queue.send(edit self, bytes: ByteCount) {
     ..old self,
     stock: @stock,
     ledger: @ledger,
-    sent: @sent,
+    net_sent: @net_sent,
     passes_missed: @passes_missed,
   })
 
-  claim @sent == old @sent + bytes and identical(@ledger.pieces, old @ledger.pieces)
+  claim @net_sent == old @net_sent + bytes and identical(@ledger.pieces, old @ledger.pieces)
   claim @passes_missed == if bytes > 0 { 0 } else { old @passes_missed }
   claim bytes > 0 or identical(self, old self)
-  claim stock.keeps_products(old @stock, @stock) and @stock.items.size == old @stock.items.size
+  claim stock.keeps_products(old @stock, @stock)
+    and @stock.products.size == old @stock.products.size
   claim stock.waits_no_more(old @stock, @stock)
   claim if adds_up(old self) { stock.is_taken_in_order(old @stock, @stock) }
 
@@ -212,24 +214,25 @@ pub fn Queue.send(edit self, bytes: ByteCount) {
   while left > 0 {
     invariant 0 <= left <= bytes
       and (left < bytes or (identical(@stock, before.stock) and identical(@ledger, before.ledger)))
-    invariant @stock.items.size == before.stock.items.size
+    invariant @stock.products.size == before.stock.products.size
       and stock.keeps_products(before.stock, @stock)
     invariant stock.waits_no_more(before.stock, @stock)
     invariant identical(@ledger.pieces, before.ledger.pieces)
-    invariant @stock.items.values().sum(item => item.size) == @added
-    invariant @stock.items.values().sum(item => item.waiting) == @added - @sent - (bytes - left)
-    invariant @ledger.carrying.values().sum() == @sent - @reported_bytes + (bytes - left)
-    invariant every product, _ in @ledger.carrying { product < @stock.items.size }
+    invariant @stock.products.values().sum(product => product.size) == @added
+    invariant @stock.products.values().sum(product => product.waiting)
+      == @added - @net_sent - (bytes - left)
+    invariant @ledger.carrying.values().sum() == @net_sent - @net_sent_earlier + (bytes - left)
+    invariant every number, _ in @ledger.carrying { number < @stock.products.size }
     invariant if adds_up(before) {
       stock_matches_ledger(@stock, @ledger) and stock.is_taken_in_order(before.stock, @stock)
     }
 
-    (product, taken) = @stock.take_earliest(left)
-    @ledger.carry(product, taken)
+    (number, taken) = @stock.take_earliest(left)
+    @ledger.carry(number, taken)
     left -= taken
   }
 
-  @sent += bytes
+  @net_sent += bytes
   if bytes > 0 { @passes_missed = 0 }
 }
 
@@ -241,7 +244,7 @@ pub fn Queue.end_pass(edit self, pass: Size) -> Summary {
   claim result.held == @held() and result.carryover == @carryover
   claim result.downlinked == downlinked_from(self, old @ledger.pieces.size)
   claim result.products_held == @stock.count_waiting()
-  claim identical(@stock, old @stock) and @sent == old @sent
+  claim identical(@stock, old @stock) and @net_sent == old @net_sent
   claim @passes_missed == old @passes_missed
   claim ledger.is_ended(old @ledger, @ledger, pass)
 
@@ -251,7 +254,7 @@ pub fn Queue.end_pass(edit self, pass: Size) -> Summary {
   finished = @ledger.pieces[first..].filter(piece => not @stock.is_waiting(piece.product))
   downlinked = finished.map(piece => copy @stock.name_of(piece.product))
   @carryover = (@carryover + @share - sent).clamp(0, 2 * @share)
-  @reported_bytes = @sent
+  @net_sent_earlier = @net_sent
   Summary { ..@idle_summary(), sent, downlinked }
 }
 
@@ -259,8 +262,8 @@ pub fn Queue.end_pass(edit self, pass: Size) -> Summary {
 pub spec fn downlinked_from(queue: Queue, first: Int) -> [Text] {
   opaque
   queue.ledger.pieces[first.clamp(0, queue.ledger.pieces.size)..]
-    .filter(piece => queue.stock.items.values().get(piece.product)?.waiting == 0)
-    .map(piece => queue.stock.items.keys().get(piece.product) else "")
+    .filter(piece => queue.stock.products.values().get(piece.product)?.waiting == 0)
+    .map(piece => queue.stock.products.keys().get(piece.product) else "")
 }
 
 // Takes word on what's unconfirmed of a pass, or of one product in it. Returns the pieces that it
@@ -331,11 +334,11 @@ pub spec fn has_heard(before: Queue, after: Queue, word: Word, covered: [Piece])
     and after.share == before.share
     and after.added == before.added
     and after.passes_missed == before.passes_missed
-    and after.sent == before.sent - lost
-    and after.reported_bytes == before.reported_bytes - lost
+    and after.net_sent == before.net_sent - lost
+    and after.net_sent_earlier == before.net_sent_earlier - lost
     and after.carryover == min(before.carryover + lost, 2 * before.share)
     and (covered.size > 0 or identical(after, before))
-    and after.stock.items.size == before.stock.items.size
+    and after.stock.products.size == before.stock.products.size
     and stock.keeps_products(before.stock, after.stock)
     and (word == :lost or stock.waits_the_same(before.stock, after.stock))
     and identical(after.ledger.carrying, before.ledger.carrying)
@@ -363,8 +366,8 @@ fn Queue.lose(edit self, at: Size) {
   piece = @ledger.pieces[at]
   @stock.put_back(piece.product, piece.bytes)
   @ledger.settle(at, :lost)
-  @sent -= piece.bytes
-  @reported_bytes -= piece.bytes
+  @net_sent -= piece.bytes
+  @net_sent_earlier -= piece.bytes
   @carryover = min(@carryover + piece.bytes, 2 * @share)
 }
 

@@ -1,4 +1,4 @@
-import ./stock { Product }
+import ./stock { WaitingRow }
 
 fn run_pass(edit queue: Queue, bytes: ByteCount) -> Summary {
   queue.begin_pass()
@@ -10,8 +10,10 @@ test "a product is downlinked by the pass that carries its last byte" {
   var queue = Queue.new("camera", 1, 10)
   for product in ["a", "b", "c"] { queue.add(product, 10) }
   expect run_pass(edit queue, 19).downlinked == ["a"]
-  expect queue.stock.waiting()
-    == [Product { name: "b", size: 10, sent: 9 }, Product { name: "c", size: 10, sent: 0 }]
+  expect queue.stock.waiting() == [
+    WaitingRow { name: "b", size: 10, net_sent: 9 },
+    WaitingRow { name: "c", size: 10, net_sent: 0 },
+  ]
   expect run_pass(edit queue, 0).downlinked.is_empty()
   expect run_pass(edit queue, 11).downlinked == ["b", "c"]
   expect queue.stock.waiting().is_empty()

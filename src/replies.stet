@@ -23,7 +23,7 @@ pub fn carry_out(edit state: Station, command: Command, now: Moment) -> Reply fa
   claim if succeeds and command is :change(:resize(queue, product, size)) {
     any i, before in old state.queues {
       before.name == queue
-        and before.stock.items.position(product) is some(number)
+        and before.stock.products.position(product) is some(number)
         and queues.is_resized(before, state.queues[i], number, size)
     }
   }
@@ -175,7 +175,7 @@ fn describe_status(state: Station) -> Text {
 fn describe_products(queue: Queue) -> Text {
   var text = "list {queue.name}: {describe_holding(queue.held(), queue.stock.count_waiting())}\n"
   for product in queue.stock.waiting() {
-    progress = if product.sent > 0 { " ({format(product.sent)} sent)" } else { "" }
+    progress = if product.net_sent > 0 { " ({format(product.net_sent)} sent)" } else { "" }
     text.add("  {product.name}: {format(product.size)}{progress}\n")
   }
 

@@ -98,7 +98,7 @@ pub type Station {
   // What a command has set, only that command changes.
   claim every pub method except [set_guarantee] { @guarantee == old @guarantee }
   claim every pub method except [add_product] {
-    every i, before in old @queues { @queues[i].stock.items.size == before.stock.items.size }
+    every i, before in old @queues { @queues[i].stock.products.size == before.stock.products.size }
   }
 
   claim every pub method except [set_queue] {
@@ -122,7 +122,7 @@ pub type Station {
   }
 
   claim every pub method except [advance, abandon_ended, skip_to, begin_late, lose] {
-    every i, before in old @queues { @queues[i].sent == before.sent }
+    every i, before in old @queues { @queues[i].net_sent == before.net_sent }
   }
 
 pub Station is Bytes { is_saved = true }
@@ -139,11 +139,11 @@ spec fn follows(before: Queue, after: Queue) -> Bool {
   after.name == before.name
     and stock.keeps_products(before.stock, after.stock)
     and ledger.keeps_pieces(before.ledger, after.ledger)
-    and (before.sent < after.sent or before.passes_missed <= after.passes_missed)
+    and (before.net_sent < after.net_sent or before.passes_missed <= after.passes_missed)
 }
 
 spec fn only_sends(before: Queue, after: Queue) -> Bool {
-  before.sent <= after.sent
+  before.net_sent <= after.net_sent
     and stock.waits_no_more(before.stock, after.stock)
     and if queues.adds_up(before) { stock.is_taken_in_order(before.stock, after.stock) }
 }
@@ -217,7 +217,7 @@ pub fn Station.add_product(edit self, queue: Str, product: Str, size: Amount) {
   spec place = (old @queues).find_where(each => each.name == queue)
   claim succeeds
     == (place is some(at)
-      and old (not @queues[at].stock.items.has(product)
+      and old (not @queues[at].stock.products.has(product)
         and @queues[at].added + size <= sizes.max_bytes))
   claim identical(self, Station { ..old self, queues: @queues, kept_plan: @kept_plan })
   claim @queues.size == old @queues.size and every i in 0..@queues.size {
@@ -238,12 +238,12 @@ pub fn Station.resize_product(edit self, queue: Str, product: Str, size: Amount)
   spec place = (old @queues).find_where(each => each.name == queue)
   claim succeeds
     == (place is some(at)
-      and old (@queues[at].stock.items.position(product) is some(number)
+      and old (@queues[at].stock.products.position(product) is some(number)
         and queues.can_resize(@queues[at], number, size)))
   claim identical(self, Station { ..old self, queues: @queues, kept_plan: @kept_plan })
   claim @queues.size == old @queues.size and every i, before in old @queues {
     if succeeds and place == i {
-      before.stock.items.position(product) is some(number)
+      before.stock.products.position(product) is some(number)
         and queues.is_resized(before, @queues[i], number, size)
     } else {
       identical(@queues[i], before)
@@ -251,13 +251,13 @@ pub fn Station.resize_product(edit self, queue: Str, product: Str, size: Amount)
   }
 
   // It's safe to repeat.
-  claim if place is some(at) and old @queues[at].stock.items.get(product)?.size == size {
+  claim if place is some(at) and old @queues[at].stock.products.get(product)?.size == size {
     succeeds and identical(self, old self)
   }
 
   at = @find_queue(queue)
-  number = @queues[at].stock.items.position(product) else fail Refusal.unknown_product
-  if size == @queues[at].stock.items.value_at(number).size { return }
+  number = @queues[at].stock.products.position(product) else fail Refusal.unknown_product
+  if size == @queues[at].stock.products.value_at(number).size { return }
   stakes = @stakes(only: at)
   @queues[at].resize(number, size)
   review_plan(edit @kept_plan, stakes, @queues)

@@ -172,7 +172,7 @@ test "passes that ended while nothing was running send no more" {
   expect station.abandon_ended(at(25))?.outcome == :cut_short
   expect station.abandon_ended(at(25))?.outcome == :missed
   expect station.abandon_ended(at(25)) is none
-  expect station.queues.map(queue => (Int(queue.sent), queue.carryover)) == [(30, 70), (0, 50)]
+  expect station.queues.map(queue => (Int(queue.net_sent), queue.carryover)) == [(30, 70), (0, 50)]
   expect station.queues[1].passes_missed == 1
   expect model.rows_of(station.reports["p1"])
     == [("high", 0, [], 9970, 70), ("low", 0, [], 10_000, 50)]
@@ -373,8 +373,9 @@ fn compare(station: Station, edit plain: Model, now: Int, capacity: Int) {
 
   for i, queue in station.queues {
     waiting = queue.stock.waiting()
-    expect waiting.flat_map(product => List.filled(product.size - product.sent, copy product.name))
-      == plain.queues[i].bytes
+    expect waiting.flat_map(
+      product => List.filled(product.size - product.net_sent, copy product.name)
+    ) == plain.queues[i].bytes
     expect queue.stock.count_waiting() == waiting.size
       and queue.carryover == plain.queues[i].carryover
   }
@@ -448,7 +449,8 @@ test "the reports never show a broken promise" (
       expect passes_missed[i] < guarantee and row.carryover <= 2 * teams[i].1
       waiting = station.queues[i].stock.waiting()
       expect downlinked[i] + waiting.map(product => copy product.name) == added[i]
-      expect row.held == held[i] and waiting.sum(product => product.size - product.sent) == held[i]
+      expect row.held == held[i]
+        and waiting.sum(product => product.size - product.net_sent) == held[i]
     }
   }
 }
@@ -716,10 +718,10 @@ test "however it's resized and lost, a product is freed only once each of its by
       :pass(bytes) | :begin(bytes) => {
         if station.current is none { station.add_pass(pass("{now}", 2 * bytes, now, now + 2)) }
         name = copy (station.current?.name else "{now}")
-        sent = station.queues[0].sent
+        sent = station.queues[0].net_sent
         now += if handling is :pass(_) { 2 } else { 1 }
         station.run_until(now)
-        image.carry(name, station.queues[0].sent - sent)
+        image.carry(name, station.queues[0].net_sent - sent)
       }
       :word(choice, is_lost) => station.give_word(edit image, choice, is_lost)
       :resize(bytes) => {

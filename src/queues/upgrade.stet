@@ -4,20 +4,24 @@ part of queues
 pub Queue is Bytes {
   version = 2
 
+  // These fields keep the names that they were first saved under.
+  net_sent as "sent"
+  net_sent_earlier as "reported_bytes"
+
   // What the passes that had ended carried counts as received.
   fn upgrade(take old: QueueV1) -> Queue {
-    items = old.items()
-    carrying = bytes_under_way(items.values())
+    products = old.products()
+    carrying = bytes_under_way(products.values())
     Queue {
       name: old.name,
       priority: old.priority,
       share: old.share,
       carryover: old.carryover,
-      stock: Stock.for_upgrade(items),
-      ledger: Ledger.new(carrying),
+      stock: Stock.for_upgrade(products),
+      ledger: Ledger.for_upgrade(carrying),
       added: old.added,
-      sent: old.sent,
-      reported_bytes: old.reported_bytes,
+      net_sent: old.sent,
+      net_sent_earlier: old.reported_bytes,
       passes_missed: old.passes_missed,
     }
   }
@@ -46,22 +50,22 @@ type QueueV1 {
 
 pub QueueV1 is Bytes
 
-fn QueueV1.items(self) -> Map<Text, Item> {
+fn QueueV1.products(self) -> Map<Text, Product> {
   claim result.size == @ends.size
-  claim result.values().sum(item => item.size) == @added
-  claim result.values().sum(item => item.waiting) == @added - @sent
-  claim result.values().sum(item => item.received) == @reported_bytes
+  claim result.values().sum(product => product.size) == @added
+  claim result.values().sum(product => product.waiting) == @added - @sent
+  claim result.values().sum(product => product.received) == @reported_bytes
 
-  var items = Map<Text, Item>(), start: ByteCount = 0
+  var products = Map<Text, Product>(), start: ByteCount = 0
   for i in 0..@ends.size {
-    invariant items.keys() == @ends.keys()[..i]
+    invariant products.keys() == @ends.keys()[..i]
     invariant start == if i == 0 { 0 } else { @ends.value_at(i - 1) }
-    invariant items.values().sum(item => item.size) == start
-    invariant items.values().sum(item => item.waiting) == max(start - @sent, 0)
-    invariant items.values().sum(item => item.received) == min(start, @reported_bytes)
+    invariant products.values().sum(product => product.size) == start
+    invariant products.values().sum(product => product.waiting) == max(start - @sent, 0)
+    invariant products.values().sum(product => product.received) == min(start, @reported_bytes)
 
     end = @ends.value_at(i)
-    items[@ends.key_at(i)] = Item {
+    products[@ends.key_at(i)] = Product {
       size: end - start,
       waiting: end - @sent.clamp(start, end),
       received: @reported_bytes.clamp(start, end) - start,
@@ -70,21 +74,22 @@ fn QueueV1.items(self) -> Map<Text, Item> {
     start = end
   }
 
-  items
+  products
 }
 
 // The bytes of each product that are neither waiting nor received, so the pass under way has them.
-fn bytes_under_way(items: [Item]) -> Map<Size, Amount> {
-  claim result.values().sum() == items.sum(item => item.size - item.waiting - item.received)
-  claim every product, _ in result { product < items.size }
+fn bytes_under_way(products: [Product]) -> Map<Size, Amount> {
+  claim result.values().sum()
+    == products.sum(product => product.size - product.waiting - product.received)
+  claim every number, _ in result { number < products.size }
 
   var carrying = Map<Size, Amount>()
-  for i, item in items {
-    invariant carrying.size <= i and every product, _ in carrying { product < i }
+  for i, product in products {
+    invariant carrying.size <= i and every number, _ in carrying { number < i }
     invariant carrying.values().sum()
-      == items[..i].sum(each => each.size - each.waiting - each.received)
+      == products[..i].sum(each => each.size - each.waiting - each.received)
 
-    bytes = item.size - item.waiting - item.received
+    bytes = product.size - product.waiting - product.received
     if bytes > 0 { carrying[i] = bytes }
   }
 

@@ -49,20 +49,20 @@ pub fn Station.advance(edit self, now: Moment) -> Event? {
   // While data waits, nothing lapses.
   claim if result is some(:began(_) | :sent(_)) {
     @lapsed == old @lapsed
-      or (result is some(:sent(_)) and @queues.all(queue => queue.sent == queue.added))
+      or (result is some(:sent(_)) and @queues.all(queue => queue.net_sent == queue.added))
   }
 
   // Each part goes by priority, and leaves the plan as it was.
   claim if old @current is not none and result is not none {
     any part: List<ByteCount> {
       allocation.is_fair(old @queues, part)
-        and every i, before in old @queues { @queues[i].sent == before.sent + part[i] }
+        and every i, before in old @queues { @queues[i].net_sent == before.net_sent + part[i] }
     }
   }
 
   claim if result is some(:sent(_)) {
     every i, before in old @queues {
-      @queues[i].sent + @rest_of_plan()[i] == before.sent + (old @rest_of_plan())[i]
+      @queues[i].net_sent + @rest_of_plan()[i] == before.net_sent + (old @rest_of_plan())[i]
     }
   }
 
@@ -74,10 +74,12 @@ pub fn Station.advance(edit self, now: Moment) -> Event? {
   }
 
   claim if result is some(:ended(report)) {
-    (every i, before in old @queues { @queues[i].sent == before.sent + (old @rest_of_plan())[i] })
+    (every i, before in old @queues {
+      @queues[i].net_sent == before.net_sent + (old @rest_of_plan())[i]
+    })
       and report.queues.sum(summary => summary.sent) <= old (@sent_this_pass() + @room())
       and (report.queues.sum(summary => summary.sent) == old (@sent_this_pass() + @room())
-        or @queues.all(queue => queue.sent == queue.added))
+        or @queues.all(queue => queue.net_sent == queue.added))
   }
 
   if now < (try @next_step()) { return none }
@@ -110,7 +112,7 @@ fn Station.begin_pass(edit self, time: Moment) -> ignorable Pass {
 
 // The pass serves a queue that holds data, or else is counted, and the count stays in bounds.
 spec fn is_kept_from_starving(before: Queue, after: Queue, guarantee: Int) -> Bool {
-  if before.sent < before.added and after.sent == before.sent {
+  if before.net_sent < before.added and after.net_sent == before.net_sent {
     after.passes_missed == before.passes_missed + 1 and after.passes_missed < guarantee
   }
 }
@@ -118,8 +120,8 @@ spec fn is_kept_from_starving(before: Queue, after: Queue, guarantee: Int) -> Bo
 // A queue goes ahead of the priorities only if it has waited as long as it may, and within its
 // share.
 spec fn jumps_only_if_starving(before: Queue, after: Queue, guarantee: Int) -> Bool {
-  if after.sent > before.sent {
-    before.passes_missed + 1 >= guarantee and after.sent - before.sent <= before.share
+  if after.net_sent > before.net_sent {
+    before.passes_missed + 1 >= guarantee and after.net_sent - before.net_sent <= before.share
   }
 }
 
@@ -129,7 +131,7 @@ fn count_pass(edit all: [Queue]) {
     follows(old all[i], all[i])
       and identical(all[i].stock, old all[i].stock)
       and identical(all[i].ledger, old all[i].ledger)
-      and all[i].sent == old all[i].sent
+      and all[i].net_sent == old all[i].net_sent
       and all[i].added == old all[i].added
       and all[i].passes_missed == old (all[i].passes_missed + min(all[i].held(), 1))
   }
@@ -142,13 +144,15 @@ fn Station.transmit(edit self, bytes: ByteCount) {
   require @current is not none and bytes <= @room()
   claim total_sent(@queues) + @lapsed == old (total_sent(@queues) + @lapsed) + bytes
   claim every i in 0..@queues.size {
-    @queues[i].sent
-      == old (@queues[i].sent + allocation.next_part(@queues, @rest_of_plan(), @room(), bytes)[i])
+    @queues[i].net_sent
+      == old (
+        @queues[i].net_sent + allocation.next_part(@queues, @rest_of_plan(), @room(), bytes)[i]
+      )
   }
 
   claim every i, before in old @queues {
     identical(@queues[i].ledger.pieces, before.ledger.pieces)
-      and @queues[i].reported_bytes == before.reported_bytes
+      and @queues[i].net_sent_earlier == before.net_sent_earlier
       and @queues[i].carryover == before.carryover
       and @queues[i].share == before.share
   }
@@ -168,7 +172,7 @@ fn send_all(edit all: [Queue], grants: [ByteCount]) {
     follows(old all[i], all[i])
       and only_sends(old all[i], all[i])
       and keeps_ledger(old all[i], all[i])
-      and all[i].sent == old all[i].sent + grants[i]
+      and all[i].net_sent == old all[i].net_sent + grants[i]
       and (grants[i] > 0 or identical(all[i], old all[i]))
       and all[i].passes_missed == if grants[i] > 0 { 0 } else { old all[i].passes_missed }
   }
@@ -190,7 +194,7 @@ fn Station.end_pass(edit self, outcome: Outcome) -> Report {
   claim result.queues.size == @queues.size
   claim every i in 0..@queues.size {
     is_summary_of(result.queues[i], old @queues[i], @queues[i])
-      and @queues[i].sent == old @queues[i].sent
+      and @queues[i].net_sent == old @queues[i].net_sent
       and @queues[i].added == old @queues[i].added
       and ledger.is_ended(old @queues[i].ledger, @queues[i].ledger, old @reports.size)
   }
@@ -215,12 +219,12 @@ spec fn is_report_of(report: Report, before: [Queue], after: [Queue]) -> Bool {
 
 spec fn is_summary_of(summary: queues.Summary, before: Queue, after: Queue) -> Bool {
   summary.queue == after.name
-    and summary.sent == after.sent - before.reported_bytes
-    and after.reported_bytes == after.sent
+    and summary.sent == after.net_sent - before.net_sent_earlier
+    and after.net_sent_earlier == after.net_sent
     and after.carryover
       == min(max(before.carryover + before.share - summary.sent, 0), 2 * after.share)
     and summary.carryover == after.carryover
-    and summary.held == after.added - after.sent
+    and summary.held == after.added - after.net_sent
     and summary.downlinked == queues.downlinked_from(after, before.ledger.pieces.size)
     and summary.products_held == after.stock.count_waiting()
 }

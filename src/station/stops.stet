@@ -16,7 +16,7 @@ pub fn Station.was_stopped(self, now: Moment) -> Bool {
 pub fn Station.abandon_ended(edit self, time: Moment) -> Report? {
   spec earliest = old @current else old @upcoming.first()
   claim result?.pass == if earliest is some(pass) and pass.end < time { earliest } else { none }
-  claim every i, before in old @queues { @queues[i].sent == before.sent }
+  claim every i, before in old @queues { @queues[i].net_sent == before.net_sent }
   claim match result {
     none => identical(self, old self)
     some(report) => @current is none
@@ -57,7 +57,7 @@ spec fn is_idle_summary_of(summary: queues.Summary, queue: Queue) -> Bool {
     and summary.sent == 0
     and summary.downlinked.is_empty()
     and summary.carryover == queue.carryover
-    and summary.held == queue.added - queue.sent
+    and summary.held == queue.added - queue.net_sent
     and summary.products_held == queue.stock.count_waiting()
 }
 

@@ -47,7 +47,7 @@ fn Station.find_scope(self, subject: Subject) -> Scope {
         result.queue is some(at)
           and @queues.find_where(each => each.name == queue) == at
           and result.product is not none
-          and result.product == @queues[at].stock.items.position(product)
+          and result.product == @queues[at].stock.products.position(product)
       } else {
         result.queue is none and result.product is none
       }
@@ -57,14 +57,14 @@ fn Station.find_scope(self, subject: Subject) -> Scope {
     succeeds
       == (@reports.has(subject.pass)
         and if subject.only is some((queue, product)) {
-          any each in @queues { each.name == queue and each.stock.items.has(product) }
+          any each in @queues { each.name == queue and each.stock.products.has(product) }
         })
   }
 
   pass = @find_ended(subject.pass)
   some((queue_name, product_name)) = subject.only else return Scope { pass }
   queue = @find_queue(queue_name)
-  product = @queues[queue].stock.items.position(product_name) else fail Refusal.unknown_product
+  product = @queues[queue].stock.products.position(product_name) else fail Refusal.unknown_product
   Scope { pass, queue, product }
 }
 
