@@ -1,7 +1,6 @@
 const noon = Moment.from_seconds(1_799_323_200)  // 2027-01-07T12:00:00Z
 
-// Other modules' tests use this too.
-pub fn parse(line: [u8], now: Moment, has_newline: Bool = true) -> Command? {
+fn parse(line: [u8], now: Moment, has_newline: Bool = true) -> Command? {
   split(line, has_newline).parse(now)
 }
 

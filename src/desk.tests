@@ -1,10 +1,10 @@
 import concurrency_check { Call, Timing }
 import sim
+import ./helpers { Team, command_of }
 import ./ledger { Fate }
 import ./model { Model }
 import ./queues { Queue }
 
-type Team = camera | radar | sounder
 type Small = Int where 1 <= it <= 40
 type Few = Int where 1 <= it <= 3
 
@@ -24,7 +24,7 @@ with Desk = two_queues()
 fn send(line: Str) -> Bool { send_at(line, Clock.now()) }
 
 fn send_at(line: Str, now: Moment) -> Bool {
-  submit(commands.parse(line, now) else panic("it's a command"), now) catch _ { return false }
+  submit(command_of(line, now), now) catch _ { return false }
   true
 }
 
@@ -88,7 +88,7 @@ test "a pass can't be added ahead of the one that's under way, where it would wa
 
   // The clock is set back.
   earlier = Clock.now() - 1h
-  command = commands.parse("pass early 100B now 1m", earlier) else panic("it's a command")
+  command = command_of("pass early 100B now 1m", earlier)
   expect submit(command, earlier) fails
 }
 

@@ -1,8 +1,7 @@
 import ./commands { Command }
+import ./helpers { Team, at, run_until, saved_and_read_back, send }
 import ./model { Model }
 import ./replies
-
-fn at(seconds: Int) -> Moment { Moment.epoch() + 1s * seconds }
 
 fn pass(name: Str, capacity: Amount, start: Int = 0, end: Int = 0) -> Pass {
   Pass { name, capacity, start: at(start), end: at(end) }
@@ -21,10 +20,6 @@ fn Station.finish_by(edit self, seconds: Int) -> List<Int> {
   }
 
   panic("no pass ended")
-}
-
-fn Station.run_until(edit self, seconds: Int) {
-  while @advance(at(seconds)) is not none {}
 }
 
 // The high priority could fill every pass by its share alone.
@@ -59,7 +54,7 @@ test "a queue that has waited longer than a new guarantee is served by the next 
 test "a product that arrives during a pass competes for the rest of it" {
   var station = crowded()
   station.add_pass(pass("p", 100, 0, 10))
-  station.run_until(4)
+  run_until(edit station, at(4))
   station.set_queue("urgent", 9, 50)
   station.add_product("urgent", "flare", 45)
   expect station.finish_by(10) == [55, 0, 45]
@@ -73,7 +68,7 @@ test "passes are kept in order of time, and can't overlap or share a name" {
   }
 
   expect station.upcoming.map(upcoming => copy upcoming.name) == ["a", "b", "c"]
-  station.run_until(10)
+  run_until(edit station, at(10))
   expect station.add_pass(pass(each("p0", "a", "c"), 10, 40, 50)) fails :duplicate_pass
   expect station.add_pass(pass("d", 10, 5, 11)) fails :overlaps("a")
   expect station.add_pass(pass("d", 10, 25, 25)) fails :overlaps("c")
@@ -82,7 +77,7 @@ test "passes are kept in order of time, and can't overlap or share a name" {
 test "a pass that's added late can't overlap one that has ended" {
   var station = crowded()
   station.add_pass(pass("p", 100, 0, 10))
-  station.run_until(10)
+  run_until(edit station, at(10))
   expect station.add_pass(pass("late", 100, 5, 20)) fails :overlaps("p")
   station.add_pass(pass("late", 100, 10, 20))
 }
@@ -120,7 +115,7 @@ fn idle_until(time: Moment) -> Station {
   station.set_queue("camera", 1, 10)
   station.add_product("camera", "early", 15)
   station.add_pass(pass("p", 100, 0, 10))
-  while station.advance(time) is not none {}
+  run_until(edit station, time)
   station
 }
 
@@ -146,7 +141,7 @@ test "a new capacity leaves what hasn't been sent and hasn't lapsed, or else not
 test "a stop takes its own time's room and no more, and the rest is shared afresh" {
   var station = crowded()
   station.add_pass(pass("p", 200, 0, 10))
-  station.run_until(2)
+  run_until(edit station, at(2))
   expect station.planned() == [(150, 40), (50, 0)]
 
   // The clock is set back.
@@ -168,7 +163,7 @@ test "passes that ended while nothing was running send no more" {
     station.add_pass(pass("p{number}", 100, number * 10, number * 10 + 10))
   }
 
-  station.run_until(3)
+  run_until(edit station, at(3))
   expect station.abandon_ended(at(25))?.outcome == :cut_short
   expect station.abandon_ended(at(25))?.outcome == :missed
   expect station.abandon_ended(at(25)) is none
@@ -183,7 +178,7 @@ test "a pass's capacity can change before it and during it, down to what it has 
   station.add_pass(pass("p", 10, 0, 10))
   expect station.set_capacity("p", 1) fails :too_small(2)
   station.set_capacity("p", 100)
-  station.run_until(4)
+  run_until(edit station, at(4))
   expect station.set_capacity("p", 39) fails :already_sent(40)
   capacity = each(40, 130)
   station.set_capacity("p", capacity)
@@ -196,7 +191,7 @@ test "cutting a pass as it begins doesn't starve a queue" {
   var station = crowded()
   for _ in 0..3 { _ = station.run_pass(100) }
   station.add_pass(pass("p", 100, 0, 10))
-  station.run_until(0)
+  run_until(edit station, at(0))
   expect station.set_capacity("p", 9) fails :already_sent(10)
   station.set_capacity("p", 10)
   expect station.finish_by(10) == [0, 10]
@@ -208,7 +203,7 @@ test "a pass can be canceled until it begins" {
   station.cancel_pass("p")
   expect station.next_step() is none
   station.add_pass(pass("p", 100, 0, 10))
-  station.run_until(0)
+  run_until(edit station, at(0))
   expect station.cancel_pass("p") fails :pass_has_begun
 }
 
@@ -216,7 +211,7 @@ test "passes that are all ended as they begin still serve each queue in time" {
   var station = crowded()
   for number in 1..=8 {
     station.add_pass(pass("p{number}", 100, 0, 1000))
-    station.run_until(0)
+    run_until(edit station, at(0))
     _ = station.end_early("p{number}", at(0))
     sent = station.reports["p{number}"].queues.map(row => Int(row.sent))
     expect sent == if number % 4 == 0 { [5, 5] } else { [0, 0] }
@@ -226,7 +221,7 @@ test "passes that are all ended as they begin still serve each queue in time" {
 test "a pass can be ended after the clock is set back, even to before its start" {
   var station = crowded()
   station.add_pass(pass("p", 100, 10, 20))
-  station.run_until(15)
+  run_until(edit station, at(15))
   (now, end) = each((12, 12), (5, 10))
   _ = station.end_early("p", at(now))
   expect station.reports["p"].pass == pass("p", 100, 10, end)
@@ -243,12 +238,11 @@ test "the plan, before a pass and during it, is what the pass goes on to send" {
   expect station.planned() is none
   station.add_pass(pass("p", 100, 0, 10))
   expect station.planned() == [(90, 0), (10, 0)]
-  station.run_until(5)
+  run_until(edit station, at(5))
   expect station.planned() == [(90, 45), (10, 10)]
   expect station.finish_by(10) == [90, 10]
 }
 
-type Team = camera | radar | sounder
 type Small = Int where 1 <= it <= 60
 type Few = Int where 1 <= it <= 4
 
@@ -315,7 +309,7 @@ test "a station agrees with a model that works a byte at a time" (steps: List<St
           compare_word(edit station, edit plain, is_lost, "p{now / 4 - passes_ago}", piece)
         :restart => {
           saved = bytes.encode(station)
-          station = bytes.try_decode<Station>(saved) else panic("it reads back")
+          station = saved_and_read_back(station)
           expect bytes.encode(station) == saved
         }
       }
@@ -332,7 +326,7 @@ fn compare_one_second(edit station: Station, edit plain: Model, now: Int, capaci
     expect station.planned() == whole.queues.map(queue => (queue.carried.size, 0))
   }
 
-  station.run_until(now + 1)
+  run_until(edit station, at(now + 1))
   plain.send(plain.room(capacity) / (4 - now % 4))
   compare(station, edit plain, now + 1, capacity)
 }
@@ -347,7 +341,7 @@ fn compare_stop(edit station: Station, edit plain: Model, now: Int, seconds: Int
     plain.lapsed += plain.room(capacity) * seconds / (4 - now % 4)
   }
 
-  station.run_until(now + seconds)
+  run_until(edit station, at(now + seconds))
   compare(station, edit plain, now + seconds, capacity)
 }
 
@@ -355,7 +349,7 @@ fn compare_stop(edit station: Station, edit plain: Model, now: Int, seconds: Int
 fn compare_end(edit station: Station, edit plain: Model, now: Int, capacity: Int) {
   if now % 4 == 0 {
     station.add_pass(pass("p{now / 4}", capacity, now, now + 4))
-    station.run_until(now)
+    run_until(edit station, at(now))
     plain.begin_pass(capacity)
   }
 
@@ -464,7 +458,7 @@ test "equal queues end a long pass equal, so that neither has a product a byte s
   }
 
   station.add_pass(pass("p", count * 50_000_000, 0, 487))
-  for second in 0..487 { station.run_until(second) }
+  for second in 0..487 { run_until(edit station, at(second)) }
   expect station.finish_by(487) == List.filled(count, 50_000_000)
 }
 
@@ -472,7 +466,7 @@ test "equal queues end a long pass equal, so that neither has a product a byte s
 fn Station.follow_plan(edit self, seconds: Int) -> List<Int> {
   planned = @planned_totals()
   for second in 0..seconds {
-    @run_until(second)
+    run_until(edit self, at(second))
     expect @planned_totals() == planned
   }
 
@@ -507,7 +501,7 @@ test "a busy queue that gets none of a pass doesn't cost another queue a product
   station.set_queue("low", 1, 1_000_000)
   station.add_pass(pass("p", 50_000_000, 0, 30))
   for second in 0..30 {
-    station.run_until(second)
+    run_until(edit station, at(second))
     station.add_product("low", "{second}", 1000)
   }
 
@@ -567,7 +561,7 @@ test "a change that would leave a pass's plan the same beforehand does so during
     trial.change(queue, change, "new{number}")
     if trial.planned_totals()[..teams.size] != planned { continue }
     beforehand = trial
-    station.run_until(7 * number + 1)
+    run_until(edit station, at(7 * number + 1))
     station.change(queue, change, "new{number}")
   }
 
@@ -582,12 +576,11 @@ test "a change during a pass makes a new plan for equal queues, and a restart ke
   }
 
   station.add_pass(pass("p", 100, 0, 10))
-  station.run_until(4)
+  run_until(edit station, at(4))
   station.add_product("b", "second", 100)
   expect station.planned() == [(40, 20), (60, 20)]
-  station.run_until(7)
-  restarted = bytes.try_decode<Station>(bytes.encode(station))
-  expect restarted == station and station.finish_by(10) == [40, 60]
+  run_until(edit station, at(7))
+  expect saved_and_read_back(station) == station and station.finish_by(10) == [40, 60]
 }
 
 test "a loss makes a new plan only if it bears on the pass under way" {
@@ -603,7 +596,7 @@ test "a loss makes a new plan only if it bears on the pass under way" {
   (priority, planned) = each((1, [0, 50, 50]), (3, [10, 45, 45]))
   station.set_queue("low", priority, 10)
   station.add_pass(pass("p", 100, 0, 10))
-  station.run_until(4)
+  run_until(edit station, at(4))
   _ = station.lose(Subject { pass: "p0" })
   expect (station.kept_plan is none) == (priority == 3)
   expect station.planned_totals() == planned and station.finish_by(10) == planned
@@ -617,7 +610,7 @@ test "a resize makes a new plan only if it bears on the pass under way" {
   }
 
   station.add_pass(pass("p", 100, 0, 10))
-  station.run_until(4)
+  run_until(edit station, at(4))
   (queue, size, planned) = each(
     ("low", 1, [0, 50, 50]),
     ("low", 500, [0, 50, 50]),
@@ -655,12 +648,8 @@ test "whatever is lost, each product is freed once, when the ground has all of i
   expect freed.sorted() == missing.keys().sorted() and missing.values().all(bytes => bytes == 0)
 }
 
-fn Station.ask(edit self, line: Str) -> Text {
-  replies.carry_out(edit self, commands.parse(line, at(0)) else panic("it's a command"), at(0)).text
-}
-
 fn Station.unconfirmed_rows(edit self) -> List<Text> {
-  @ask("unconfirmed").lines()[1..].map(row => row.replace(":", ""))
+  send(edit self, "unconfirmed").lines()[1..].map(row => row.replace(":", ""))
 }
 
 fn Station.confirm(
@@ -671,7 +660,7 @@ fn Station.confirm(
   edit freed: List<Text>,
 ) {
   [pass, queue, product, size] = row.words().list() else panic("it's a row")
-  reply = @ask("{if is_lost { "lost" } else { "received" }} {pass} {queue} {product}")
+  reply = send(edit self, "{if is_lost { "lost" } else { "received" }} {pass} {queue} {product}")
   if not is_lost {
     missing[product] -= sizes.parse(size) else panic("it's a size")
   }
@@ -720,7 +709,7 @@ test "however it's resized and lost, a product is freed only once each of its by
         name = copy (station.current?.name else "{now}")
         sent = station.queues[0].net_sent
         now += if handling is :pass(_) { 2 } else { 1 }
-        station.run_until(now)
+        run_until(edit station, at(now))
         image.carry(name, station.queues[0].net_sent - sent)
       }
       :word(choice, is_lost) => station.give_word(edit image, choice, is_lost)
@@ -728,8 +717,7 @@ test "however it's resized and lost, a product is freed only once each of its by
         station.resize_product("camera", "image", 2 * bytes) catch _ { continue }
         image.size = 2 * bytes
       }
-      :restart =>
-        station = bytes.try_decode<Station>(bytes.encode(station)) else panic("it reads back")
+      :restart => station = saved_and_read_back(station)
     }
 
     // What if all that's unconfirmed were received now?
@@ -743,7 +731,7 @@ fn Station.give_word(edit self, edit image: Image, choice: u8, is_lost: Bool) {
   if rows.is_empty() { return }
   name = rows[Int(choice) % rows.size].words().first() else panic("it's a row")
   image.hear(name, is_lost)
-  if @ask("{if is_lost { "lost" } else { "received" }} {name}").contains("free") {
+  if send(edit self, "{if is_lost { "lost" } else { "received" }} {name}").contains("free") {
     for place in 0..image.size { expect image.arrived.has(place) }
   }
 }
