@@ -5,8 +5,8 @@ import ./ledger { Fate }
 import ./model { Model }
 import ./queues { Queue }
 
-type Small = Int where 1 <= it <= 40
-type Few = Int where 1 <= it <= 3
+type OneToForty = Int where 1 <= it <= 40
+type OneToThree = Int where 1 <= it <= 3
 
 fn two_queues() -> State {
   var start = Station.new()
@@ -93,7 +93,7 @@ test "a pass can't be added ahead of the one that's under way, where it would wa
 }
 
 type Seconds = Int where 0 <= it <= 90
-type Happening = add(size: Small) | wait(Seconds) | restart(after: Seconds)
+type Happening = add(size: OneToForty) | wait(Seconds) | restart(after: Seconds)
 
 // The link carries 5 bytes in each of the pass's 200 seconds, if there's data and a program to send
 // it.
@@ -131,11 +131,11 @@ test "a pass sends just what its link could carry, however it's idle, stopped or
 }
 
 type Request =
-  | add(Team, product: Few, size: Small)
-  | resize(Team, product: Few, size: Small)
-  | share(Team, Small)
-  | whole_pass(Small)
-  | word(is_lost: Bool, caller: Few, call: Few)
+  | add(Team, product: OneToThree, size: OneToForty)
+  | resize(Team, product: OneToThree, size: OneToForty)
+  | share(Team, OneToForty)
+  | whole_pass(OneToForty)
+  | word(is_lost: Bool, caller: OneToThree, call: OneToThree)
 
 type Answer = accepted(Bool) | report(pass: Text, List<model.Row>) | reply(Text?)
 

@@ -243,23 +243,23 @@ test "the plan, before a pass and during it, is what the pass goes on to send" {
   expect station.finish_by(10) == [90, 10]
 }
 
-type Small = Int where 1 <= it <= 60
-type Few = Int where 1 <= it <= 4
+type OneToSixty = Int where 1 <= it <= 60
+type OneToFour = Int where 1 <= it <= 4
 
 // A size that's drawn freely would seldom be near what has been sent.
-type NewSize = exactly(Small) | near_sent(Few)
+type NewSize = exactly(OneToSixty) | near_sent(OneToFour)
 
 type Step =
-  | queue(Team, priority: Few, share: Small)
-  | add(Team, product: Few, size: Small)
+  | queue(Team, priority: OneToFour, share: OneToSixty)
+  | add(Team, product: OneToFour, size: OneToSixty)
   | resize(product: u8, NewSize)
-  | guarantee(Few)
-  | capacity(Small)
-  | wait(seconds: Few)
-  | stop(seconds: Few)
+  | guarantee(OneToFour)
+  | capacity(OneToSixty)
+  | wait(seconds: OneToFour)
+  | stop(seconds: OneToFour)
   | end
   | restart
-  | word(is_lost: Bool, passes_ago: Few, piece: u8?)
+  | word(is_lost: Bool, passes_ago: OneToFour, piece: u8?)
 
 // Each pass takes 4 seconds, and the next is added as the one before it ends.
 test "a station agrees with a model that works a byte at a time" (steps: List<Step>) {
@@ -413,9 +413,9 @@ fn compare_word(edit station: Station, edit plain: Model, is_lost: Bool, pass: T
 
 // This judges only by the reports and the list of what's waiting, and its priorities often tie.
 test "the reports never show a broken promise" (
-  teams: List<(Few, Small)>,
-  rounds: List<(List<(u8, Small)>, Few)>,
-  guarantee: Few,
+  teams: List<(OneToFour, OneToSixty)>,
+  rounds: List<(List<(u8, OneToSixty)>, OneToFour)>,
+  guarantee: OneToFour,
 ) {
   if teams.is_empty() { return }
   var station = Station.new()
@@ -510,10 +510,10 @@ test "a busy queue that gets none of a pass doesn't cost another queue a product
 }
 
 test "a pass that nobody changes sends what was planned" (
-  teams: List<(Bool, Small, Small)>,
-  bytes_each: Small,
-  seconds: Small,
-  guarantee: Few,
+  teams: List<(Bool, OneToSixty, OneToSixty)>,
+  bytes_each: OneToSixty,
+  seconds: OneToSixty,
+  guarantee: OneToFour,
 ) {
   var station = Station.new()
   station.set_guarantee(guarantee)
@@ -526,7 +526,11 @@ test "a pass that nobody changes sends what was planned" (
   _ = station.follow_plan(seconds)
 }
 
-type Change = add(size: Small) | configure(priority: Few, share: Small) | new_queue | same_capacity
+type Change =
+  | add(size: OneToSixty)
+  | configure(priority: OneToFour, share: OneToSixty)
+  | new_queue
+  | same_capacity
 
 const megabyte = 1_000_000
 
@@ -540,8 +544,8 @@ fn Station.change(edit self, queue: Str, change: Change, name: Str) {
 }
 
 test "a change that would leave a pass's plan the same beforehand does so during it too" (
-  teams: [(Bool, Small, Small); 4],
-  capacity: Small,
+  teams: [(Bool, OneToSixty, OneToSixty); 4],
+  capacity: OneToSixty,
   changes: List<(u8, Change)>,
 ) {
   var station = Station.new()
@@ -624,8 +628,8 @@ test "a resize makes a new plan only if it bears on the pass under way" {
 
 // This judges only by what the ground is told: the replies, and the list of what's unconfirmed.
 test "whatever is lost, each product is freed once, when the ground has all of it" (
-  lengths: List<Small>,
-  rounds: List<(Small, List<(u8, Bool)>)>,
+  lengths: List<OneToSixty>,
+  rounds: List<(OneToSixty, List<(u8, Bool)>)>,
 ) {
   var station = Station.new(), missing = Map<Text, Int>(), freed = List<Text>()
   for team in 0..2 { station.set_queue("{team}", 1, 10) }
@@ -670,10 +674,10 @@ fn Station.confirm(
 }
 
 type Handling =
-  | pass(Few)
+  | pass(OneToFour)
   | word(choice: u8, is_lost: Bool)
-  | resize(size: Few)
-  | begin(Few)
+  | resize(size: OneToFour)
+  | begin(OneToFour)
   | restart
 
 // One product's bytes, by their places in it. The satellite sends the first that it has to.
@@ -696,7 +700,7 @@ fn Image.hear(edit self, pass: Str, is_lost: Bool) {
 
 // Unlike the station and the model, this knows which bytes each pass carried.
 test "however it's resized and lost, a product is freed only once each of its bytes has arrived" (
-  size: Few,
+  size: OneToFour,
   history: List<Handling>,
 ) {
   var station = Station.new(), image = Image { size: 2 * size }, now = 0

@@ -149,7 +149,7 @@ test "feeds that act at once are each warned of just their own refused losses" w
   })
 }
 
-type Few = Int where 0 <= it <= 2
+type ZeroToTwo = Int where 0 <= it <= 2
 
 // What can follow `lost PASS`. Whether the first two are refused depends on what came before.
 table Ending    | text: Str {
@@ -164,9 +164,9 @@ table Ending    | text: Str {
 }
 
 type GroundLine =
-  | lost(pass: Few, Ending, is_spaced_oddly: Bool, is_utf8: Bool)
-  | received(pass: Few, product: Few?)
-  | run(pass: Few)
+  | lost(pass: ZeroToTwo, Ending, is_spaced_oddly: Bool, is_utf8: Bool)
+  | received(pass: ZeroToTwo, product: ZeroToTwo?)
+  | run(pass: ZeroToTwo)
 
 fn GroundLine.bytes(self) -> List<u8> {
   match self {
