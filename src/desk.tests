@@ -211,38 +211,22 @@ fn keeps_its_limits() -> Bool {
     and state.queues.all(queue => queue.carryover <= 2 * queue.share and queue.passes_missed < 2)
 }
 
-// Calls `act` a few times, over about as long as the passes take.
-fn now_and_then(act: fn(Int)) {
-  for number in 0..10 {
-    _ = tasks.sleep(1ms * Sim.below(2500))
-    act(number)
-  }
+// Adds the passes p0 to p3, sends the `setup` lines, and then runs `race` with its tasks in many
+// orders. The limits have to hold at every step. It returns once the passes' time is over.
+fn race_during_passes(setup: [Text], race: fn()) {
+  for number in 0..4 { expect send("pass p{number} 30B +{3 * number}s 3s") }
+  for line in setup { expect send(line) }
+  always(keeps_its_limits, () => simulate(only: [], race))
+  _ = tasks.sleep(12s)
 }
 
-test "no pass is overcommitted and no carryover overflows, while everyone acts at once" {
-  for number in 0..4 { expect send("pass p{number} 30B +{3 * number}s 3s") }
-  always(keeps_its_limits, () => simulate(only: [], () => {
-    _ = tasks.all(
-      () => tasks.each_index(2, team => now_and_then(number => {
-        expect send("add {Team.all[team].name} {number} {1 + Sim.below(20)}B")
-      })),
-      () => now_and_then(_ => { _ = send("capacity p{Sim.below(4)} {1 + Sim.below(50)}B") }),
-      () => now_and_then(_ => {
-        expect send("queue {Team.all[Sim.below(2)].name} {Sim.below(2)} {1 + Sim.below(30)}B")
-      }),
-      () => now_and_then(_ => catch_up(Clock.now())),
-    )
-  }))
+fn five_products(queue: Str) -> List<Text> {
+  List.filled_by(5, number => "add {queue} {number} 11B")
+}
 
-  _ = tasks.sleep(12s)
-  catch_up(Clock.now())
-  state = Desk.station_copy()
-  expect state.reports.size == 4
-  for i, queue in state.queues {
-    downlinked = state.reports.values().flat_map(report => copy report.queues[i].downlinked)
-    expect downlinked + queue.stock.waiting().map(product => copy product.name)
-      == List.filled_by(10, number => "{number}")
-  }
+// Gives word on those passes, and on p4, which a test adds to send what they left.
+fn receive_every_pass() {
+  for number in 0..=4 { expect send("received p{number}") }
 }
 
 fn all_replies() -> Text {
@@ -254,22 +238,48 @@ fn all_replies() -> Text {
   told
 }
 
-test "each product is freed once, while stations contradict each other and passes run" {
-  for number in 0..4 { expect send("pass p{number} 30B +{3 * number}s 3s") }
-  for team in [Team.camera, Team.radar] {
-    for number in 0..5 { expect send("add {team.name} {number} 11B") }
+// Calls `act` a few times, over about as long as the passes take.
+fn now_and_then(act: fn(Int)) {
+  for number in 0..10 {
+    _ = tasks.sleep(1ms * Sim.below(2500))
+    act(number)
   }
+}
 
-  always(keeps_its_limits, () => simulate(only: [], () => {
+test "no pass is overcommitted and no carryover overflows, while everyone acts at once" {
+  race_during_passes([], () => {
+    _ = tasks.all(
+      () => tasks.each_index(2, team => now_and_then(number => {
+        expect send("add {Team.all[team].name} {number} {1 + Sim.below(20)}B")
+      })),
+      () => now_and_then(_ => { _ = send("capacity p{Sim.below(4)} {1 + Sim.below(50)}B") }),
+      () => now_and_then(_ => {
+        expect send("queue {Team.all[Sim.below(2)].name} {Sim.below(2)} {1 + Sim.below(30)}B")
+      }),
+      () => now_and_then(_ => catch_up(Clock.now())),
+    )
+  })
+
+  catch_up(Clock.now())
+  state = Desk.station_copy()
+  expect state.reports.size == 4
+  for i, queue in state.queues {
+    downlinked = state.reports.values().flat_map(report => copy report.queues[i].downlinked)
+    expect downlinked + queue.stock.waiting().map(product => copy product.name)
+      == List.filled_by(10, number => "{number}")
+  }
+}
+
+test "each product is freed once, while stations contradict each other and passes run" {
+  race_during_passes(five_products("camera") + five_products("radar"), () => {
     tasks.each_index(4, station => now_and_then(_ => {
       only = if Sim.below(3) == 0 { "" } else { "{Team.all[Sim.below(2)].name} {Sim.below(5)}" }
       _ = send("{if station % 2 == 0 { "lost" } else { "received" }} p{Sim.below(4)} {only}")
     }))
-  }))
+  })
 
-  _ = tasks.sleep(12s)
   expect send("pass p4 1kB now 0s")
-  for number in 0..=4 { expect send("received p{number}") }
+  receive_every_pass()
   told = all_replies()
   for queue in Desk.station_copy().queues {
     expect bytes_with_fate(queue, :received) + bytes_with_fate(queue, :freed) == 55
@@ -278,9 +288,7 @@ test "each product is freed once, while stations contradict each other and passe
 }
 
 test "each product is freed once and at its last size, while teams resize them and passes run" {
-  for number in 0..4 { expect send("pass p{number} 30B +{3 * number}s 3s") }
-  for number in 0..5 { expect send("add camera {number} 11B") }
-  always(keeps_its_limits, () => simulate(only: [], () => {
+  race_during_passes(five_products("camera"), () => {
     _ = tasks.all(
       () => tasks.each_index(3, _ => now_and_then(_ => {
         _ = send("resize camera {Sim.below(5)} {10 * (1 + Sim.below(4))}B")
@@ -288,11 +296,10 @@ test "each product is freed once and at its last size, while teams resize them a
       () => now_and_then(_ => { _ = send("received p{Sim.below(4)}") }),
       () => now_and_then(_ => { _ = send("lost p{Sim.below(4)} camera {Sim.below(5)}") }),
     )
-  }))
+  })
 
-  _ = tasks.sleep(12s)
   expect send("pass p4 1kB now 0s")
-  for number in 0..=4 { expect send("received p{number}") }
+  receive_every_pass()
   told = all_replies()
   pieces = Desk.station_copy().queues[0].ledger.pieces.filter(piece => piece.fate != :lost)
   for number in 0..5 {
@@ -305,13 +312,10 @@ test "each product is freed once and at its last size, while teams resize them a
 }
 
 test "each pass is reported once and loses no byte, while operators race to end them" {
-  for number in 0..4 { expect send("pass p{number} 30B +{3 * number}s 3s") }
-  for team in [Team.camera, Team.radar] { expect send("add {team.name} a 100B") }
-  always(keeps_its_limits, () => simulate(only: [], () => {
+  race_during_passes(["add camera a 100B", "add radar a 100B"], () => {
     tasks.each_index(3, _ => now_and_then(_ => { _ = send("end p{Sim.below(4)}") }))
-  }))
+  })
 
-  _ = tasks.sleep(12s)
   expect send("pass p4 1kB now 0s")
   notices = Desk.take_batch().notices
   for name, report in Desk.station_copy().reports {
@@ -321,6 +325,6 @@ test "each pass is reported once and loses no byte, while operators race to end 
     if reply is some(at) { expect notices[at + 1] == :ended(report) }
   }
 
-  for number in 0..=4 { expect send("received p{number}") }
+  receive_every_pass()
   expect all_replies().count("free") == 2
 }
