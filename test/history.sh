@@ -2,8 +2,9 @@
 # A million products, whether freed or waiting, mustn't slow down a command that isn't about them.
 set -eu
 
-# Runs the feed that an awk program prints. Copying the products each time would take minutes.
-feed() { awk "BEGIN { n = 1000000; $1 }" | timeout 60 "$PROGRAM" state 2> log; }
+# Copying the products each time would take minutes.
+time_limit=60
+. "$(dirname "$0")/feed.sh"
 
 # Takes a pass's name, its start, and the command that gets rid of it.
 try_commands() {

@@ -3,8 +3,9 @@
 # ones go again over many passes, and in the end each product has to be freed exactly once.
 set -eu
 
-# Runs the feed that an awk program prints. Work that's quadratic would take far over the limit.
-feed() { awk "BEGIN { n = 1000000; $1 }" | timeout 120 "$PROGRAM" state 2> log; }
+# Work that's quadratic would take far over the limit.
+time_limit=120
+. "$(dirname "$0")/feed.sh"
 
 feed 'print "queue q 1 1GB"; for (i = 0; i < n; i++) print "add q", i, "1kB"
   print "pass first 1GB now 0s"' > /dev/null
